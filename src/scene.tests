@@ -1,0 +1,44 @@
+import ./samples { ride, ride_json }
+
+// What the example is refused with, after one edit.
+fn refusal(from: Str, to: Str) -> Text {
+  _ = parse(ride_json.replace(from, to)) catch e { return "{e}" }
+  "accepted"
+}
+
+test "the example is read exactly" {
+  scene = ride()
+  expect scene.body.height.units == 1600
+  expect scene.gaits.map(gait => gait.name).join(" ") == "walk trot canter gallop"
+  expect scene.gaits[3].footfall(:left_fore)
+    == Footfall { hoof: :left_fore, lands: 0.33, down: 0.21 }
+  expect scene.speeds[2] == Waypoint { time: 3, speed: 1.5 }
+}
+
+test "a mistake is refused with its place and its reason" {
+  expect refusal(`"height": 1.6`, `"height": 0`) == `"body.height": must be 0.3 to 5 meters`
+  expect refusal(`"height": 1.6`, `"height": 1.6001`)
+    == `"body.height": must have at most 3 digits after the point`
+  expect refusal(`"height": 1.6`, `"hieght": 1.6`)
+    == `"body": line 2: hieght isn't allowed here. Did you mean height?`
+  expect refusal(`"height": 1.6`, `"height": 0.5`)
+    == `no speed may be over 20 times the body's height a second`
+  expect refusal(`"down": 0.4`, `"down": 1`)
+    == `"gaits[1].footfalls[0].down": must be 0.05 to 0.95 of a stride`
+  expect refusal(`"right_fore", "lands": 0.75`, `"left_fore", "lands": 0.75`)
+    == `"gaits[0].footfalls": must list each of the four hooves once`
+  expect refusal(`"lands": 0.14`, `"lands": 0.4`)
+    == `"gaits[3].footfalls": must be listed in the order that they land`
+  expect refusal(`"from_speed": 0,`, `"from_speed": 1,`)
+    == `"gaits": must begin with a gait whose from_speed is 0`
+  expect refusal(`"from_speed": 8`, `"from_speed": 4.6`)
+    == `"gaits": must each have a higher from_speed than the one before`
+  expect refusal(`"time": 0,`, `"time": 0.5,`)
+    == `"speeds": must have at least two points, the first at time 0`
+  expect refusal(`"time": 9,`, `"time": 6,`)
+    == `"speeds": must each have a later time than the one before`
+  expect refusal(`"speed": 3.6`, `"speed": -1`) == `"speeds[4].speed": must be 0 to 100 m/s`
+  expect refusal(`"trot"`, `" "`) == `"gaits[1].name": can't be blank`
+  expect refusal(`"transition_strides": 3`, `"transition_strides": 1`)
+    == `"transition_strides": must be 2 to 100`
+}
