@@ -1,0 +1,21 @@
+import ./samples { ride_at }
+
+test "speed runs straight from point to point, and holds outside the schedule" {
+  motion = Motion(ride_at([(0, 1), (2, 5), (3, 2)]).speeds)
+  expect motion.duration == 3000
+  speeds = [-margin, 0, 1000, 2000, 2500, 3000, 3000 + margin - 1].map(time => motion.speed(time))
+  expect speeds == [1000, 1000, 3000, 5000, 3500, 2000, 2000]
+  expect motion.eased_speed(1000) == 2999
+}
+
+test "two seconds at 3 m/s cover six meters" {
+  motion = Motion(ride_at([(0, 3), (2, 3)]).speeds)
+  expect motion.place(2000) - motion.place(0) == 6_000_000
+}
+
+test "a rest lasts until the horse moves off, or to the end" {
+  motion = Motion(ride_at([(0, 0), (2, 0), (3, 1), (4, 0)]).speeds)
+  expect motion.time_at_rest(500) == 1501
+  expect motion.time_at_rest(2500) == 0
+  expect motion.time_at_rest(4000) == margin
+}
