@@ -60,7 +60,10 @@ pub data Scene {
   speeds: Schedule,
   wobble: Speed = 0.4,
   transition_strides: Strides = 3,
-} where is_slow_enough(speeds, body), "no speed may be over 20 times the body's height a second"
+}
+  where is_slow_enough(speeds, body), "no speed may be over 20 times the body's height a second",
+    gaits.size < 2 or wobble < gaits[1].from_speed,
+    "wobble must be less than the second gait's from_speed, or the horse couldn't return to the first"
 
 pub Scene is Json
 

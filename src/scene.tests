@@ -41,4 +41,5 @@ test "a mistake is refused with its place and its reason" {
   expect refusal(`"trot"`, `" "`) == `"gaits[1].name": can't be blank`
   expect refusal(`"transition_strides": 3`, `"transition_strides": 1`)
     == `"transition_strides": must be 2 to 100`
+  expect refusal(`"wobble": 0.4`, `"wobble": 1.9`).starts_with("wobble must be less than")
 }
