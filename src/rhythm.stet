@@ -1,0 +1,96 @@
+// When each leg lands and lifts, and how its rhythm shifts from one gait to another.
+//
+// All four legs follow one clock, which counts beats and not time, so the planner can quicken the
+// stride without disturbing the order of the footfalls.
+import ./scene { Gait, Hoof, Strides }
+
+pub const stride = 1_000_000  // in beats
+
+// How many beats of a stride a hoof stays down.
+pub type Stance = Int where stride / 20 <= it <= stride / 20 * 19
+
+// A leg's part in a gait. It lands on `beat`, give or take whole strides.
+pub data Goal { beat: Int, stance: Stance }
+
+pub type Rhythm {
+  pub readonly landing: Int,  // the beat of the next landing
+  pub readonly stance: Stance,
+  pub readonly goal: Goal,
+  pub readonly shift: Int,  // the beats by which later landings still have to be put off
+  pub readonly steps_left: Size,
+}
+  claim (@landing + @shift - @goal.beat).floor_mod(stride) == 0
+  claim @shift.abs() <= @steps_left * (stride / 4)
+
+  // When its steps run out, the leg is exactly in the new gait.
+  claim if @steps_left == 0 { @shift == 0 and @stance == @goal.stance }
+
+fn beats(share: scene.Number) -> Int { share.units * (stride / 1000) }
+
+// `origin` is a beat on which one of the gait's strides begins.
+pub fn Goal.new(gait: Gait, hoof: Hoof, origin: Int) -> Goal {
+  footfall = gait.footfall(hoof)
+  Goal { beat: origin + beats(footfall.lands), stance: beats(footfall.down) }
+}
+
+pub fn Rhythm.new(goal: Goal) -> Rhythm {
+  Rhythm { landing: goal.beat, stance: goal.stance, goal, shift: 0, steps_left: 0 }
+}
+
+// The shorter way round to the goal: later if it's positive, and earlier if it's negative.
+fn Rhythm.shift_to(self, goal: Goal) -> Int {
+  claim result.abs() <= stride / 2
+  claim (@landing + result - goal.beat).floor_mod(stride) == 0
+
+  (goal.beat - @landing + stride / 2).floor_mod(stride) - stride / 2
+}
+
+// The next landing stays where it is, since the hoof may be on its way there already.
+pub fn Rhythm.aim(edit self, goal: Goal, steps: Strides) {
+  claim @goal == goal and @steps_left == steps and @landing == old @landing
+
+  @shift = @shift_to(goal)
+  @goal = goal
+  @steps_left = steps
+}
+
+// Takes the step that begins at `landing`, and returns the beat on which the hoof lifts.
+pub fn Rhythm.step(edit self) -> Int {
+  claim old @landing < result < @landing
+  claim @goal == old @goal and @steps_left == max(old @steps_left - 1, 0)
+
+  // No step is so short or so long that the horse would seem to stumble.
+  claim (@landing - old @landing - stride).abs() <= stride / 4
+  claim if old @steps_left == 0 {
+    @landing == old @landing + stride and result == old @landing + @goal.stance
+  }
+
+  var period = stride
+  if @steps_left > 0 {
+    share = @shift / @steps_left
+    period += share
+    @shift -= share
+    @stance += (@goal.stance - @stance) / @steps_left
+    @steps_left -= 1
+  }
+
+  lift = @landing + period * @stance / stride
+  @landing += period
+  lift
+}
+
+// Whether the leg will land on each of its goal's beats after `now`, and on no others. A last step
+// that's longer than a stride passes over one of them.
+pub fn Rhythm.is_settled(self, now: Int) -> Bool { @steps_left == 0 and @landing <= now + stride }
+
+// Squaring makes four small shifts better than one large one.
+fn disruption(rhythms: [Rhythm; 4], gait: Gait, origin: Int) -> Int {
+  Hoof.all.sum(hoof => rhythms[Int(hoof)].shift_to(Goal(gait, hoof, origin)).pow(2))
+}
+
+// A new gait may begin its stride anywhere in the old one's. This tries every thousandth of a
+// stride, and returns the origin that disturbs the legs least. The rhythms are in Hoof's order.
+pub fn gentlest_origin(rhythms: [Rhythm; 4], gait: Gait) -> Int {
+  origins = List.filled_by(1000, i => i * (stride / 1000))
+  origins.min_by(origin => disruption(rhythms, gait, origin)) else panic("there are origins")
+}
