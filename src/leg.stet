@@ -1,0 +1,90 @@
+// Lands and lifts one hoof to its rhythm, a millisecond at a time, and keeps its track.
+import ./motion { Motion, margin }
+import ./rhythm { Goal, Rhythm }
+import ./scene { Strides }
+import ./track { Contact, Track }
+
+// The hoof is down since this time and place of the body, and is due to lift on the beat `lift`.
+data Planted { time: Int, place: Int, lift: Int }
+
+pub type Leg {
+  pub readonly rhythm: Rhythm,
+  track: Track,
+  planted: Planted?,
+  stance: Int,  // the beats from the latest landing to its lift
+  time: Int,
+  place: Int,  // the body's
+}
+  claim every contact in @track.contacts { contact.lifted < @time }
+  claim if @planted is some(since) {
+    since.time < @time
+      and 0 <= @place - since.place <= 2 * @track.reach
+      and every contact in @track.contacts { contact.lifted < since.time }
+  }
+
+// The leg starts in the air, where the motion starts.
+pub fn Leg.new(goal: Goal, reach: Size) -> Leg {
+  Leg {
+    rhythm: Rhythm(goal),
+    track: Track(reach),
+    planted: none,
+    stance: goal.stance,
+    time: -margin,
+    place: 0,
+  }
+}
+
+pub fn Leg.aim(edit self, goal: Goal, steps: Strides) { @rhythm.aim(goal, steps) }
+
+// The beat on which the hoof is due to lift, if it's down.
+pub fn Leg.lift_beat(self) -> Int? { @planted?.lift }
+
+// The fewest beats in a millisecond that end this leg's stance before the hoof is out of reach.
+pub fn Leg.slowest_tempo(self, speed: Int) -> Int { (speed * @stance).ceil_div(2 * @track.reach) }
+
+// The hoof goes below where the body is halfway through the stance, or as near as the leg allows.
+fn contact(since: Planted, time: Int, place: Int, reach: Size, motion: Motion) -> Contact {
+  proved require place - since.place <= 2 * reach
+
+  halfway = motion.place((since.time + time) / 2)
+  Contact {
+    landed: since.time,
+    lifted: time,
+    from: since.place,
+    to: place,
+    place: halfway.clamp(place - reach, since.place + reach),
+  }
+}
+
+// Lives through the next millisecond, which begins with the clock at `beat`.
+pub fn Leg.tick(edit self, beat: Int, motion: Motion) {
+  speed = motion.speed(@time)
+  if not 0 <= speed <= 2 * @track.reach { panic("a scene's top speed is limited by its height") }
+
+  if @planted is some(since) {
+    is_standing = speed == 0 and since.place == @place
+    would_slide = @place + speed - since.place > 2 * @track.reach
+    if would_slide or (beat >= since.lift and not is_standing) {
+      @track.add(contact(since, @time, @place, @track.reach, motion))
+      @planted = none
+    }
+  } else if beat >= @rhythm.landing {
+    landing = @rhythm.landing
+    lift = @rhythm.step()
+    @stance = lift - landing
+    @planted = Planted { time: @time, place: @place, lift }
+  }
+
+  @time += 1
+  @place += speed
+}
+
+// A hoof that's still down counts as lifting now.
+pub fn Leg.final_track(self, motion: Motion) -> Track {
+  var track = @track
+  if @planted is some(since) {
+    track.add(contact(since, @time, @place, track.reach, motion))
+  }
+
+  track
+}
