@@ -12,10 +12,10 @@
       { "hoof": "right_hind", "lands": 0.5,  "down": 0.4 },
       { "hoof": "left_fore",  "lands": 0.5,  "down": 0.4 } ] },
     { "name": "canter", "from_speed": 4.6, "footfalls": [
-      { "hoof": "left_hind",  "lands": 0,    "down": 0.32 },
-      { "hoof": "right_hind", "lands": 0.25, "down": 0.32 },
-      { "hoof": "left_fore",  "lands": 0.25, "down": 0.32 },
-      { "hoof": "right_fore", "lands": 0.5,  "down": 0.32 } ] },
+      { "hoof": "left_hind",  "lands": 0,    "down": 0.3 },
+      { "hoof": "right_hind", "lands": 0.25, "down": 0.3 },
+      { "hoof": "left_fore",  "lands": 0.25, "down": 0.3 },
+      { "hoof": "right_fore", "lands": 0.5,  "down": 0.3 } ] },
     { "name": "gallop", "from_speed": 8, "footfalls": [
       { "hoof": "left_hind",  "lands": 0,    "down": 0.21 },
       { "hoof": "right_hind", "lands": 0.14, "down": 0.21 },

@@ -39,9 +39,3 @@ pub fn Motion.speed(self, time: Int) -> Int { @place(time + 1) - @place(time) }
 pub fn Motion.eased_speed(self, time: Int) -> Int {
   (@place(time + 500) - @place(time - 500)) / 1000
 }
-
-// For how many milliseconds from this time the horse stays where it is.
-pub fn Motion.time_at_rest(self, time: Int) -> Int {
-  here = @place(time)
-  @places[time + margin..].partition_point(place => place == here) - 1
-}

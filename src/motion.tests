@@ -12,10 +12,3 @@ test "two seconds at 3 m/s cover six meters" {
   motion = Motion(ride_at([(0, 3), (2, 3)]).speeds)
   expect motion.place(2000) - motion.place(0) == 6_000_000
 }
-
-test "a rest lasts until the horse moves off, or to the end" {
-  motion = Motion(ride_at([(0, 0), (2, 0), (3, 1), (4, 0)]).speeds)
-  expect motion.time_at_rest(500) == 1501
-  expect motion.time_at_rest(2500) == 0
-  expect motion.time_at_rest(4000) == margin
-}

@@ -79,9 +79,11 @@ pub fn Rhythm.step(edit self) -> Int {
   lift
 }
 
-// Whether the leg will land on each of its goal's beats after `now`, and on no others. A last step
-// that's longer than a stride passes over one of them.
-pub fn Rhythm.is_settled(self, now: Int) -> Bool { @steps_left == 0 and @landing <= now + stride }
+// Whether the legs will land on each of their goals' beats from here on, and on no others. A last
+// step that's longer than a stride passes over one of those beats, so the others have to catch up.
+pub fn are_settled(rhythms: [Rhythm; 4]) -> Bool {
+  rhythms.all(a => a.steps_left == 0 and rhythms.all(b => a.landing - b.landing < stride))
+}
 
 // Squaring makes four small shifts better than one large one.
 fn disruption(rhythms: [Rhythm; 4], gait: Gait, origin: Int) -> Int {

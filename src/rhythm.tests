@@ -24,13 +24,15 @@ test "a shift is spread evenly over its steps" {
   expect steps == [(0, 450), (900, 1260), (1800, 2070), (2700, 3000)]
 }
 
-test "a leg whose last step is long isn't settled until it has passed the beat that it misses" {
-  var rhythm = Rhythm(Goal { beat: 0, stance: 500_000 })
-  rhythm.aim(Goal { beat: 200_000, stance: 500_000 }, 2)
-  for _ in 0..2 { _ = rhythm.step() }
-  expect rhythm.landing == 2_200_000
-  expect not rhythm.is_settled(1_199_999)
-  expect rhythm.is_settled(1_200_000)
+test "after a long last step, the legs aren't settled until they pass the beat that it misses" {
+  var late = Rhythm(Goal { beat: 0, stance: 500_000 })
+  var other = Rhythm(Goal { beat: 1_200_000, stance: 500_000 })
+  late.aim(Goal { beat: 200_000, stance: 500_000 }, 2)
+  for _ in 0..2 { _ = late.step() }
+  expect late.landing == 2_200_000
+  expect not are_settled([late, other, other, other])
+  _ = other.step()
+  expect are_settled([late, other, other, other])
 }
 
 test "from a walk to a trot, the hind legs and forelegs meet halfway" {

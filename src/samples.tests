@@ -1,5 +1,7 @@
 // Scenes that the tests share.
-import ./scene { Scene, Waypoint, Seconds, Speed }
+import ./scene {
+  Body, Down, Footfall, Gait, Hoof, Lands, Number, Scene, Seconds, Speed, Strides, Waypoint,
+}
 
 pub const ride_json: Str = embed "../examples/ride.json"
 
@@ -10,4 +12,56 @@ pub fn ride() -> Scene {
 // The example's horse and gaits, with another schedule of (seconds, m/s).
 pub fn ride_at(points: [(Seconds, Speed)]) -> Scene {
   Scene { ..ride(), speeds: points.map(((time, speed)) => Waypoint { time, speed }) }
+}
+
+// Generated scenes, from every part of the ranges that a scene allows.
+pub type Percent = Int where 0 <= it <= 100
+pub type Pause = Int where 1 <= it <= 4000
+pub type Leap = Int where 1 <= it <= 4000
+pub data Step { lands: Lands, down: Down }
+pub data GaitSketch { above_last: Leap, steps: [Step; 4] }
+pub data Stretch { lasts: Pause, effort: Percent }
+
+pub data Sketch {
+  body: Body,
+  gaits: [GaitSketch; 3],
+  first_effort: Percent,
+  stretches: [Stretch; 5],
+  wobble: Percent,
+  strides: Strides,
+}
+
+fn GaitSketch.gait(self, from_speed: Int) -> Gait {
+  footfalls = Hoof.all.map(hoof => {
+    Footfall { hoof, lands: @steps[Int(hoof)].lands, down: @steps[Int(hoof)].down }
+  })
+
+  Gait {
+    name: "from {from_speed}",
+    from_speed: Number.units(from_speed),
+    footfalls: footfalls.sorted_by(footfall => footfall.lands),
+  }
+}
+
+// Squaring the effort makes everyday speeds common, and still reaches the top one.
+fn Sketch.waypoint(self, time: Int, effort: Percent) -> Waypoint {
+  speed = @body.height.units * scene.max_heights_per_second * effort * effort / 10_000
+  Waypoint { time: Number.units(time), speed: Number.units(speed) }
+}
+
+pub fn Sketch.scene(self) -> Scene {
+  var gaits = List<Gait>(), from_speed = 0
+  for sketch in @gaits {
+    gaits.push(sketch.gait(from_speed))
+    from_speed += sketch.above_last
+  }
+
+  var speeds: List<Waypoint> = [@waypoint(0, @first_effort)], time = 0
+  for stretch in @stretches {
+    time += stretch.lasts
+    speeds.push(@waypoint(time, stretch.effort))
+  }
+
+  wobble = Number.units((@gaits[0].above_last - 1) * @wobble / 100)
+  Scene { body: @body, gaits, speeds, wobble, transition_strides: @strides }
 }
