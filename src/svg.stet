@@ -1,0 +1,43 @@
+// Animated pieces of SVG, in SMIL, which plays in a browser with no script.
+import markup
+
+pub data Point { x: Int, y: Int }
+
+// The moments of an animation's key frames, in milliseconds. A player draws straight lines between
+// their values, so what's equal in two frames stays exactly still between them.
+pub type Reel { pub readonly times: List<Int>, duration: Int, key_times: Text }
+
+pub fn Reel.new(take times: List<Int>) -> Reel {
+  require times.size >= 2 and times[0] == 0
+
+  duration = times[times.size - 1]
+  places = "{duration}".size + 2  // enough for a hundredth of a millisecond
+  key_times = times.map(time => (F64(time) / F64(duration)).to_fixed(places)).join(";")
+  Reel { times, duration, key_times }
+}
+
+// Html refuses any data in an animation's attributes, since they could set a link. This module only
+// passes numbers and its own literals.
+fn Reel.animation(self, element: Str, values: [Text]) -> Html {
+  require values.size == @times.size
+
+  timing = "dur='{@duration}ms' repeatCount='indefinite' keyTimes='{@key_times}'"
+  markup.any_html("<{element} {timing} values='{values.join(";")}'/>")
+}
+
+fn Point.pair(self) -> Text { "{@x},{@y}" }
+
+// This takes a value for each frame. The first is also drawn where nothing plays.
+pub fn Reel.moving(self, points: [Point], content: Html) -> Html {
+  values = points.map(point => point.pair())
+  animation = @animation("animateTransform attributeName='transform' type='translate'", values)
+  "<g transform='translate({values[0]})'>{animation}{content}</g>"
+}
+
+test "a movement loops through its frames" {
+  points = [Point { x: 1, y: 2 }, Point { x: 1, y: 2 }, Point { x: -3, y: 4 }]
+  expect Reel([0, 10, 30]).moving(points, "<circle r='1'></circle>").xml()
+    == "<g transform='translate(1,2)'><animateTransform attributeName='transform' type='translate' "
+      + "dur='30ms' repeatCount='indefinite' keyTimes='0.0000;0.3333;1.0000' "
+      + "values='1,2;1,2;-3,4'/><circle r='1'></circle></g>"
+}
