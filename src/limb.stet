@@ -97,7 +97,7 @@ fn swinging_foot(
 
   arc = (pi * done).sin()
   clearance = if hoof.is_fore { 0.035 + 0.19 * vigor } else { 0.03 + 0.14 * vigor }
-  curl = (0.9 + 0.9 * vigor) * arc * (1.4 - done)
+  curl = (0.9 + 0.65 * vigor) * arc * (1.4 - done)
   Foot {
     toe: vec2(x, clearance * arc),
     roll: start.roll * (1 - ease(done)) + curl,

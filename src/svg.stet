@@ -27,11 +27,40 @@ fn Reel.animation(self, element: Str, values: [Text]) -> Html {
 
 fn Point.pair(self) -> Text { "{@x},{@y}" }
 
-// This takes a value for each frame. The first is also drawn where nothing plays.
+// Each of these takes a value for each frame. The first is also drawn where nothing plays.
 pub fn Reel.moving(self, points: [Point], content: Html) -> Html {
   values = points.map(point => point.pair())
   animation = @animation("animateTransform attributeName='transform' type='translate'", values)
   "<g transform='translate({values[0]})'>{animation}{content}</g>"
+}
+
+// The angles are in radians, counterclockwise.
+pub fn Reel.turning(self, angles: [F64], content: Html) -> Html {
+  values = angles.map(angle => (-angle.to_degrees()).to_fixed(1))
+  animation = @animation("animateTransform attributeName='transform' type='rotate'", values)
+  "<g transform='rotate({values[0]})'>{animation}{content}</g>"
+}
+
+// A shape that takes its fill and stroke from the group around it.
+pub fn Reel.polygon(self, outlines: [List<Point>]) -> Html {
+  values = outlines.map(outline => outline.map(point => point.pair()).join(" "))
+  animation = @animation("animate attributeName='points'", values)
+  "<polygon points='{values[0]}'>{animation}</polygon>"
+}
+
+// A still shape whose outline curves smoothly through the points, as a Catmull-Rom spline.
+pub fn blob(points: [Point]) -> Html {
+  var path = "M{points[0].pair()}"
+  for i, from in points {
+    before = points[(i - 1).floor_mod(points.size)]
+    to = points[(i + 1) % points.size]
+    after = points[(i + 2) % points.size]
+    out = Point { x: from.x + (to.x - before.x) / 6, y: from.y + (to.y - before.y) / 6 }
+    back = Point { x: to.x - (after.x - from.x) / 6, y: to.y - (after.y - from.y) / 6 }
+    path.add("C{out.pair()} {back.pair()} {to.pair()}")
+  }
+
+  "<path d='{path}Z'/>"
 }
 
 test "a movement loops through its frames" {

@@ -1,0 +1,68 @@
+// These read the finished SVG back, as a player would, and use nothing of the planner's.
+import ./samples { Sketch, ride }
+import ./scene { Hoof }
+
+fn after(text: Str, mark: Str) -> Str {
+  from text
+
+  text.cut_text(mark).1 else panic("there's no {mark}")
+}
+
+// The first attribute of this name in the text.
+fn attribute(text: Str, name: Str) -> Str { after(text, " {name}='").cut('\'').0 }
+
+fn whole(text: Str, scale: Int) -> Int {
+  number = text.to_float() else panic("{text} isn't a number")
+  (number * F64(scale)).round().to_int() else panic("{text} is too large")
+}
+
+// The times from which and until which the footfall bar shows the hoof as down.
+fn blocks(picture: Str, hoof: Hoof) -> List<(Int, Int)> {
+  row = after(picture, "class='{hoof.name} row'").cut_text("</g>").0
+  row.split_text("<rect").list()[1..].map(block => {
+    start = whole(attribute(block, "x"), 5)
+    (start, start + whole(attribute(block, "width"), 5))
+  })
+}
+
+data Toe { time: Int, x: Int, y: Int }
+
+fn toes(picture: Str, hoof: Hoof) -> List<Toe> {
+  leg = after(picture, "class='{hoof.name} leg'")
+  duration = whole(attribute(leg, "dur").trim_suffix("ms"), 1)
+  times = attribute(leg, "keyTimes").split(';').list()
+  values = attribute(leg, "values").split(';').list()
+  expect times.size == values.size
+  List.filled_by(times.size, i => Toe {
+    time: whole(times[i], duration),
+    x: whole(values[i].cut(',').0, 1),
+    y: whole(after(values[i], ","), 1),
+  })
+}
+
+fn check_hooves(scene: Scene) {
+  picture = draw(scene)
+  for hoof in Hoof.all {
+    frames = toes(picture, hoof)
+    down = blocks(picture, hoof)
+    for i, (start, end) in down {
+      planted = frames.filter(toe => start <= toe.time <= end)
+      expect planted[0].time == start and planted[planted.size - 1].time == end
+      expect planted.all(toe => toe.x == planted[0].x and toe.y == 0)
+
+      (next_start, _) = down.get(i + 1) else continue
+      expect end < next_start
+      expect frames.any(toe => end < toe.time < next_start and toe.y < 0)
+    }
+  }
+}
+
+test "in the example, a hoof stays put while the bar shows it down, and is lifted between" {
+  check_hooves(ride())
+}
+
+test "in any scene, a hoof stays put while the bar shows it down, and is lifted between" (
+  sketch: Sketch,
+) {
+  check_hooves(sketch.scene())
+}
