@@ -2,7 +2,8 @@
 import markup
 import ./planner { Plan }
 import ./scene { Hoof, Scene }
-import ./svg { Point, Reel }
+import ./svg { Point, Reel, Span }
+import ./timeline
 
 pub const width = 960
 pub const height = 220
@@ -27,37 +28,23 @@ fn pixels(time: Int) -> Pixels { Pixels.units(time * pixels_a_second / 100) }
 
 fn row_top(hoof: Hoof) -> Int { rows_top + Int(hoof) * row_height }
 
-// A block for the part of a span of time that's inside the schedule, if any is.
-fn block(plan: Plan, from: Int, to: Int, top: Int) -> Html {
-  start = max(from, 0)
-  end = min(to, plan.motion.duration)
-  if start >= end { return "" }
-  "<rect x='{pixels(start).text()}' y='{top}' width='{pixels(end - start).text()}' height='17' rx='3'/>"
+fn block(span: Span, top: Int) -> Html {
+  length = pixels(span.end - span.start)
+  "<rect x='{pixels(span.start).text()}' y='{top}' width='{length.text()}' height='17' rx='3'/>"
 }
 
 fn hoof_row(plan: Plan, hoof: Hoof) -> Html {
-  contacts = plan.track(hoof).contacts
-  blocks = contacts.map(contact => block(plan, contact.landed, contact.lifted, row_top(hoof)))
+  blocks = timeline.stances(plan, hoof).map(span => block(span, row_top(hoof)))
   "<g class='{hoof.name} row' fill='{color(hoof)}'>{blocks}</g>\n"
 }
 
-fn gait_label(plan: Plan, from: Int, to: Int, fill: Str, label: Str) -> Html {
-  if max(from, 0) >= min(to, plan.motion.duration) { return "" }
-
-  // The next block is drawn over a label that's too long for its own.
-  x = pixels(max(from, 0)) + 6
-  "<g fill='{fill}'>{block(plan, from, to, 14)}</g><text x='{x.text()}' y='27'>{label}</text>"
-}
-
+// The next block is drawn over a label that's too long for its own.
 fn gait_row(scene: Scene, plan: Plan) -> Html {
-  var labels = List<Html>()
-  for i, spell in plan.spells {
-    name = scene.gaits[spell.gait].name
-    end = plan.spells.get(i + 1)?.began else plan.motion.duration
-    settled = spell.settled else end
-    labels.push(gait_label(plan, spell.began, settled, "#6b5490", "shifting to {name}"))
-    labels.push(gait_label(plan, settled, end, "#3d4a5c", name))
-  }
+  labels: List<Html> = timeline.captions(scene, plan).map(caption => {
+    fill = if caption.is_shifting { "#6b5490" } else { "#3d4a5c" }
+    x = (pixels(caption.span.start) + 6).text()
+    "<g fill='{fill}'>{block(caption.span, 14)}</g><text x='{x}' y='27'>{caption.text}</text>"
+  })
 
   "<g fill='#f2f5f9'>{labels}</g>\n"
 }

@@ -8,6 +8,7 @@ import ./limb { Limb, drawn }
 import ./planner { Plan }
 import ./scene { Body, Hoof }
 import ./svg { Point, Reel }
+import ./timeline
 
 // A cut across the leg, from its front edge to its back edge.
 data Section { front: Vector, back: Vector }
@@ -93,5 +94,11 @@ pub fn draw(body: Body, plan: Plan, hoof: Hoof, reel: Reel, carriages: [Carriage
   color = footfall_bar.color(hoof)
   parts: Html =
     "{leg}<g fill='{color}' stroke='{color}'>{wrap}</g><g fill='#2b2523' stroke='none'>{horn}</g>"
-  "<g class='{hoof.name} leg'>{reel.moving(limbs.map(limb => limb.toe), parts)}</g>\n"
+
+  // The ground lights up below the hoof while it's planted.
+  spot: Html = "<ellipse cx='-40' cy='4' rx='85' ry='17' fill='{color}' stroke='none'/>"
+  footing = svg.shown_during(timeline.stances(plan, hoof), plan.motion.duration, spot)
+  toes = limbs.map(limb => limb.toe)
+  whole: Html = "{footing}{parts}"
+  "<g class='{hoof.name} leg'>{reel.moving(toes, whole)}</g>\n"
 }

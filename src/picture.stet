@@ -11,8 +11,11 @@ pub fn draw(scene: Scene) -> Text {
   picture: Html = """
     <svg xmlns='http://www.w3.org/2000/svg' viewBox='0 0 {width} {height}' font-family='sans-serif'>
     <title>A horse changing gait</title>
+    <clipPath id='frame'><rect width='{width}' height='{height}'/></clipPath>
+    <g clip-path='url(#frame)'>
     {stage.draw(scene, plan)}
     <g transform='translate(0 {stage.height})'>{footfall_bar.draw(scene, plan)}</g>
+    </g>
     </svg>
     """
 

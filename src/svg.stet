@@ -48,6 +48,28 @@ pub fn Reel.polygon(self, outlines: [List<Point>]) -> Html {
   "<polygon points='{values[0]}'>{animation}</polygon>"
 }
 
+// From `start` until just before `end`, in milliseconds.
+pub data Span { start: Int, end: Int }
+
+// Shows the content only during the spans, which are in order and inside the animation.
+pub fn shown_during(spans: [Span], duration: Int, content: Html) -> Html {
+  var times: List<Int> = [0], values: List<Text> = ["0"]
+  for span in spans {
+    for (time, value) in [(span.start, "1"), (span.end, "0")] {
+      if times.last() == time { _ = values.pop() } else { times.push(time) }
+      values.push(value)
+    }
+  }
+
+  if times.last() != duration {
+    times.push(duration)
+    values.push("0")
+  }
+
+  animation = Reel(times).animation("animate attributeName='opacity' calcMode='discrete'", values)
+  "<g opacity='{values[0]}'>{animation}{content}</g>"
+}
+
 // A still shape whose outline curves smoothly through the points, as a Catmull-Rom spline.
 pub fn blob(points: [Point]) -> Html {
   var path = "M{points[0].pair()}"
@@ -69,4 +91,11 @@ test "a movement loops through its frames" {
     == "<g transform='translate(1,2)'><animateTransform attributeName='transform' type='translate' "
       + "dur='30ms' repeatCount='indefinite' keyTimes='0.0000;0.3333;1.0000' "
       + "values='1,2;1,2;-3,4'/><circle r='1'></circle></g>"
+}
+
+test "spans that touch each other, or the start, leave no flicker" {
+  spans = [Span { start: 0, end: 10 }, Span { start: 10, end: 20 }, Span { start: 30, end: 35 }]
+  expect shown_during(spans, 40, "")
+    .xml()
+    .contains("keyTimes='0.0000;0.2500;0.5000;0.7500;0.8750;1.0000' values='1;1;0;1;0;0'")
 }
