@@ -5,6 +5,7 @@ import markup
 // No picture shows more than this on either side of the horse.
 const half_view = 3000
 
+// A strip begins below its pattern's top edge, where the next tile's colors would bleed in.
 fn strip(length: Int, top: Int, height: Int) -> Html {
   "<rect x='{-half_view}' y='{top}' width='{length + 2 * half_view}' height='{height}'/>"
 }
@@ -18,7 +19,7 @@ pub fn hills(length: Int) -> Html {
     <path fill='#bdd6b4' d='M0 560C700 560 1100 660 1900 660S2900 500 3600 500 4400 630 5000 630
       5600 560 6000 560V1000H0Z'/>
     </pattern>
-    <g fill='url(#hills)'>{strip(length, -1000, 1000)}</g>
+    <g fill='url(#hills)'>{strip(length, -900, 900)}</g>
     """
 }
 
@@ -28,15 +29,15 @@ pub fn fence(length: Int) -> Html {
     <path fill='#cde0ae' d='M0 290H1100V500H0Z'/>
     <path fill='#f6f4ea' d='M0 60H1100V84H0ZM0 170H1100V194H0ZM530 20H566V330H530Z'/>
     </pattern>
-    <g fill='url(#fence)'>{strip(length, -500, 500)}</g>
+    <g fill='url(#fence)'>{strip(length, -490, 490)}</g>
     """
 }
 
 // The pebbles are spaced unevenly, so that they don't seem to run backward at a gallop.
 pub fn ground(length: Int) -> Html {
   """
-    <pattern id='ground' patternUnits='userSpaceOnUse' y='-70' width='2300' height='300'>
-    <path fill='#e6d3a8' d='M0 0H2300V300H0Z'/>
+    <pattern id='ground' patternUnits='userSpaceOnUse' y='-80' width='2300' height='320'>
+    <path fill='#e6d3a8' d='M0 0H2300V320H0Z'/>
     <path stroke='#c2a874' stroke-width='12' stroke-linecap='round' d='M60 96h30m170 60h14m120-118h22
       m90 62h44m210 74h18m70-82h12m160-52h36m130 96h50m150-40h16m190 78h28m60-134h14m140 58h40
       m170 46h16m110-54h22'/>
