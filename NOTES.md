@@ -15,3 +15,17 @@
 4. A small wobble in speed near a gait boundary never flips the gait back and forth.
 5. Once a gait has settled, the hooves land in its listed order.
 6. The footfall bar shows a hoof as down exactly when the horse has it down.
+
+## Other rules
+- The length of a stride comes from the horse's height and speed, so a pony steps faster.
+- The horse starts already settled, in the fastest gait whose `from_speed` its first speed reaches.
+- A jump in speed may skip gaits, and a new transition may interrupt one that's under way.
+- A transition lines up the new gait wherever the legs have to shift least, and each leg takes the
+  shorter way round. A leg's shift begins at its next landing.
+- If quicker strides aren't enough, as in a sudden start, a hoof lifts early and lands on its beat.
+- As a leg trails, its hoof tips forward over the toe, which stays put. That isn't a slide.
+- At speed 0, each hoof steps once more to square up, and then stays down. The caption still names
+  the gait. The horse moves off in the order where it left off.
+- A stance or a swing is a whole number of milliseconds.
+- The animation jumps back to its start when the schedule ends.
+- A field that the scene doesn't know is refused, and so is an `--out` that's the scene's own file.
