@@ -1,5 +1,4 @@
 // Rides through the schedule a millisecond at a time, and finds every footfall.
-import arrays
 import ./leg { Leg }
 import ./motion { Motion, margin }
 import ./rhythm { Goal, Rhythm, stride }
@@ -14,7 +13,8 @@ pub const reach = 375
 // and including the time `settled`, which is none if they never finish.
 pub data Spell { gait: Size, began: Int, settled: Int? }
 
-pub data Plan { motion: Motion, spells: List<Spell>, tracks: [Track; 4] }
+// The tracks are in Hoof's order.
+pub data Plan { motion: Motion, spells: List<Spell>, tracks: List<Track> }
 
 pub fn Plan.track(self, hoof: Hoof) -> read Track { @tracks[Int(hoof)] }
 
@@ -30,14 +30,14 @@ fn natural_tempo(body: Body, speed: Int) -> Int {
 }
 
 // The four legs, in Hoof's order, and the clock that they share.
-type Horse { legs: [Leg; 4], beat: Int }
+type Horse { legs: List<Leg>, beat: Int }
 
 fn Horse.new(body: Body, gait: Gait) -> Horse {
-  legs = arrays.map(Hoof.all, hoof => Leg(Goal(gait, hoof, 0), body.height.units * reach))
+  legs = Hoof.all.map(hoof => Leg(Goal(gait, hoof, 0), body.height.units * reach))
   Horse { legs, beat: 0 }
 }
 
-fn Horse.rhythms(self) -> [Rhythm; 4] { arrays.map(@legs, leg => leg.rhythm) }
+fn Horse.rhythms(self) -> List<Rhythm> { @legs.map(leg => leg.rhythm) }
 
 fn Horse.change_to(edit self, gait: Gait, steps: Strides) {
   origin = rhythm.gentlest_origin(@rhythms(), gait)
@@ -86,6 +86,6 @@ pub fn plan(scene: Scene) -> Plan {
   }
 
   spells.push(spell)
-  tracks = arrays.map(horse.legs, leg => leg.final_track(motion))
+  tracks = horse.legs.map(leg => leg.final_track(motion))
   Plan { motion, spells, tracks }
 }

@@ -81,18 +81,18 @@ pub fn Rhythm.step(edit self) -> Int {
 
 // Whether the legs will land on each of their goals' beats from here on, and on no others. A last
 // step that's longer than a stride passes over one of those beats, so the others have to catch up.
-pub fn are_settled(rhythms: [Rhythm; 4]) -> Bool {
+pub fn are_settled(rhythms: [Rhythm]) -> Bool {
   rhythms.all(a => a.steps_left == 0 and rhythms.all(b => a.landing - b.landing < stride))
 }
 
 // Squaring makes four small shifts better than one large one.
-fn disruption(rhythms: [Rhythm; 4], gait: Gait, origin: Int) -> Int {
+fn disruption(rhythms: [Rhythm], gait: Gait, origin: Int) -> Int {
   Hoof.all.sum(hoof => rhythms[Int(hoof)].shift_to(Goal(gait, hoof, origin)).pow(2))
 }
 
 // A new gait may begin its stride anywhere in the old one's. This tries every thousandth of a
 // stride, and returns the origin that disturbs the legs least. The rhythms are in Hoof's order.
-pub fn gentlest_origin(rhythms: [Rhythm; 4], gait: Gait) -> Int {
+pub fn gentlest_origin(rhythms: [Rhythm], gait: Gait) -> Int {
   origins = List.filled_by(1000, i => i * (stride / 1000))
   origins.min_by(origin => disruption(rhythms, gait, origin)) else panic("there are origins")
 }

@@ -1,9 +1,6 @@
-import arrays
 import ./samples { ride }
 
-fn settled_in(gait: Gait) -> [Rhythm; 4] {
-  arrays.map(Hoof.all, hoof => Rhythm(Goal(gait, hoof, 0)))
-}
+fn settled_in(gait: Gait) -> List<Rhythm> { Hoof.all.map(hoof => Rhythm(Goal(gait, hoof, 0))) }
 
 // In thousandths of a stride, for the left hind, left fore, right hind and right fore.
 fn gentlest_shifts(from: Gait, to: Gait) -> List<Int> {
