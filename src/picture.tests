@@ -1,6 +1,6 @@
 // These read the finished SVG back, as a player would, and use nothing of the planner's.
 import ./samples { Sketch, ride }
-import ./scene { Hoof }
+import ./scene { Footfall, Gait, Hoof, Number }
 
 fn after(text: Str, mark: Str) -> Str {
   from text
@@ -65,4 +65,18 @@ test "in any scene, a hoof stays put while the bar shows it down, and is lifted 
   sketch: Sketch,
 ) {
   check_hooves(sketch.scene())
+}
+
+// One leg's long step sets a quick tempo, while another takes a short one.
+test "the briefest swings, in a large shift at the top speed, still leave the ground" {
+  change = Number.units(each(100..140))
+  racing = samples.ride_at([(0, 31.9), (change, 31.9), (change + 0.001, 32), (0.4, 32)])
+  walk = racing.gaits[0].footfalls.map(footfall => Footfall { ..footfall, down: 0.95 })
+  pronk = walk.map(footfall => Footfall { ..footfall, lands: 0 })
+  gaits: List<Gait> = [
+    Gait { name: "walk", from_speed: 0, footfalls: walk },
+    Gait { name: "pronk", from_speed: 32, footfalls: pronk },
+  ]
+
+  check_hooves(Scene { ..racing, gaits, transition_strides: 2 })
 }

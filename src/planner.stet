@@ -9,6 +9,10 @@ import ./track { Track }
 // How far a hoof can stand ahead of its leg, or behind it, in thousandths of the horse's height.
 pub const reach = 375
 
+// A swing needs two milliseconds, to have a frame in the air. If this is too slow for a leg's
+// reach, its hoof lifts early.
+const max_tempo = rhythm.shortest_swing / 2
+
 // A time in one gait, which lasts until the next spell begins. The legs are still shifting up to
 // and including the time `settled`, which is none if they never finish.
 pub data Spell { gait: Size, began: Int, settled: Int? }
@@ -60,7 +64,7 @@ fn Horse.tick(edit self, body: Body, speed: Int, motion: Motion) {
     tempo = max(tempo, leg.slowest_tempo(speed))
   }
 
-  @beat += tempo
+  @beat += min(tempo, max_tempo)
 }
 
 pub fn plan(scene: Scene) -> Plan {

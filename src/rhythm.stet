@@ -9,6 +9,9 @@ pub const stride = 1_000_000  // in beats
 // How many beats of a stride a hoof stays down.
 pub type Stance = Int where stride / 20 <= it <= stride / 20 * 19
 
+// The longest stance, in the shortest step, leaves this many beats for the swing.
+pub const shortest_swing = stride / 20 * 3 / 4
+
 // A leg's part in a gait. It lands on `beat`, give or take whole strides.
 pub data Goal { beat: Int, stance: Stance }
 
@@ -56,7 +59,7 @@ pub fn Rhythm.aim(edit self, goal: Goal, steps: Strides) {
 
 // Takes the step that begins at `landing`, and returns the beat on which the hoof lifts.
 pub fn Rhythm.step(edit self) -> Int {
-  claim old @landing < result < @landing
+  claim old @landing < result <= @landing - shortest_swing
   claim @goal == old @goal and @steps_left == max(old @steps_left - 1, 0)
 
   // No step is so short or so long that the horse would seem to stumble.
