@@ -80,3 +80,27 @@ test "the briefest swings, in a large shift at the top speed, still leave the gr
 
   check_hooves(Scene { ..racing, gaits, transition_strides: 2 })
 }
+
+// The scene's speed is 0 from `stop` until it ends, at 12 s.
+fn check_stays_grounded(scene: Scene, stop: Int) {
+  picture = draw(scene)
+  down = Hoof.all.flat_map(hoof => blocks(picture, hoof))
+  for time in stop..12_000 { expect down.any(((start, end)) => start <= time < end) }
+  for (_, lift) in down {
+    if stop <= lift < 12_000 { expect down.count(((start, end)) => start < lift < end) >= 2 }
+  }
+
+  expect down.count(((start, end)) => start <= stop + 3000 and end == 12_000) == 4
+}
+
+test "a horse that stops from a trot stays on the ground" {
+  check_stays_grounded(samples.trot_to_a_stop(), 3000)
+}
+
+test "a horse that stops from a gallop stays on the ground" {
+  check_stays_grounded(samples.gallop_to_a_stop(), 6000)
+}
+
+test "a horse that stops from a pronk squares up two hooves at a time" {
+  check_stays_grounded(samples.pronk_to_a_stop(), 3000)
+}

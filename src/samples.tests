@@ -14,6 +14,20 @@ pub fn ride_at(points: [(Seconds, Speed)]) -> Scene {
   Scene { ..ride(), speeds: points.map(((time, speed)) => Waypoint { time, speed }) }
 }
 
+pub fn trot_to_a_stop() -> Scene { ride_at([(0, 3.5), (2, 3.5), (3, 0), (12, 0)]) }
+
+pub fn gallop_to_a_stop() -> Scene { ride_at([(0, 12), (3, 12), (6, 0), (12, 0)]) }
+
+// A pronk lands all four hooves together.
+pub fn pronk() -> Gait {
+  footfalls = Hoof.all.map(hoof => Footfall { hoof, lands: 0, down: 0.6 })
+  Gait { name: "pronk", from_speed: 0, footfalls }
+}
+
+pub fn pronk_to_a_stop() -> Scene {
+  Scene { ..ride_at([(0, 2), (2, 2), (3, 0), (12, 0)]), gaits: [pronk()] }
+}
+
 // Generated scenes, from every part of the ranges that a scene allows.
 pub type Percent = Int where 0 <= it <= 100
 pub type Pause = Int where 1 <= it <= 4000
