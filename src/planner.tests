@@ -51,6 +51,19 @@ test "any scene keeps hooves in reach, and in order once settled" (sketch: Sketc
   check_rules(sketch.scene())
 }
 
+test "in any scene, a stopped horse lifts a hoof only while two others stay down" (sketch: Sketch) {
+  for scene in sketch.scenes() {
+    planned = plan(scene)
+    motion = planned.motion
+    contacts = planned.tracks.flat_map(track => track.contacts)
+    for lift in contacts.map(contact => contact.lifted) {
+      if lift <= motion.duration and motion.speed(lift) == 0 {
+        expect contacts.count(other => other.landed < lift < other.lifted) >= 2
+      }
+    }
+  }
+}
+
 test "a settled horse keeps its gait's timing, even where it has to hurry" {
   speed: Speed = each(1.4, 3, 6, 12, 32)
   scene = ride_at([(0, each(0.5, 7)), (0.1, speed), (12, speed)])

@@ -79,3 +79,17 @@ pub fn Sketch.scene(self) -> Scene {
   wobble = Number.units((@gaits[0].above_last - 1) * @wobble / 100)
   Scene { body: @body, gaits, speeds, wobble, transition_strides: @strides }
 }
+
+// The same horse stops, waits, moves off, and stops again. A short wait catches it squaring up.
+fn Sketch.halting_scene(self) -> Scene {
+  moving = @scene()
+  var speeds: List<Waypoint> = moving.speeds
+  for i in [1, 2, 4, 5] { speeds[i].speed = 0 }
+  Scene { ..moving, speeds }
+}
+
+// With its first gait alone, the horse is settled when it stops.
+pub fn Sketch.scenes(self) -> List<Scene> {
+  halting = @halting_scene()
+  [@scene(), halting, Scene { ..halting, gaits: [halting.gaits[0]] }]
+}
