@@ -13,8 +13,9 @@
 2. A hoof never stays down for longer than its leg can reach, so no leg stretches or comes apart.
 3. Each leg strictly alternates landing and lifting.
 4. A small wobble in speed near a gait boundary never flips the gait back and forth.
-5. Once a gait has settled, the hooves land in its listed order.
+5. Once a gait has settled, the hooves land in its listed order. At speed 0, rule 7 comes first.
 6. The footfall bar shows a hoof as down exactly when the horse has it down.
+7. A horse that has stopped never lifts a hoof unless two others are down, and stay down.
 
 ## Other rules
 - The length of a stride comes from the horse's height and speed, so a pony steps faster.
@@ -25,8 +26,10 @@
 - If quicker strides aren't enough, a hoof lifts early and lands on its beat. That happens in a
   sudden start, or when it would take more than 18.75 strides a second.
 - As a leg trails, its hoof tips forward over the toe, which stays put. That isn't a slide.
-- At speed 0, each hoof steps once more to square up, and then stays down. The caption still names
-  the gait. The horse moves off in the order where it left off.
+- At speed 0, the caption still names the gait.
+- While squaring up, a hoof also waits if lifting would keep the next one to land from stepping.
+- The horse moves off in the order where it left off. If it hadn't finished squaring up, and waiting
+  has left a leg a step behind, it's "shifting to" the gait until that leg lands.
 - A stance or a swing is a whole number of milliseconds.
 - The animation jumps back to its start when the schedule ends.
 - A field that the scene doesn't know is refused, and so is an `--out` that's the scene's own file.

@@ -33,11 +33,24 @@ three decimal places.
 | `wobble` | the horse keeps a gait down to this many m/s below its `from_speed` | below the second gait's `from_speed` | 0.4 |
 | `transition_strides` | how many steps each leg takes to shift its rhythm | 2 to 100 | 3 |
 
+## Stopping
+At speed 0, each hoof steps once more to square up, and then stays down until the horse moves off.
+It lifts only while two others stay down, so it may have to wait, and then takes a quicker swing.
+
+**Support comes before a gait's order and timing.** If waiting leaves a hoof less than a fifth of a
+stride to swing, the remaining landings are put off, and hooves that should land together may land
+apart. A gait that lands all four together squares up two at a time. The order itself can give way
+only if two or more hooves are in the air as the horse stops, or if the gait lands three within a
+thousandth of a stride.
+
 ## What's proved, and what's tested
 Proved:
 - **A planted hoof never slides.** From a landing to its lift, every pose has the toe on the same
   point. Writing the poses into the SVG is only tested.
 - **Each leg strictly alternates landing and lifting.**
+- **A stopped horse never lifts a hoof unless two others are down, and stay down.** That's proved of
+  each millisecond that the planner steps through. That the finished footfalls show it, and that the
+  horse does square up, is only tested.
 - **A wobble never flips the gait.** If the chosen gait goes up and then down, or down and then up,
   the speeds at those two changes differ by more than `wobble`. It changes whenever the speed is
   outside its range. That the legs then follow the chosen gait is only tested.
@@ -47,7 +60,8 @@ Proved:
   really span that reach is tested, and checked at run time in every pose.
 
 Only tested, on the example and on generated scenes:
-- Once a gait has settled, the hooves land in its listed order, even across a halt.
+- Once a gait has settled, the hooves land in its listed order, even across a halt, within the
+  limit under Stopping.
 - In the finished SVG, a hoof stays put while the bar shows it down, and is lifted in between.
 - Bones keep their lengths and stay joined to the body, and no toe goes below the ground.
 

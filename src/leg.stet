@@ -39,6 +39,11 @@ pub fn Leg.aim(edit self, goal: Goal, steps: Strides) { @rhythm.aim(goal, steps)
 // The beat on which the hoof is due to lift, if it's down.
 pub fn Leg.lift_beat(self) -> Int? { @planted?.lift }
 
+pub fn Leg.is_down(self) -> Bool { @planted is not none }
+
+// Whether the hoof is down, and the body hasn't moved since it landed.
+pub fn Leg.is_square(self) -> Bool { @planted is some(since) and since.place == @place }
+
 // The fewest beats in a millisecond that end this leg's stance before the hoof is out of reach.
 pub fn Leg.slowest_tempo(self, speed: Int) -> Int { (speed * @stance).ceil_div(2 * @track.reach) }
 
@@ -56,15 +61,16 @@ fn contact(since: Planted, time: Int, place: Int, reach: Size, motion: Motion) -
   }
 }
 
-// Lives through the next millisecond, which begins with the clock at `beat`.
-pub fn Leg.tick(edit self, beat: Int, motion: Motion) {
-  speed = motion.speed(@time)
+// Lives through the next millisecond, which begins with the clock at `beat`. A hoof that's held
+// stays down past its beat.
+pub fn Leg.tick(edit self, beat: Int, speed: Int, motion: Motion, is_held: Bool) {
+  claim if speed == 0 and is_held and (old self).is_down() { @is_down() }
+
   if not 0 <= speed <= 2 * @track.reach { panic("a scene's top speed is limited by its height") }
 
   if @planted is some(since) {
-    is_standing = speed == 0 and since.place == @place
     would_slide = @place + speed - since.place > 2 * @track.reach
-    if would_slide or (beat >= since.lift and not is_standing) {
+    if would_slide or (beat >= since.lift and not is_held) {
       @track.add(contact(since, @time, @place, @track.reach, motion))
       @planted = none
     }

@@ -5,7 +5,10 @@ import ./scene { Speed }
 fn track_at(speed: Speed) -> Track {
   motion = Motion(ride_at([(0, speed), (3, speed)]).speeds)
   var leg = Leg(Goal { beat: 0, stance: 600_000 }, 500_000)
-  for time in -margin..3000 { leg.tick((time + margin) * 1000, motion) }
+  for time in -margin..3000 {
+    leg.tick((time + margin) * 1000, speed.units, motion, is_held: speed == 0)
+  }
+
   leg.final_track(motion)
 }
 
@@ -27,7 +30,7 @@ test "a hoof lifts early rather than slide, and still lands on its beat" {
   expect planted_at(track, 1000).landed == 1000
 }
 
-test "a standing horse leaves its hoof down" {
+test "a hoof that's held at a halt stays down" {
   expect track_at(0).contacts
     == [Contact { landed: -margin, lifted: 3000, from: 0, to: 0, place: 0 }]
 }

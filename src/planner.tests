@@ -1,5 +1,5 @@
 import ./samples { Sketch, ride, ride_at }
-import ./scene { Speed }
+import ./scene { Number, Speed }
 
 fn gait_names(scene: Scene) -> Text {
   plan(scene).spells.map(spell => scene.gaits[spell.gait].name).join(" ")
@@ -20,6 +20,31 @@ fn land_in_order(plan: Plan, gait: Gait, from: Int, to: Int) -> Bool {
   }
 }
 
+// README.md's limit: support may cost a halt its order only if two hooves are in the air as the
+// horse stops, or if three land within a thousandth of a stride.
+fn may_lose_order(plan: Plan, gait: Gait, stop: Int) -> Bool {
+  lands = gait.footfalls.map(footfall => footfall.lands.units)
+  plan.tracks.count(track => track.footing(stop) is :swinging(_, _)) >= 2
+    or lands.any(first => lands.count(other => (other - first).floor_mod(1000) <= 1) >= 3)
+}
+
+// The order runs on through a halt, unless that's one which may lose it.
+fn check_order(plan: Plan, gait: Gait, settled: Int, end: Int) {
+  var from = settled, is_excused = false
+  for time in max(settled, 0)..end {
+    if plan.motion.speed(time) > 0 {
+      is_excused = false
+    } else if plan.motion.speed(time - 1) > 0 and may_lose_order(plan, gait, time) {
+      expect land_in_order(plan, gait, from, time)
+      is_excused = true
+    }
+
+    if is_excused { from = time }
+  }
+
+  expect land_in_order(plan, gait, from, end)
+}
+
 fn check_rules(scene: Scene) {
   planned = plan(scene)
   motion = planned.motion
@@ -36,7 +61,7 @@ fn check_rules(scene: Scene) {
   for i, spell in planned.spells {
     end = planned.spells.get(i + 1)?.began else motion.duration + 1000
     if spell.settled is some(settled) {
-      expect land_in_order(planned, scene.gaits[spell.gait], settled, end)
+      check_order(planned, scene.gaits[spell.gait], settled, end)
     }
   }
 }
@@ -106,6 +131,29 @@ test "a halted horse stands on all four hooves, and moves off in order" {
       expect track.footing(2500) is :planted(contact) and contact.lifted >= 6000
     }
   }
+}
+
+test "each of the example's gaits keeps its order across a halt, wherever that falls in a stride" {
+  gait = Gait { ..ride().gaits[each(0..4)], from_speed: 0 }
+  stop = Number.units(1000 + 170 * each(0..7))
+  start = stop + each(0.001, 0.3, 0.7, 3)
+  planned = plan(Scene { ..ride_at([(0, 1.4), (stop, 0), (start, 0), (7, 1.4)]), gaits: [gait] })
+  expect land_in_order(planned, gait, 0, 7000)
+}
+
+test "a pronk squares up in its listed order, and a hoof that waited still has time to swing" {
+  gait = Gait { ..samples.pronk(), footfalls: samples.pronk().footfalls.reversed() }
+  planned = plan(Scene { ..samples.pronk_to_a_stop(), gaits: [gait] })
+  expect land_in_order(planned, gait, 0, 12_000)
+  expect planned.track(:left_hind).footing(4200) is :swinging(left, next)
+    and (left.lifted, next.landed) == (4161, 4431)
+}
+
+test "a pronk that moves off half squared up isn't settled until the other pair has landed" {
+  scene = ride_at([(0, 2), (2, 2), (3, 0), (4.2, 0), (5, 2), (9, 2)])
+  planned = plan(Scene { ..scene, gaits: [samples.pronk()] })
+  expect planned.spells[1].began == 4201
+  expect planned.spells[1].settled == landings(planned, :right_fore, 4200, 9000)[0]
 }
 
 test "a pony takes quicker strides than a horse" {
