@@ -1,5 +1,5 @@
 import ./samples { Sketch, ride, ride_at }
-import ./scene { Number, Speed }
+import ./scene { Footfall, Number, Speed }
 
 fn gait_names(scene: Scene) -> Text {
   plan(scene).spells.map(spell => scene.gaits[spell.gait].name).join(" ")
@@ -154,6 +154,32 @@ test "a pronk that moves off half squared up isn't settled until the other pair 
   planned = plan(Scene { ..scene, gaits: [samples.pronk()] })
   expect planned.spells[1].began == 4201
   expect planned.spells[1].settled == landings(planned, :right_fore, 4200, 9000)[0]
+}
+
+// The left fore's last shifting step squares it up, so it sits out the landing that the others
+// share.
+test "a transition whose last step falls in a halt doesn't settle out of order" {
+  scramble: List<Footfall> = [
+    Footfall { hoof: :right_hind, lands: 0, down: 0.848 },
+    Footfall { hoof: :right_fore, lands: 0, down: 0.05 },
+    Footfall { hoof: :left_fore, lands: 0.265, down: 0.05 },
+    Footfall { hoof: :left_hind, lands: 0.589, down: 0.05 },
+  ]
+
+  pronk = Hoof.all.map(hoof => Footfall { hoof, lands: 0, down: 0.05 })
+  gaits: List<Gait> = [
+    Gait { name: "pronk", from_speed: 0, footfalls: pronk },
+    Gait { name: "scramble", from_speed: 0.42, footfalls: scramble },
+  ]
+
+  scene = ride_at([(0, 1.089), (0.812, 0), (0.813, 0), (1.043, 0.001), (1.552, 0), (5, 0)])
+  check_rules(Scene {
+    ..scene,
+    body: Body { height: 0.5 },
+    gaits,
+    wobble: 0,
+    transition_strides: 2,
+  })
 }
 
 test "a pony takes quicker strides than a horse" {
