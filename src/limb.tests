@@ -47,7 +47,7 @@ test "in the example, bones keep their lengths, and join the hoof to the body" {
 }
 
 test "in any scene, bones keep their lengths, and join the hoof to the body" (sketch: Sketch) {
-  check_limbs(sketch.scene())
+  for scene in sketch.scenes() { check_limbs(scene) }
 }
 
 test "a leg reaches all that the planner may ask, however the body rides" {

@@ -64,7 +64,7 @@ test "in the example, a hoof stays put while the bar shows it down, and is lifte
 test "in any scene, a hoof stays put while the bar shows it down, and is lifted between" (
   sketch: Sketch,
 ) {
-  check_hooves(sketch.scene())
+  for scene in sketch.scenes() { check_hooves(scene) }
 }
 
 // One leg's long step sets a quick tempo, while another takes a short one.

@@ -73,7 +73,7 @@ test "the example goes up through the gaits and down again, and settles in each"
 }
 
 test "any scene keeps hooves in reach, and in order once settled" (sketch: Sketch) {
-  check_rules(sketch.scene())
+  for scene in sketch.scenes() { check_rules(scene) }
 }
 
 test "in any scene, a stopped horse lifts a hoof only while two others stay down" (sketch: Sketch) {
