@@ -22,7 +22,7 @@
 - The horse starts already settled, in the fastest gait whose `from_speed` its first speed reaches.
 - A jump in speed may skip gaits, and a new transition may interrupt one that's under way.
 - A transition lines up the new gait wherever the legs have to shift least, and each leg takes the
-  shorter way round. A leg's shift begins at its next landing.
+  shorter way round. A leg's shift begins at its next landing. A transition only ends on the move.
 - If quicker strides aren't enough, a hoof lifts early and lands on its beat. That happens in a
   sudden start, or when it would take more than 18.75 strides a second.
 - As a leg trails, its hoof tips forward over the toe, which stays put. That isn't a slide.

@@ -154,7 +154,12 @@ pub fn plan(scene: Scene) -> Plan {
     }
 
     horse.tick(scene.body, scene.gaits[selector.gait], speed, motion)
-    if spell.settled is none and rhythm.are_settled(horse.rhythms()) { spell.settled = time }
+
+    // A transition can't end in a halt, where a hoof that's square sits out its turn.
+    if spell.settled is none and speed > 0 and rhythm.are_settled(horse.rhythms()) {
+      spell.settled = time
+    }
+
     last_speed = speed
   }
 
