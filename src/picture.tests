@@ -104,3 +104,9 @@ test "a horse that stops from a gallop stays on the ground" {
 test "a horse that stops from a pronk squares up two hooves at a time" {
   check_stays_grounded(samples.pronk_to_a_stop(), 3000)
 }
+
+test "a horse at rest stands square, however briskly it then moves off" {
+  at_rest = draw(samples.ride_at([(0, 0), (3, 0)]))
+  trotting_off = draw(samples.ride_at([(0, 0), (2, 0), (3, 3.5)]))
+  for hoof in Hoof.all { expect toes(trotting_off, hoof)[0] == toes(at_rest, hoof)[0] }
+}
