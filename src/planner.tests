@@ -89,6 +89,25 @@ test "in any scene, a stopped horse lifts a hoof only while two others stay down
   }
 }
 
+test "in any scene, a stopped horse squares up, and stays so until it moves off" (sketch: Sketch) {
+  for scene in sketch.scenes() {
+    planned = plan(scene)
+    motion = planned.motion
+    for track in planned.tracks {
+      last = track.contacts[track.contacts.size - 1]
+      if motion.speed(motion.duration) == 0 {
+        expect last.place == motion.place(motion.duration)
+        expect last.lifted == motion.duration + margin
+      }
+
+      for contact in track.contacts.filter(it => motion.speed(it.landed) == 0) {
+        expect contact.place == motion.place(contact.landed)
+        expect contact == last or motion.place(contact.lifted + 1) > motion.place(contact.landed)
+      }
+    }
+  }
+}
+
 test "a settled horse keeps its gait's timing, even where it has to hurry" {
   speed: Speed = each(1.4, 3, 6, 12, 32)
   scene = ride_at([(0, each(0.5, 7)), (0.1, speed), (12, speed)])
