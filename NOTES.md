@@ -27,6 +27,7 @@
   sudden start, or when it would take more than 18.75 strides a second.
 - As a leg trails, its hoof tips forward over the toe, which stays put. That isn't a slide.
 - At speed 0, the caption still names the gait.
+- A hoof is square when it's straight below its leg. That leaves it half its reach for moving off.
 - While squaring up, a hoof also waits if lifting would keep the next one to land from stepping.
 - The horse moves off in the order where it left off. If it hadn't finished squaring up, and waiting
   has left a leg a step behind, it's "shifting to" the gait until that leg lands.

@@ -5,7 +5,8 @@ import ./scene { Strides }
 import ./track { Contact, Track }
 
 // The hoof is down since this time and place of the body, and is due to lift on the beat `lift`.
-data Planted { time: Int, place: Int, lift: Int }
+// `print` is its contact's place, if a halt has fixed that. Otherwise it's chosen at the lift.
+data Planted { time: Int, place: Int, lift: Int, print: Int? = none }
 
 pub type Leg {
   pub readonly rhythm: Rhythm,
@@ -20,6 +21,10 @@ pub type Leg {
     since.time < @time
       and 0 <= @place - since.place <= 2 * @track.reach
       and every contact in @track.contacts { contact.lifted < since.time }
+  }
+
+  claim if @planted is some(since) and since.print is some(print) {
+    (print - since.place).abs() <= @track.reach and @place <= print + @track.reach
   }
 
 // The leg starts in the air, where the motion starts.
@@ -41,7 +46,7 @@ pub fn Leg.lift_beat(self) -> Int? { @planted?.lift }
 
 pub fn Leg.is_down(self) -> Bool { @planted is not none }
 
-// Whether the hoof is down, and the body hasn't moved since it landed.
+// Whether the hoof has landed in this halt, which puts it straight below its leg.
 pub fn Leg.is_square(self) -> Bool { @planted is some(since) and since.place == @place }
 
 // The fewest beats in a millisecond that end this leg's stance before the hoof is out of reach.
@@ -57,7 +62,7 @@ fn contact(since: Planted, time: Int, place: Int, reach: Size, motion: Motion) -
     lifted: time,
     from: since.place,
     to: place,
-    place: halfway.clamp(place - reach, since.place + reach),
+    place: since.print else halfway.clamp(place - reach, since.place + reach),
   }
 }
 
@@ -69,7 +74,8 @@ pub fn Leg.tick(edit self, beat: Int, speed: Int, motion: Motion, is_held: Bool)
   if not 0 <= speed <= 2 * @track.reach { panic("a scene's top speed is limited by its height") }
 
   if @planted is some(since) {
-    would_slide = @place + speed - since.place > 2 * @track.reach
+    farthest_print = since.print else (since.place + @track.reach)
+    would_slide = @place + speed > farthest_print + @track.reach
     if would_slide or (beat >= since.lift and not is_held) {
       @track.add(contact(since, @time, @place, @track.reach, motion))
       @planted = none
@@ -79,6 +85,12 @@ pub fn Leg.tick(edit self, beat: Int, speed: Int, motion: Motion, is_held: Bool)
     lift = @rhythm.step()
     @stance = lift - landing
     @planted = Planted { time: @time, place: @place, lift }
+  }
+
+  // A halt fixes the print from the stance so far. So a hoof that lands in the halt is straight
+  // below its leg, and one that landed before it isn't, however the horse moves off.
+  if speed == 0 and @planted is some(since) and since.print is none {
+    @planted = Planted { ..since, print: contact(since, @time, @place, @track.reach, motion).place }
   }
 
   @time += 1
