@@ -110,3 +110,63 @@ test "a horse at rest stands square, however briskly it then moves off" {
   trotting_off = draw(samples.ride_at([(0, 0), (2, 0), (3, 3.5)]))
   for hoof in Hoof.all { expect toes(trotting_off, hoof)[0] == toes(at_rest, hoof)[0] }
 }
+
+// Each of the bar's captions, with the time from which it's shown. The stage has to agree.
+fn captions(picture: Str) -> List<(Int, Text)> {
+  row = after(picture, "<g fill='#f2f5f9'>").cut('\n').0
+  on_bar: List<(Int, Text)> = row.split_text("<rect").list()[1..].map(block => {
+    (whole(attribute(block, "x"), 5), after(block, "y='27'>").cut('<').0)
+  })
+
+  var on_stage = List<(Int, Text)>()
+  for line in after(picture, "<g font-size='24'").cut('\n').0.split_text("<animate").list()[1..] {
+    duration = whole(attribute(line, "dur").trim_suffix("ms"), 1)
+    times = attribute(line, "keyTimes").split(';').list()
+    text = after(line, "y='44'>").cut('<').0
+    for i, opacity in attribute(line, "values").split(';').list() {
+      if opacity == "1" { on_stage.push((whole(times[i], duration), text)) }
+    }
+  }
+
+  expect on_stage.sorted() == on_bar
+  on_bar
+}
+
+fn landing_order(picture: Str, from: Int) -> Text {
+  landings =
+    Hoof.all.flat_map(hoof => blocks(picture, hoof).map(((start, _)) => (start, hoof.label)))
+  landings.filter(((time, _)) => time > from).sorted().map(((_, label)) => label).join(", ")
+}
+
+const walking = "left hind, left fore, right hind, right fore, ".repeat(10)
+
+test "a horse that stops from a trot, a gallop or a pronk is standing once it has squared up" {
+  expect captions(draw(samples.trot_to_a_stop()))
+    == [(0, "trot"), (2572, "shifting to walk"), (3857, "standing")]
+  expect captions(draw(samples.gallop_to_a_stop())).last() == (7060, "standing")
+  expect captions(draw(samples.pronk_to_a_stop())) == [(0, "pronk"), (4431, "standing")]
+}
+
+test "a horse that stops from a walk keeps its order, and then is standing" {
+  picture = draw(samples.ride_at([(0, 1.4), (2, 1.4), (3, 0), (12, 0)]))
+  expect captions(picture) == [(0, "walk"), (4063, "standing")]
+  expect walking.contains(landing_order(picture, 0))
+}
+
+test "a horse at rest throughout is standing on all four hooves" {
+  picture = draw(samples.ride_at([(0, 0), (5, 0)]))
+  expect captions(picture) == [(0, "standing")]
+  expect Hoof.all.all(hoof => blocks(picture, hoof) == [(0, 5000)])
+}
+
+test "a standing horse that stopped from a trot is shifting to walk as it moves off" {
+  picture = draw(samples.ride_at([(0, 3.5), (2, 3.5), (3, 0), (8, 0), (9, 1.4), (20, 1.4)]))
+  expect captions(picture)[2..]
+    == [(3857, "standing"), (8001, "shifting to walk"), (10_521, "walk")]
+  expect walking.contains(landing_order(picture, 10_521))
+}
+
+test "a standing horse whose legs are in the walk's rhythm moves straight off in it" {
+  picture = draw(samples.ride_at([(0, 0), (1, 0), (2, 1.4), (3, 0), (6, 0), (7, 1.4)]))
+  expect captions(picture).map(((_, text)) => text).join(", ") == "standing, walk, standing, walk"
+}
