@@ -7,13 +7,31 @@ test "a transition that's interrupted never shows its gait as settled" {
 }
 
 test "there's one caption at every moment" (sketch: Sketch) {
-  scene = sketch.scene()
-  plan = planner.plan(scene)
-  var time = 0
-  for caption in captions(scene, plan) {
-    expect caption.span.start == time
-    time = caption.span.end
-  }
+  for scene in sketch.scenes() {
+    plan = planner.plan(scene)
+    var time = 0
+    for caption in captions(scene, plan) {
+      expect caption.span.start == time
+      time = caption.span.end
+    }
 
-  expect time == plan.motion.duration
+    expect time == plan.motion.duration
+  }
+}
+
+fn is_stopped_and_square(plan: Plan, time: Int) -> Bool {
+  plan.motion.speed(time) == 0 and plan.tracks.all(track => {
+    track.footing(time) is :planted(contact) and contact.place == plan.motion.place(time)
+  })
+}
+
+test "the caption is standing exactly when the horse is stopped and square" (sketch: Sketch) {
+  for scene in sketch.scenes() {
+    plan = planner.plan(scene)
+    for caption in captions(scene, plan) {
+      for time in caption.span.start..caption.span.end {
+        expect (caption.text == "standing") == is_stopped_and_square(plan, time)
+      }
+    }
+  }
 }
