@@ -7,6 +7,8 @@
   reach. The horse takes quicker strides, and keeps the gait's shares of a stride.
 - SPEC.md gives no limits. The ranges in README.md are there because time is counted in whole
   milliseconds, and because the drawing has to stay a horse.
+- May a gait be named "standing"? It's accepted, and its name is shown while the horse moves, though
+  that reads like rule 8's caption.
 
 ## Rules that must always hold
 1. A planted hoof never slides.
@@ -16,6 +18,7 @@
 5. Once a gait has settled, the hooves land in its listed order. At speed 0, rule 7 comes first.
 6. The footfall bar shows a hoof as down exactly when the horse has it down.
 7. A horse that has stopped never lifts a hoof unless two others are down, and stay down.
+8. The caption says "standing" exactly when the horse is stopped and square on all four hooves.
 
 ## Other rules
 - The length of a stride comes from the horse's height and speed, so a pony steps faster.
@@ -26,7 +29,6 @@
 - If quicker strides aren't enough, a hoof lifts early and lands on its beat. That happens in a
   sudden start, or when it would take more than 18.75 strides a second.
 - As a leg trails, its hoof tips forward over the toe, which stays put. That isn't a slide.
-- At speed 0, the caption still names the gait.
 - A hoof is square when it's straight below its leg. That leaves it half its reach for moving off.
 - While squaring up, a hoof also waits if lifting would keep the next one to land from stepping.
 - The horse moves off in the order where it left off. If it hadn't finished squaring up, and waiting

@@ -37,6 +37,9 @@ three decimal places.
 At speed 0, each hoof steps once more to square up, and then stays down until the horse moves off.
 It lifts only while two others stay down, so it may have to wait, and then takes a quicker swing.
 
+Once all four are square, the picture and the bar say "standing". On moving off they give the gait's
+name if the legs are in its rhythm, and otherwise "shifting to" it until they are.
+
 **Support comes before a gait's order and timing.** If waiting leaves a hoof less than a fifth of a
 stride to swing, the remaining landings are put off, and hooves that should land together may land
 apart. A gait that lands all four together squares up two at a time. The order itself can give way
@@ -62,6 +65,7 @@ Proved:
 Only tested, on the example and on generated scenes:
 - Once a gait has settled, the hooves land in its listed order, even across a halt, within the
   limit under Stopping.
+- The caption says "standing" exactly when the horse is stopped and square on all four hooves.
 - In the finished SVG, a hoof stays put while the bar shows it down, and is lifted in between.
 - Bones keep their lengths and stay joined to the body, and no toe goes below the ground.
 

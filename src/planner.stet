@@ -18,8 +18,9 @@ const max_tempo = rhythm.shortest_swing / 2
 const hurried_swing = stride / 5
 
 // A time in one gait, which lasts until the next spell begins. The legs are still shifting up to
-// and including the time `settled`, which is none if they never finish.
-pub data Spell { gait: Size, began: Int, settled: Int? }
+// and including the time `settled`, which is none if they never finish. From the time `stood` to
+// the spell's end, the horse is stopped and square.
+pub data Spell { gait: Size, began: Int, settled: Int?, stood: Int? = none }
 
 // The tracks are in Hoof's order.
 pub data Plan { motion: Motion, spells: List<Spell>, tracks: List<Track> }
@@ -147,7 +148,8 @@ pub fn plan(scene: Scene) -> Plan {
       horse.move_off()
 
       // Waiting for support may have left one leg a step behind another.
-      if spell.settled is not none and not rhythm.are_settled(horse.rhythms()) {
+      has_lost_rhythm = spell.settled is not none and not rhythm.are_settled(horse.rhythms())
+      if has_lost_rhythm or spell.stood is not none {
         spells.push(spell)
         spell = Spell { gait: selector.gait, began: time, settled: none }
       }
@@ -160,6 +162,7 @@ pub fn plan(scene: Scene) -> Plan {
       spell.settled = time
     }
 
+    if spell.stood is none and horse.legs.all(leg => leg.is_square()) { spell.stood = time }
     last_speed = speed
   }
 

@@ -67,7 +67,8 @@ fn check_rules(scene: Scene) {
 }
 
 test "the example goes up through the gaits and down again, and settles in each" {
-  expect gait_names(ride()) == "walk trot canter gallop canter trot walk"
+  // Its first spell is spent standing.
+  expect gait_names(ride()) == "walk walk trot canter gallop canter trot walk"
   expect plan(ride()).spells.all(spell => spell.settled is not none)
   check_rules(ride())
 }

@@ -20,13 +20,18 @@ pub fn captions(scene: Scene, plan: Plan) -> List<Caption> {
   for i, spell in plan.spells {
     name = scene.gaits[spell.gait].name
     end = plan.spells.get(i + 1)?.began else plan.motion.duration
-    settled = spell.settled else end
+    stood = spell.stood else end
+    settled = spell.settled else stood
     if visible(plan, spell.began, settled) is some(span) {
       found.push(Caption { span, text: "shifting to {name}", is_shifting: true })
     }
 
-    if visible(plan, settled, end) is some(span) {
+    if visible(plan, settled, stood) is some(span) {
       found.push(Caption { span, text: name, is_shifting: false })
+    }
+
+    if visible(plan, stood, end) is some(span) {
+      found.push(Caption { span, text: "standing", is_shifting: false })
     }
   }
 
