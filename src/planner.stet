@@ -147,7 +147,8 @@ pub fn plan(scene: Scene) -> Plan {
     if last_speed == 0 and speed > 0 {
       horse.move_off()
 
-      // Waiting for support may have left one leg a step behind another.
+      // A halt ends the spell if the horse stood, or if waiting for support has left one leg a step
+      // behind another.
       has_lost_rhythm = spell.settled is not none and not rhythm.are_settled(horse.rhythms())
       if has_lost_rhythm or spell.stood is not none {
         spells.push(spell)

@@ -88,7 +88,7 @@ fn Sketch.halting_scene(self) -> Scene {
   Scene { ..moving, speeds }
 }
 
-// With its first gait alone, the horse is settled when it stops.
+// The ride as drawn, with halts, and with halts in its first gait alone, so that it stops settled.
 pub fn Sketch.scenes(self) -> List<Scene> {
   halting = @halting_scene()
   [@scene(), halting, Scene { ..halting, gaits: [halting.gaits[0]] }]
