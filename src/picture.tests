@@ -1,20 +1,8 @@
 // These read the finished SVG back, as a player would, and use nothing of the planner's.
+import vectors { vec2 }
+import ./player { Player, Position, after, attribute, whole }
 import ./samples { Sketch, ride }
 import ./scene { Footfall, Gait, Hoof, Number }
-
-fn after(text: Str, mark: Str) -> Str {
-  from text
-
-  text.cut_text(mark).1 else panic("there's no {mark}")
-}
-
-// The first attribute of this name in the text.
-fn attribute(text: Str, name: Str) -> Str { after(text, " {name}='").cut('\'').0 }
-
-fn whole(text: Str, scale: Int) -> Int {
-  number = text.to_float() else panic("{text} isn't a number")
-  (number * F64(scale)).round().to_int() else panic("{text} is too large")
-}
 
 // The times from which and until which the footfall bar shows the hoof as down.
 fn blocks(picture: Str, hoof: Hoof) -> List<(Int, Int)> {
@@ -40,11 +28,70 @@ fn toes(picture: Str, hoof: Hoof) -> List<Toe> {
   })
 }
 
+fn ground(player: Player) -> Int { player.first("url(#ground)", "rect") }
+
+// Where a point of the element is among the ground's pebbles, in thousandths of the horse's height.
+fn on_ground(player: Player, ground: Int, element: Int, point: Position, time: Int) -> Position {
+  origin = player.on_screen(ground, vec2(0.0, 0.0), time)
+  zoom = (player.on_screen(ground, vec2(1e6, 0.0), time) - origin).x / 1e6
+  (player.on_screen(element, point, time) - origin) / zoom
+}
+
+// The tip of the hoof that's drawn stays on one point of the ground that's drawn, between frames
+// too.
+fn check_grip(player: Player, hoof: Hoof, down: [(Int, Int)]) {
+  pebbles = ground(player)
+  horn = player.first("class='{hoof.name} leg'", "path d='M0 0H")
+  for (start, end) in down {
+    print = on_ground(player, pebbles, horn, vec2(0.0, 0.0), start)
+    expect print.y.abs() < 1e-6
+    for time in reverse start + 1..=end by 37 {
+      expect (on_ground(player, pebbles, horn, vec2(0.0, 0.0), time) - print).length() < 1e-6
+    }
+  }
+}
+
+// The meters that the schedule has covered by this time, as the area under its graph.
+fn scheduled_distance(scene: Scene, time: Int) -> F64 {
+  var meters = 0.0
+  for i in 1..scene.speeds.size {
+    (from, to) = (scene.speeds[i - 1], scene.speeds[i])
+    lasts = F64(to.time - from.time)
+    seconds = (F64(time) / 1000 - F64(from.time)).clamp(0, lasts)
+    meters += seconds * (F64(from.speed) + F64(to.speed - from.speed) * seconds / lasts / 2)
+  }
+
+  meters
+}
+
+// At each of these frames, the ground fills the picture's width and has passed by as far as the
+// schedule says, and the horse is in the middle.
+fn check_camera(scene: Scene, player: Player, times: [Int]) {
+  pebbles = ground(player)
+  trunk = player.first("g stroke='none'>", "path")
+  start = on_ground(player, pebbles, trunk, vec2(0.0, 0.0), 0)
+  height = F64(scene.body.height)
+  top_speed = F64(scene.speeds.map(point => point.speed).max() else panic("there are points"))
+  for time in times {
+    (left, right) = player.corners(pebbles, time)
+    expect left.x <= 0 and right.x >= 960
+    expect player.on_screen(trunk, vec2(0.0, 0.0), time).x.is_near(480, 1e-6)
+
+    // Speeds are whole mm/s, that hold for a millisecond, and both places are rounded.
+    slack = (F64(time) / 1000 + top_speed / 2 + height) / 1000
+    meters = (on_ground(player, pebbles, trunk, vec2(0.0, 0.0), time) - start).x * height / 1000
+    expect (meters - scheduled_distance(scene, time)).abs() <= slack
+  }
+}
+
 fn check_hooves(scene: Scene) {
   picture = draw(scene)
+  player = Player(picture)
   for hoof in Hoof.all {
     frames = toes(picture, hoof)
     down = blocks(picture, hoof)
+    check_grip(player, hoof, down)
+    check_camera(scene, player, down.map(((_, end)) => end))
     for i, (start, end) in down {
       planted = frames.filter(toe => start <= toe.time <= end)
       expect planted[0].time == start and planted[planted.size - 1].time == end
