@@ -28,13 +28,15 @@ fn toes(picture: Str, hoof: Hoof) -> List<Toe> {
   })
 }
 
+const origin: Position = vec2(0.0, 0.0)
+
 fn ground(player: Player) -> Int { player.first("url(#ground)", "rect") }
 
 // Where a point of the element is among the ground's pebbles, in thousandths of the horse's height.
 fn on_ground(player: Player, ground: Int, element: Int, point: Position, time: Int) -> Position {
-  origin = player.on_screen(ground, vec2(0.0, 0.0), time)
-  zoom = (player.on_screen(ground, vec2(1e6, 0.0), time) - origin).x / 1e6
-  (player.on_screen(element, point, time) - origin) / zoom
+  corner = player.on_screen(ground, origin, time)
+  zoom = (player.on_screen(ground, vec2(1e6, 0.0), time) - corner).x / 1e6
+  (player.on_screen(element, point, time) - corner) / zoom
 }
 
 // The tip of the hoof that's drawn stays on one point of the ground that's drawn, between frames
@@ -43,11 +45,40 @@ fn check_grip(player: Player, hoof: Hoof, down: [(Int, Int)]) {
   pebbles = ground(player)
   horn = player.first("class='{hoof.name} leg'", "path d='M0 0H")
   for (start, end) in down {
-    print = on_ground(player, pebbles, horn, vec2(0.0, 0.0), start)
+    print = on_ground(player, pebbles, horn, origin, start)
     expect print.y.abs() < 1e-6
     for time in reverse start + 1..=end by 37 {
-      expect (on_ground(player, pebbles, horn, vec2(0.0, 0.0), time) - print).length() < 1e-6
+      expect (on_ground(player, pebbles, horn, origin, time) - print).length() < 1e-6
     }
+  }
+}
+
+// The light is below its own hoof, in its row's color, for exactly the times in that row.
+fn check_light(player: Player, hoof: Hoof, down: [(Int, Int)]) {
+  light = player.first("class='{hoof.name} leg'", "ellipse")
+  horn = player.first("class='{hoof.name} leg'", "path d='M0 0H")
+  expect player.showings(light) == down
+  expect player.fill(light) == player.fill(player.first("font-size='12'", ">{hoof.label}"))
+  for (start, _) in down {
+    apart = player.on_screen(light, origin, start) - player.on_screen(horn, origin, start)
+    expect apart.length() < 1e-6
+  }
+}
+
+// A block reaches the playhead as its hoof lands, and leaves it as the hoof lifts. It's on the line
+// that has the hoof's name, and in that name's color.
+fn check_row(player: Player, hoof: Hoof, down: [(Int, Int)]) {
+  line = player.first("font-size='12'", "path d='M480 8V")
+  name = player.first("font-size='12'", ">{hoof.label}")
+  for i, block in player.all("class='{hoof.name} row'", "rect") {
+    (start, end) = down[i]
+    playhead = player.on_screen(line, vec2(480.0, 0.0), start).x
+    baseline = player.on_screen(name, vec2(0.0, player.measure(name, "y")), start).y
+    (top_left, _) = player.corners(block, start)
+    (_, bottom_right) = player.corners(block, end)
+    expect top_left.x.is_near(playhead, 1e-6) and bottom_right.x.is_near(playhead, 1e-6)
+    expect top_left.y < baseline < bottom_right.y
+    expect player.fill(block) == player.fill(name)
   }
 }
 
@@ -69,17 +100,17 @@ fn scheduled_distance(scene: Scene, time: Int) -> F64 {
 fn check_camera(scene: Scene, player: Player, times: [Int]) {
   pebbles = ground(player)
   trunk = player.first("g stroke='none'>", "path")
-  start = on_ground(player, pebbles, trunk, vec2(0.0, 0.0), 0)
+  start = on_ground(player, pebbles, trunk, origin, 0)
   height = F64(scene.body.height)
   top_speed = F64(scene.speeds.map(point => point.speed).max() else panic("there are points"))
   for time in times {
     (left, right) = player.corners(pebbles, time)
     expect left.x <= 0 and right.x >= 960
-    expect player.on_screen(trunk, vec2(0.0, 0.0), time).x.is_near(480, 1e-6)
+    expect player.on_screen(trunk, origin, time).x.is_near(480, 1e-6)
 
     // Speeds are whole mm/s, that hold for a millisecond, and both places are rounded.
     slack = (F64(time) / 1000 + top_speed / 2 + height) / 1000
-    meters = (on_ground(player, pebbles, trunk, vec2(0.0, 0.0), time) - start).x * height / 1000
+    meters = (on_ground(player, pebbles, trunk, origin, time) - start).x * height / 1000
     expect (meters - scheduled_distance(scene, time)).abs() <= slack
   }
 }
@@ -91,6 +122,8 @@ fn check_hooves(scene: Scene) {
     frames = toes(picture, hoof)
     down = blocks(picture, hoof)
     check_grip(player, hoof, down)
+    check_light(player, hoof, down)
+    check_row(player, hoof, down)
     check_camera(scene, player, down.map(((_, end)) => end))
     for i, (start, end) in down {
       planted = frames.filter(toe => start <= toe.time <= end)

@@ -70,7 +70,7 @@ fn still_moves(tag: Str, duration: Int) -> List<Move> {
 }
 
 // `source` is its opening tag and the text after that.
-data Element { source: Text, parent: Int?, moves: List<Move> }
+data Element { source: Text, parent: Int?, moves: List<Move>, opacity: Frames? = none }
 
 // An element is named by its place in the file.
 pub type Player { pub readonly duration: Int, elements: List<Element> }
@@ -89,7 +89,8 @@ pub fn Player.new(picture: Str) -> Player {
             Move { kind: attribute(source, "type"), frames: Frames(source, duration) },
           ]
         }
-        "opacity" | "points" => {}
+        "opacity" => parent.opacity = Frames(source, duration)
+        "points" => {}
         else => panic("the player doesn't know this animation")
       }
     } else {
@@ -123,6 +124,26 @@ pub fn Player.all(self, group: Str, mark: Str) -> List<Int> {
 
 pub fn Player.first(self, group: Str, mark: Str) -> Int {
   @all(group, mark).first() else panic("there's no {mark} in {group}")
+}
+
+// The element's own fill, or else that of the nearest group that has one.
+pub fn Player.fill(self, element: Int) -> Text {
+  sources = @lineage(element).map(i => @elements[i].source)
+  attribute(sources.first_where(it => it.contains(" fill=")) else panic("there's no fill"), "fill")
+}
+
+// The times from which and until which an element that blinks can be seen.
+pub fn Player.showings(self, element: Int) -> List<(Int, Int)> {
+  [opacity] = @lineage(element).filter_map(i => @elements[i].opacity) else {
+    panic("one group makes an element blink")
+  }
+
+  var found = List<(Int, Int)>()
+  for i in 1..opacity.times.size {
+    if opacity.values[i - 1] != [0.0] { found.push((opacity.times[i - 1], opacity.times[i])) }
+  }
+
+  found
 }
 
 pub fn Player.measure(self, element: Int, name: Str) -> F64 {
