@@ -82,6 +82,25 @@ fn check_row(player: Player, hoof: Hoof, down: [(Int, Int)]) {
   }
 }
 
+// The top of the leg is on its own end of the trunk, as its hoof lands and lifts and in mid-swing.
+// A hind leg's flesh ends a little above its hip.
+fn check_joined(scene: Scene, player: Player, hoof: Hoof, down: [(Int, Int)]) {
+  trunk = player.first("g stroke='none'>", "path")
+  flesh = player.first("class='{hoof.name} leg'", "polygon")
+  zoom = (player.on_screen(trunk, vec2(1.0, 0.0), 0) - player.on_screen(trunk, origin, 0)).length()
+  pivot = vec2(F64(scene.body.length) * if hoof.is_fore { 310.0 } else { -310.0 }, 0.0)
+  rise = vec2(0.0, if hoof.is_fore { 0.0 } else { -60.0 })
+  for i, (start, end) in down {
+    for time in [start, end, (end + (down.get(i + 1)?.0 else end)) / 2] {
+      outline = player.outline(flesh, time)
+      top = (outline[outline.size / 2 - 1] + outline[outline.size / 2]) / 2.0
+
+      // The toe, the outline, the trunk and its pitch are each rounded.
+      expect ((top - player.on_screen(trunk, pivot, time)) / zoom - rise).length() < 3
+    }
+  }
+}
+
 // The meters that the schedule has covered by this time, as the area under its graph.
 fn scheduled_distance(scene: Scene, time: Int) -> F64 {
   var meters = 0.0
@@ -124,6 +143,7 @@ fn check_hooves(scene: Scene) {
     check_grip(player, hoof, down)
     check_light(player, hoof, down)
     check_row(player, hoof, down)
+    check_joined(scene, player, hoof, down)
     check_camera(scene, player, down.map(((_, end)) => end))
     for i, (start, end) in down {
       planted = frames.filter(toe => start <= toe.time <= end)

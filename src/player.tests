@@ -70,7 +70,13 @@ fn still_moves(tag: Str, duration: Int) -> List<Move> {
 }
 
 // `source` is its opening tag and the text after that.
-data Element { source: Text, parent: Int?, moves: List<Move>, opacity: Frames? = none }
+data Element {
+  source: Text,
+  parent: Int?,
+  moves: List<Move>,
+  opacity: Frames? = none,
+  points: Frames? = none,
+}
 
 // An element is named by its place in the file.
 pub type Player { pub readonly duration: Int, elements: List<Element> }
@@ -90,7 +96,7 @@ pub fn Player.new(picture: Str) -> Player {
           ]
         }
         "opacity" => parent.opacity = Frames(source, duration)
-        "points" => {}
+        "points" => parent.points = Frames(source, duration)
         else => panic("the player doesn't know this animation")
       }
     } else {
@@ -165,6 +171,12 @@ pub fn Player.corners(self, rect: Int, time: Int) -> (Position, Position) {
   start = vec2(@measure(rect, "x"), @measure(rect, "y"))
   size = vec2(@measure(rect, "width"), @measure(rect, "height"))
   (@on_screen(rect, start, time), @on_screen(rect, start + size, time))
+}
+
+// A polygon's corners on the screen.
+pub fn Player.outline(self, polygon: Int, time: Int) -> List<Position> {
+  points = @elements[polygon].points else panic("the polygon has no frames")
+  points.at(time).chunks(2).map(pair => @on_screen(polygon, vec2(pair[0], pair[1]), time))
 }
 
 test "a point goes through each group's transform, on straight lines between frames" {
