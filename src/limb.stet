@@ -15,7 +15,7 @@ const hind_cannon = 0.25
 const tibia = 0.31
 const femur = 0.28
 
-// From the pivot to the fetlock. The planner's `reach` keeps a planted hoof within the longest.
+// From the pivot to the fetlock. horse.stet's `reach` keeps a planted hoof within the longest.
 const standing_extension = 0.74
 const max_extension = 0.82
 

@@ -1,3 +1,4 @@
+import ./horse
 import ./planner { Plan }
 import ./samples { Sketch, ride }
 import ./scene { Scene }
@@ -54,7 +55,7 @@ test "a leg reaches all that the planner may ask, however the body rides" {
   body = Body { length: each(0.7, 1.6) }
   hoof = each(Hoof.all)
   sinks = [0.0, carriage.max_sink / 2, carriage.max_sink]
-  for ahead in -planner.reach..=planner.reach {
+  for ahead in -horse.reach..=horse.reach {
     contact = Contact { landed: 0, lifted: 1, from: 0, to: 0, place: ahead * body.height.units }
     foot = planted_foot(body, hoof, contact, 0)
     for fore in sinks {

@@ -1,5 +1,5 @@
 import ./samples { Sketch, ride, ride_at }
-import ./scene { Footfall, Number, Speed }
+import ./scene { Body, Footfall, Gait, Number, Speed }
 
 fn gait_names(scene: Scene) -> Text {
   plan(scene).spells.map(spell => scene.gaits[spell.gait].name).join(" ")

@@ -1,0 +1,117 @@
+// Four legs on one clock, which step through a millisecond together.
+import ./leg { Leg }
+import ./motion { Motion }
+import ./rhythm { Goal, Rhythm, stride }
+import ./scene { Body, Gait, Hoof, Strides }
+
+// How far a hoof can stand ahead of its leg, or behind it, in thousandths of the horse's height.
+pub const reach = 375
+
+// A swing needs two milliseconds, to have a frame in the air. If this is too slow for a leg's
+// reach, its hoof lifts early.
+const max_tempo = rhythm.shortest_swing / 2
+
+// A hoof that had to wait for support hurries to land on its beat, but its swing is never cut to
+// fewer beats than this, or it would seem to snap into place.
+const hurried_swing = stride / 5
+
+// The beats in a millisecond that come naturally at this speed. Animals of all sizes take strides
+// of about 2.1 hip heights times their Froude number to the power 0.3 (after Alexander, 1976). That
+// would hang a slow horse's hoof in the air, so below a slow walk it takes shorter strides instead.
+fn natural_tempo(body: Body, speed: Int) -> Int {
+  gravity = 9.81
+  hip_height = 0.82 * F64(body.height)
+  froude = max((F64(speed) / 1000).powi(2) / (gravity * hip_height), 0.06)
+  strides_a_second = (gravity / hip_height).sqrt() * froude.pow(0.2) / 2.1
+  (strides_a_second * F64(stride / 1000)).round().to_int() else panic("a tempo is a small number")
+}
+
+// The four legs, in Hoof's order, and the clock that they share.
+pub type Horse { pub readonly legs: List<Leg>, beat: Int }
+  claim @legs.size == 4
+
+pub fn Horse.new(body: Body, gait: Gait) -> Horse {
+  legs = Hoof.all.map(hoof => Leg(Goal(gait, hoof, 0), body.height.units * reach))
+  Horse { legs, beat: 0 }
+}
+
+fn Horse.leg(self, hoof: Hoof) -> read Leg { @legs[Int(hoof)] }
+
+fn Horse.is_down(self, hoof: Hoof) -> Bool { @leg(hoof).is_down() }
+
+pub fn Horse.rhythms(self) -> List<Rhythm> { @legs.map(leg => leg.rhythm) }
+
+pub fn Horse.change_to(edit self, gait: Gait, steps: Strides) {
+  origin = rhythm.gentlest_origin(@rhythms(), gait)
+  for hoof in Hoof.all { @legs[Int(hoof)].aim(Goal(gait, hoof, origin), steps) }
+}
+
+// The clock runs on while the horse stands, and its lifts fall overdue. Turning it back to the
+// first of them lets the legs take up their order where they left it.
+pub fn Horse.move_off(edit self) {
+  for leg in @legs {
+    if leg.lift_beat() is some(lift) { @beat = min(@beat, lift) }
+  }
+}
+
+// The hooves that a stopped horse keeps down for the next millisecond. It lets the others lift to
+// square up, as they fall due, so long as two are left.
+fn Horse.supports(self, gait: Gait) -> List<Hoof> {
+  claim every hoof in result { @is_down(hoof) }
+  claim Hoof.all.count(hoof => result.has(hoof)) >= 2
+    or Hoof.all.all(hoof => result.has(hoof) == @is_down(hoof))
+
+  var down = Hoof.all.filter(hoof => @is_down(hoof))
+  var to_land = gait.footfalls.map(footfall => footfall.hoof)
+  to_land.retain(hoof => not @leg(hoof).is_square())
+  to_land.sort_by(hoof => @leg(hoof).rhythm.landing)
+  for hoof in to_land {
+    invariant every other in down { @is_down(other) }
+    invariant Hoof.all.count(other => down.has(other)) >= 2
+      or Hoof.all.all(other => down.has(other) == @is_down(other))
+
+    // The first to land can't be leaned on, since it has to be free to step in its turn.
+    is_supported =
+      Hoof.all.count(other => down.has(other) and other != hoof and other != to_land[0]) >= 2
+    is_due = @leg(hoof).lift_beat() is some(lift) and @beat >= lift
+    if is_due and is_supported { down.retain(other => other != hoof) }
+  }
+
+  down
+}
+
+// Turns the clock back for a hoof that has been held too long to land on its beat. That puts off
+// the other landings as well, so they keep their order.
+fn Horse.leave_time_to_swing(edit self, held: [Hoof]) {
+  claim @legs == old @legs
+
+  for hoof in Hoof.all {
+    if not held.has(hoof) and @leg(hoof).lift_beat() is some(lift) {
+      @beat = min(@beat, max(lift, @leg(hoof).rhythm.landing - hurried_swing))
+    }
+  }
+}
+
+// Every leg follows the quickest tempo that any of them needs, so they keep the gait's pattern.
+pub fn Horse.tick(edit self, body: Body, gait: Gait, speed: Int, motion: Motion) {
+  // A stopped horse lifts a hoof only if two others are down, and stay down.
+  claim if speed == 0 and Hoof.all.any(hoof => (old self).is_down(hoof) and not @is_down(hoof)) {
+    Hoof.all.count(hoof => (old self).is_down(hoof) and @is_down(hoof)) >= 2
+  }
+
+  var held = List<Hoof>()
+  if speed == 0 {
+    held = @supports(gait)
+    @leave_time_to_swing(held)
+  }
+
+  var tempo = natural_tempo(body, speed)
+  for i, edit leg in @legs {
+    invariant every hoof in held { @legs[Int(hoof)].is_down() }
+
+    leg.tick(@beat, speed, motion, is_held: held.has(Hoof.all[i]))
+    tempo = max(tempo, leg.slowest_tempo(speed))
+  }
+
+  @beat += min(tempo, max_tempo)
+}
