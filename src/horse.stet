@@ -2,7 +2,9 @@
 import ./leg { Leg }
 import ./motion { Motion }
 import ./rhythm { Goal, Rhythm, stride }
+import ./rules
 import ./scene { Body, Gait, Hoof, Strides }
+import ./track { HoofState }
 
 // How far a hoof can stand ahead of its leg, or behind it, in thousandths of the horse's height.
 pub const reach = 375
@@ -29,8 +31,29 @@ fn natural_tempo(body: Body, speed: Int) -> Int {
 // The four legs, in Hoof's order, and the clock that they share.
 pub type Horse { pub readonly legs: List<Leg>, beat: Int }
   claim @legs.size == 4
+  claim every leg in @legs { leg.time == @legs[0].time }
+
+pub spec fn Horse.time(self) -> Int { @legs[0].time }
+
+// What the hooves did in a millisecond that the horse has lived through.
+pub spec fn Horse.at(self, time: Int) -> [HoofState] {
+  opaque
+
+  claim result.size == 4
+
+  [@legs[0].at(time), @legs[1].at(time), @legs[2].at(time), @legs[3].at(time)]
+}
+
+// Whether all that the horse had done by the time of `earlier` is still as it was.
+pub spec fn Horse.keeps_past(self, earlier: Horse) -> Bool {
+  every time: Int {
+    if time < earlier.time() { @at(time) == earlier.at(time) }
+  }
+}
 
 pub fn Horse.new(body: Body, gait: Gait) -> Horse {
+  claim result.time() == -motion.margin
+
   legs = Hoof.all.map(hoof => Leg(Goal(gait, hoof, 0), body.height.units * reach))
   Horse { legs, beat: 0 }
 }
@@ -42,6 +65,8 @@ fn Horse.is_down(self, hoof: Hoof) -> Bool { @leg(hoof).is_down() }
 pub fn Horse.rhythms(self) -> List<Rhythm> { @legs.map(leg => leg.rhythm) }
 
 pub fn Horse.change_to(edit self, gait: Gait, steps: Strides) {
+  claim @time() == (old self).time() and @keeps_past(old self)
+
   origin = rhythm.gentlest_origin(@rhythms(), gait)
   for hoof in Hoof.all { @legs[Int(hoof)].aim(Goal(gait, hoof, origin), steps) }
 }
@@ -49,6 +74,9 @@ pub fn Horse.change_to(edit self, gait: Gait, steps: Strides) {
 // The clock runs on while the horse stands, and its lifts fall overdue. Turning it back to the
 // first of them lets the legs take up their order where they left it.
 pub fn Horse.move_off(edit self) {
+  claim @legs == old @legs
+  claim @keeps_past(old self)
+
   for leg in @legs {
     if leg.lift_beat() is some(lift) { @beat = min(@beat, lift) }
   }
@@ -98,6 +126,9 @@ pub fn Horse.tick(edit self, body: Body, gait: Gait, speed: Int, motion: Motion)
   claim if speed == 0 and Hoof.all.any(hoof => (old self).is_down(hoof) and not @is_down(hoof)) {
     Hoof.all.count(hoof => (old self).is_down(hoof) and @is_down(hoof)) >= 2
   }
+
+  claim if speed == 0 { rules.is_supported(@at(@time() - 2), @at(@time() - 1)) }
+  claim @time() == (old self).time() + 1 and @keeps_past(old self)
 
   var held = List<Hoof>()
   if speed == 0 {

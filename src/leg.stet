@@ -2,7 +2,7 @@
 import ./motion { Motion, margin }
 import ./rhythm { Goal, Rhythm }
 import ./scene { Strides }
-import ./track { Contact, Track }
+import ./track { Contact, HoofState, Track }
 
 // The hoof is down since this time and place of the body, and is due to lift on the beat `lift`.
 // `print` is its contact's place, if a halt has fixed that. Otherwise it's chosen at the lift.
@@ -13,7 +13,7 @@ pub type Leg {
   track: Track,
   planted: Planted?,
   stance: Int,  // the beats from the latest landing to its lift
-  time: Int,
+  pub readonly time: Int,
   place: Int,  // the body's
 }
   claim every contact in @track.contacts { contact.lifted < @time }
@@ -26,6 +26,19 @@ pub type Leg {
   claim if @planted is some(since) and since.print is some(print) {
     (print - since.place).abs() <= @track.reach and @place <= print + @track.reach
   }
+
+  claim @at(@time - 1).is_down == (@planted is not none)
+
+// What the hoof did in a millisecond that it has lived through. Its final track says the same.
+pub spec fn Leg.at(self, time: Int) -> HoofState {
+  opaque
+
+  if @planted is some(since) and since.time <= time {
+    HoofState { is_down: true }
+  } else {
+    @track.at(time)
+  }
+}
 
 // The leg starts in the air, where the motion starts.
 pub fn Leg.new(goal: Goal, reach: Size) -> Leg {
@@ -71,6 +84,11 @@ fn contact(since: Planted, time: Int, place: Int, reach: Size, motion: Motion) -
 pub fn Leg.tick(edit self, beat: Int, speed: Int, motion: Motion, is_held: Bool) {
   claim if speed == 0 and is_held and (old self).is_down() { @is_down() }
 
+  claim @time == old @time + 1
+  claim every time: Int {
+    if time < old @time { @at(time) == (old self).at(time) }
+  }
+
   if not 0 <= speed <= 2 * @track.reach { panic("a scene's top speed is limited by its height") }
 
   if @planted is some(since) {
@@ -99,6 +117,10 @@ pub fn Leg.tick(edit self, beat: Int, speed: Int, motion: Motion, is_held: Bool)
 
 // A hoof that's still down counts as lifting now.
 pub fn Leg.final_track(self, motion: Motion) -> Track {
+  claim every time: Int {
+    if time < @time { result.at(time) == @at(time) }
+  }
+
   var track = @track
   if @planted is some(since) {
     track.add(contact(since, @time, @place, track.reach, motion))

@@ -2,9 +2,10 @@
 import ./horse { Horse }
 import ./motion { Motion, margin }
 import ./rhythm
+import ./rules
 import ./scene { Hoof, Scene }
 import ./selection { Selector }
-import ./track { Track }
+import ./track { HoofState, Track }
 
 // A time in one gait, which lasts until the next spell begins. The legs are still shifting up to
 // and including the time `settled`, which is none if they never finish. From the time `stood` to
@@ -16,7 +17,20 @@ pub data Plan { motion: Motion, spells: List<Spell>, tracks: List<Track> }
 
 pub fn Plan.track(self, hoof: Hoof) -> read Track { @tracks[Int(hoof)] }
 
+pub spec fn Plan.at(self, time: Int) -> [HoofState] {
+  require @tracks.size == 4
+
+  [@tracks[0].at(time), @tracks[1].at(time), @tracks[2].at(time), @tracks[3].at(time)]
+}
+
 pub fn plan(scene: Scene) -> Plan {
+  claim result.tracks.size == 4
+
+  // A stopped horse lifts a hoof only if two others are down, and stay down.
+  claim every time in -margin..result.motion.duration + margin {
+    if result.motion.speed(time) == 0 { rules.is_supported(result.at(time - 1), result.at(time)) }
+  }
+
   motion = Motion(scene.speeds)
   var last_speed = motion.speed(-margin)
   var selector = Selector(scene, last_speed)
@@ -25,6 +39,11 @@ pub fn plan(scene: Scene) -> Plan {
   var spell = Spell { gait: selector.gait, began: -margin, settled: -margin }
 
   for time in -margin..motion.duration + margin {
+    invariant horse.time() == time
+    invariant every past in -margin..time {
+      if motion.speed(past) == 0 { rules.is_supported(horse.at(past - 1), horse.at(past)) }
+    }
+
     speed = motion.speed(time)
     if selector.follow(time, speed) {
       horse.change_to(scene.gaits[selector.gait], scene.transition_strides)

@@ -22,6 +22,14 @@ pub spec fn is_within(contact: Contact, reach: Int) -> Bool {
   (contact.place - contact.from).abs() <= reach and (contact.to - contact.place).abs() <= reach
 }
 
+// What a hoof is doing in one millisecond.
+pub spec data HoofState { is_down: Bool }
+
+// In the millisecond that begins at this time.
+pub spec fn Track.at(self, time: Int) -> HoofState {
+  HoofState { is_down: @contacts.any(contact => contact.landed <= time < contact.lifted) }
+}
+
 pub fn Track.new(reach: Size) -> Track { Track { reach, contacts: [] } }
 
 pub fn Track.add(edit self, contact: Contact) {

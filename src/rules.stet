@@ -1,0 +1,15 @@
+// The rules that a finished plan keeps, as terms for its claims. They read only what's drawn from:
+// the motion, the tracks and the spells. Each `hooves` is in Hoof's order.
+import ./scene { Hoof }
+import ./track { HoofState }
+
+// If any hoof lifts between these two milliseconds, two others are down in both.
+pub spec fn is_supported(before: [HoofState], hooves: [HoofState]) -> Bool {
+  require before.size == 4 and hooves.size == 4
+
+  if Hoof.all.any(hoof => before[Int(hoof)].is_down and not hooves[Int(hoof)].is_down) {
+    Hoof.all.count(hoof => before[Int(hoof)].is_down and hooves[Int(hoof)].is_down) >= 2
+  } else {
+    true
+  }
+}
