@@ -1,6 +1,6 @@
 // Four legs on one clock, which step through a millisecond together.
 import ./leg { Leg }
-import ./motion { Motion }
+import ./motion { Motion, margin }
 import ./rhythm { Goal, Rhythm, stride }
 import ./rules
 import ./scene { Body, Gait, Hoof, Strides }
@@ -36,23 +36,35 @@ pub type Horse { pub readonly legs: List<Leg>, beat: Int }
 pub spec fn Horse.time(self) -> Int { @legs[0].time }
 
 // What the hooves did in a millisecond that the horse has lived through.
-pub spec fn Horse.at(self, time: Int) -> [HoofState] {
+pub spec fn Horse.at(self, time: Int, motion: Motion) -> [HoofState] {
   opaque
 
   claim result.size == 4
+  claim if time == @time() - 1 and @follows(motion) {
+    every i in 0..4 {
+      result[i].is_down == @legs[i].is_down() and result[i].is_square == @legs[i].is_square()
+    }
+  }
 
-  [@legs[0].at(time), @legs[1].at(time), @legs[2].at(time), @legs[3].at(time)]
+  [
+    @legs[0].at(time, motion),
+    @legs[1].at(time, motion),
+    @legs[2].at(time, motion),
+    @legs[3].at(time, motion),
+  ]
 }
 
+pub spec fn Horse.follows(self, motion: Motion) -> Bool { @legs.all(leg => leg.follows(motion)) }
+
 // Whether all that the horse had done by the time of `earlier` is still as it was.
-pub spec fn Horse.keeps_past(self, earlier: Horse) -> Bool {
+pub spec fn Horse.keeps_past(self, earlier: Horse, motion: Motion) -> Bool {
   every time: Int {
-    if time < earlier.time() { @at(time) == earlier.at(time) }
+    if time < earlier.time() { @at(time, motion) == earlier.at(time, motion) }
   }
 }
 
 pub fn Horse.new(body: Body, gait: Gait) -> Horse {
-  claim result.time() == -motion.margin
+  claim result.time() == -margin and every motion: Motion { result.follows(motion) }
 
   legs = Hoof.all.map(hoof => Leg(Goal(gait, hoof, 0), body.height.units * reach))
   Horse { legs, beat: 0 }
@@ -65,7 +77,10 @@ fn Horse.is_down(self, hoof: Hoof) -> Bool { @leg(hoof).is_down() }
 pub fn Horse.rhythms(self) -> List<Rhythm> { @legs.map(leg => leg.rhythm) }
 
 pub fn Horse.change_to(edit self, gait: Gait, steps: Strides) {
-  claim @time() == (old self).time() and @keeps_past(old self)
+  claim @time() == (old self).time()
+  claim every motion: Motion {
+    @keeps_past(old self, motion) and @follows(motion) == (old self).follows(motion)
+  }
 
   origin = rhythm.gentlest_origin(@rhythms(), gait)
   for hoof in Hoof.all { @legs[Int(hoof)].aim(Goal(gait, hoof, origin), steps) }
@@ -75,7 +90,7 @@ pub fn Horse.change_to(edit self, gait: Gait, steps: Strides) {
 // first of them lets the legs take up their order where they left it.
 pub fn Horse.move_off(edit self) {
   claim @legs == old @legs
-  claim @keeps_past(old self)
+  claim every motion: Motion { @keeps_past(old self, motion) }
 
   for leg in @legs {
     if leg.lift_beat() is some(lift) { @beat = min(@beat, lift) }
@@ -86,6 +101,10 @@ pub fn Horse.move_off(edit self) {
 // square up, as they fall due, so long as two are left.
 fn Horse.supports(self, gait: Gait) -> List<Hoof> {
   claim every hoof in result { @is_down(hoof) }
+  claim every hoof in Hoof.all {
+    if @leg(hoof).is_square() { result.has(hoof) }
+  }
+
   claim Hoof.all.count(hoof => result.has(hoof)) >= 2
     or Hoof.all.all(hoof => result.has(hoof) == @is_down(hoof))
 
@@ -95,6 +114,10 @@ fn Horse.supports(self, gait: Gait) -> List<Hoof> {
   to_land.sort_by(hoof => @leg(hoof).rhythm.landing)
   for hoof in to_land {
     invariant every other in down { @is_down(other) }
+    invariant every other in Hoof.all {
+      if @leg(other).is_square() { down.has(other) }
+    }
+
     invariant Hoof.all.count(other => down.has(other)) >= 2
       or Hoof.all.all(other => down.has(other) == @is_down(other))
 
@@ -122,13 +145,22 @@ fn Horse.leave_time_to_swing(edit self, held: [Hoof]) {
 
 // Every leg follows the quickest tempo that any of them needs, so they keep the gait's pattern.
 pub fn Horse.tick(edit self, body: Body, gait: Gait, speed: Int, motion: Motion) {
+  proved require @follows(motion) and @time() < motion.duration + margin
+  proved require speed == motion.speed_at(@time())
+
   // A stopped horse lifts a hoof only if two others are down, and stay down.
   claim if speed == 0 and Hoof.all.any(hoof => (old self).is_down(hoof) and not @is_down(hoof)) {
     Hoof.all.count(hoof => (old self).is_down(hoof) and @is_down(hoof)) >= 2
   }
 
-  claim if speed == 0 { rules.is_supported(@at(@time() - 2), @at(@time() - 1)) }
-  claim @time() == (old self).time() + 1 and @keeps_past(old self)
+  claim @time() == (old self).time() + 1 and @follows(motion) and @keeps_past(old self, motion)
+  claim if speed == 0 {
+    rules.is_supported(@at(@time() - 2, motion), @at(@time() - 1, motion))
+  }
+
+  claim if speed == 0 {
+    rules.squares_up(@at(@time() - 2, motion), @at(@time() - 1, motion))
+  }
 
   var held = List<Hoof>()
   if speed == 0 {
@@ -145,4 +177,19 @@ pub fn Horse.tick(edit self, body: Body, gait: Gait, speed: Int, motion: Motion)
   }
 
   @beat += min(tempo, max_tempo)
+  proof { step_is_recorded(old self, self, motion) }
+}
+
+proof fn step_is_recorded(before: Horse, after: Horse, motion: Motion) {
+  require before.follows(motion) and after.follows(motion) and after.time() == before.time() + 1
+  require every i in 0..4 {
+    every time: Int {
+      if time < before.time() {
+        after.legs[i].at(time, motion) == before.legs[i].at(time, motion)
+      }
+    }
+  }
+
+  claim after.keeps_past(before, motion)
+  claim after.at(after.time() - 2, motion) == before.at(before.time() - 1, motion)
 }

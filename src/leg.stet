@@ -27,16 +27,33 @@ pub type Leg {
     (print - since.place).abs() <= @track.reach and @place <= print + @track.reach
   }
 
-  claim @at(@time - 1).is_down == (@planted is not none)
+// Whether the leg has come this far by this motion.
+pub spec fn Leg.follows(self, motion: Motion) -> Bool {
+  -margin <= @time <= motion.duration + margin
+    and @place == motion.place_at(@time)
+    and if @planted is some(since) {
+      since.time >= -margin and since.place == motion.place_at(since.time) and match since.print {
+        some(print) => print <= @place and (print == @place) == (since.place == @place)
+        none => every time in since.time..@time { motion.speed_at(time) > 0 }
+      }
+    } else {
+      true
+    }
+}
 
 // What the hoof did in a millisecond that it has lived through. Its final track says the same.
-pub spec fn Leg.at(self, time: Int) -> HoofState {
+pub spec fn Leg.at(self, time: Int, motion: Motion) -> HoofState {
   opaque
 
+  claim if time == @time - 1 and @follows(motion) {
+    result.is_down == @is_down() and result.is_square == @is_square()
+  }
+
   if @planted is some(since) and since.time <= time {
-    HoofState { is_down: true }
+    is_below = since.print is some(print) and print == motion.place_at(time)
+    HoofState { is_down: true, is_square: motion.speed_at(time) == 0 and is_below }
   } else {
-    @track.at(time)
+    @track.at(time, motion)
   }
 }
 
@@ -82,11 +99,14 @@ fn contact(since: Planted, time: Int, place: Int, reach: Size, motion: Motion) -
 // Lives through the next millisecond, which begins with the clock at `beat`. A hoof that's held
 // stays down past its beat.
 pub fn Leg.tick(edit self, beat: Int, speed: Int, motion: Motion, is_held: Bool) {
+  proved require @follows(motion) and @time < motion.duration + margin
+  proved require speed == motion.speed_at(@time)
+  claim @follows(motion)
   claim if speed == 0 and is_held and (old self).is_down() { @is_down() }
 
   claim @time == old @time + 1
   claim every time: Int {
-    if time < old @time { @at(time) == (old self).at(time) }
+    if time < old @time { @at(time, motion) == (old self).at(time, motion) }
   }
 
   if not 0 <= speed <= 2 * @track.reach { panic("a scene's top speed is limited by its height") }
@@ -117,8 +137,9 @@ pub fn Leg.tick(edit self, beat: Int, speed: Int, motion: Motion, is_held: Bool)
 
 // A hoof that's still down counts as lifting now.
 pub fn Leg.final_track(self, motion: Motion) -> Track {
+  proved require @follows(motion)
   claim every time: Int {
-    if time < @time { result.at(time) == @at(time) }
+    if time < @time { result.at(time, motion) == @at(time, motion) }
   }
 
   var track = @track

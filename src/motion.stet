@@ -9,8 +9,26 @@ import ./scene { Schedule }
 pub const margin = 8000
 
 pub type Motion { pub readonly duration: Int, places: List<Int> }
+  claim @duration >= 0 and @places.size == @duration + 2 * margin + 1 and @places[0] == 0
 
-fn scheduled_speed(schedule: Schedule, time: Int) -> Int {
+  // The horse never backs up.
+  claim every j in 0..@places.size {
+    every i in 0..j { @places[i] <= @places[j] }
+  }
+
+  // Its speed doesn't change until the schedule has begun.
+  claim every time in -margin..=0 { @speed_at(time) == @speed_at(-margin) }
+
+// `place` and `speed`, for claims, which need a value at any time.
+pub spec fn Motion.place_at(self, time: Int) -> Int {
+  if 0 <= time + margin < @places.size { @places[time + margin] } else { 0 }
+}
+
+pub spec fn Motion.speed_at(self, time: Int) -> Int { @place_at(time + 1) - @place_at(time) }
+
+fn scheduled_speed(schedule: Schedule, time: Int) -> Size {
+  claim if time <= 0 { result == schedule[0].speed.units }
+
   next = schedule.partition_point(point => point.time.units <= time)
   if next == 0 { return schedule[0].speed.units }
   from = schedule[next - 1]
@@ -23,6 +41,15 @@ pub fn Motion.new(schedule: Schedule) -> Motion {
   duration = schedule[schedule.size - 1].time.units
   var places: List<Int> = [0], place = 0
   for time in -margin..duration + margin {
+    invariant places.size == time + margin + 1 and places[0] == 0 and places.last() == place
+    invariant every j in 0..places.size {
+      every i in 0..j { places[i] <= places[j] }
+    }
+
+    invariant every i in 1..min(places.size, margin + 2) {
+      places[i] - places[i - 1] == schedule[0].speed.units
+    }
+
     place += scheduled_speed(schedule, time)
     places.push(place)
   }

@@ -18,9 +18,17 @@ pub data Plan { motion: Motion, spells: List<Spell>, tracks: List<Track> }
 pub fn Plan.track(self, hoof: Hoof) -> read Track { @tracks[Int(hoof)] }
 
 pub spec fn Plan.at(self, time: Int) -> [HoofState] {
-  require @tracks.size == 4
+  opaque
 
-  [@tracks[0].at(time), @tracks[1].at(time), @tracks[2].at(time), @tracks[3].at(time)]
+  require @tracks.size == 4
+  claim result.size == 4
+
+  [
+    @tracks[0].at(time, @motion),
+    @tracks[1].at(time, @motion),
+    @tracks[2].at(time, @motion),
+    @tracks[3].at(time, @motion),
+  ]
 }
 
 pub fn plan(scene: Scene) -> Plan {
@@ -28,7 +36,14 @@ pub fn plan(scene: Scene) -> Plan {
 
   // A stopped horse lifts a hoof only if two others are down, and stay down.
   claim every time in -margin..result.motion.duration + margin {
-    if result.motion.speed(time) == 0 { rules.is_supported(result.at(time - 1), result.at(time)) }
+    if result.motion.speed_at(time) == 0 {
+      rules.is_supported(result.at(time - 1), result.at(time))
+    }
+  }
+
+  // In a halt, a hoof lands straight below its leg, and then stays there until the horse moves off.
+  claim every time in -margin..result.motion.duration + margin {
+    if result.motion.speed_at(time) == 0 { rules.squares_up(result.at(time - 1), result.at(time)) }
   }
 
   motion = Motion(scene.speeds)
@@ -39,9 +54,12 @@ pub fn plan(scene: Scene) -> Plan {
   var spell = Spell { gait: selector.gait, began: -margin, settled: -margin }
 
   for time in -margin..motion.duration + margin {
-    invariant horse.time() == time
+    invariant horse.time() == time and horse.follows(motion)
     invariant every past in -margin..time {
-      if motion.speed(past) == 0 { rules.is_supported(horse.at(past - 1), horse.at(past)) }
+      if motion.speed_at(past) == 0 {
+        rules.is_supported(horse.at(past - 1, motion), horse.at(past, motion))
+          and rules.squares_up(horse.at(past - 1, motion), horse.at(past, motion))
+      }
     }
 
     speed = motion.speed(time)
@@ -76,5 +94,13 @@ pub fn plan(scene: Scene) -> Plan {
 
   spells.push(spell)
   tracks = horse.legs.map(leg => leg.final_track(motion))
-  Plan { motion, spells, tracks }
+  planned = Plan { motion, spells, tracks }
+  prove every time: Int {
+    if time < horse.time() { planned.at(time) == horse.at(time, planned.motion) }
+  } by {
+    unfold planned.at(time)
+    unfold horse.at(time, planned.motion)
+  }
+
+  planned
 }

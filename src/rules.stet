@@ -5,11 +5,24 @@ import ./track { HoofState }
 
 // If any hoof lifts between these two milliseconds, two others are down in both.
 pub spec fn is_supported(before: [HoofState], hooves: [HoofState]) -> Bool {
+  opaque
+
   require before.size == 4 and hooves.size == 4
 
   if Hoof.all.any(hoof => before[Int(hoof)].is_down and not hooves[Int(hoof)].is_down) {
     Hoof.all.count(hoof => before[Int(hoof)].is_down and hooves[Int(hoof)].is_down) >= 2
   } else {
     true
+  }
+}
+
+// A hoof that lands is square, and one that's square stays so.
+pub spec fn squares_up(before: [HoofState], hooves: [HoofState]) -> Bool {
+  opaque
+
+  require before.size == 4 and hooves.size == 4
+
+  every i in 0..4 {
+    if before[i].is_square or (hooves[i].is_down and not before[i].is_down) { hooves[i].is_square }
   }
 }

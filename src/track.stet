@@ -1,5 +1,6 @@
 // The prints that one hoof leaves: when it lands, where it stands and when it lifts.
 // Times and places are in Motion's units.
+import ./motion { Motion }
 
 // The body moves on from `from` to `to` meanwhile. The hoof is straight below its leg when the body
 // is at `place`.
@@ -22,12 +23,18 @@ pub spec fn is_within(contact: Contact, reach: Int) -> Bool {
   (contact.place - contact.from).abs() <= reach and (contact.to - contact.place).abs() <= reach
 }
 
-// What a hoof is doing in one millisecond.
-pub spec data HoofState { is_down: Bool }
+// What a hoof is doing in one millisecond. It's square if it's down, straight below its leg, and
+// the horse is stopped.
+pub spec data HoofState { is_down: Bool, is_square: Bool }
 
 // In the millisecond that begins at this time.
-pub spec fn Track.at(self, time: Int) -> HoofState {
-  HoofState { is_down: @contacts.any(contact => contact.landed <= time < contact.lifted) }
+pub spec fn Track.at(self, time: Int, motion: Motion) -> HoofState {
+  HoofState {
+    is_down: @contacts.any(contact => contact.landed <= time < contact.lifted),
+    is_square: motion.speed_at(time) == 0 and @contacts.any(contact => {
+      contact.landed <= time < contact.lifted and contact.place == motion.place_at(time)
+    }),
+  }
 }
 
 pub fn Track.new(reach: Size) -> Track { Track { reach, contacts: [] } }
