@@ -74,6 +74,8 @@ fn Horse.leg(self, hoof: Hoof) -> read Leg { @legs[Int(hoof)] }
 
 fn Horse.is_down(self, hoof: Hoof) -> Bool { @leg(hoof).is_down() }
 
+pub fn Horse.is_square(self) -> Bool { @legs.all(leg => leg.is_square()) }
+
 pub fn Horse.rhythms(self) -> List<Rhythm> { @legs.map(leg => leg.rhythm) }
 
 pub fn Horse.change_to(edit self, gait: Gait, steps: Strides) {
@@ -161,6 +163,10 @@ pub fn Horse.tick(edit self, body: Body, gait: Gait, speed: Int, motion: Motion)
   claim if speed == 0 {
     rules.squares_up(@at(@time() - 2, motion), @at(@time() - 1, motion))
   }
+
+  claim @is_square() == rules.are_square(@at(@time() - 1, motion))
+  claim if @is_square() { speed == 0 }
+  claim if speed == 0 and rules.are_square(@at(@time() - 2, motion)) { @is_square() }
 
   var held = List<Hoof>()
   if speed == 0 {

@@ -7,51 +7,71 @@ import ./scene { Hoof, Scene }
 import ./selection { Selector }
 import ./track { HoofState, Track }
 
-// A time in one gait, which lasts until the next spell begins. The legs are still shifting up to
-// and including the time `settled`, which is none if they never finish. From the time `stood` to
-// the spell's end, the horse is stopped and square.
-pub data Spell { gait: Size, began: Int, settled: Int?, stood: Int? = none }
+// A time in one gait, from `began` until just before `ended`. The legs are still shifting up to and
+// including the time `settled`, which is none if they never finish. From the time `stood` to the
+// spell's end, the horse is stopped and square.
+pub data Spell { gait: Size, began: Int, ended: Int, settled: Int? = none, stood: Int? = none }
+
+pub spec fn Spell.is_standing(self, time: Int) -> Bool { @stood is some(stood) and stood <= time }
+
+pub spec fn Spell.is_in_order(self) -> Bool {
+  @began <= @ended
+    and (if @settled is some(settled) { @began <= settled <= (@stood else @ended) })
+    and (if @stood is some(stood) { @began <= stood < @ended })
+}
 
 // The tracks are in Hoof's order.
-pub data Plan { motion: Motion, spells: List<Spell>, tracks: List<Track> }
+pub type Plan {
+  pub readonly motion: Motion,
+  pub readonly spells: List<Spell>,
+  pub readonly tracks: List<Track>,
+}
+  claim @tracks.size == 4
+
+  // A stopped horse lifts a hoof only if two others are down, and stay down.
+  claim every time in -margin..@motion.duration + margin {
+    if @motion.speed_at(time) == 0 { rules.is_supported(@at(time - 1), @at(time)) }
+  }
+
+  // In a halt, a hoof lands straight below its leg, and then stays there until the horse moves off.
+  claim every time in -margin..@motion.duration + margin {
+    if @motion.speed_at(time) == 0 { rules.squares_up(@at(time - 1), @at(time)) }
+  }
+
+  // Each millisecond is in one spell, which is standing exactly when all four hooves are square.
+  claim rules.cover(@spells, @motion.duration + margin)
+  claim every spell in @spells {
+    every time in spell.began..spell.ended {
+      spell.is_standing(time) == rules.are_square(@at(time))
+    }
+  }
 
 pub fn Plan.track(self, hoof: Hoof) -> read Track { @tracks[Int(hoof)] }
 
-pub spec fn Plan.at(self, time: Int) -> [HoofState] {
+// What the four hooves are doing in the millisecond that begins at this time.
+pub spec fn Plan.at(self, time: Int) -> [HoofState] { states_at(@tracks, time, @motion) }
+
+spec fn states_at(tracks: [Track], time: Int, motion: Motion) -> [HoofState] {
   opaque
 
-  require @tracks.size == 4
+  require tracks.size == 4
   claim result.size == 4
 
   [
-    @tracks[0].at(time, @motion),
-    @tracks[1].at(time, @motion),
-    @tracks[2].at(time, @motion),
-    @tracks[3].at(time, @motion),
+    tracks[0].at(time, motion),
+    tracks[1].at(time, motion),
+    tracks[2].at(time, motion),
+    tracks[3].at(time, motion),
   ]
 }
 
 pub fn plan(scene: Scene) -> Plan {
-  claim result.tracks.size == 4
-
-  // A stopped horse lifts a hoof only if two others are down, and stay down.
-  claim every time in -margin..result.motion.duration + margin {
-    if result.motion.speed_at(time) == 0 {
-      rules.is_supported(result.at(time - 1), result.at(time))
-    }
-  }
-
-  // In a halt, a hoof lands straight below its leg, and then stays there until the horse moves off.
-  claim every time in -margin..result.motion.duration + margin {
-    if result.motion.speed_at(time) == 0 { rules.squares_up(result.at(time - 1), result.at(time)) }
-  }
-
   motion = Motion(scene.speeds)
   var last_speed = motion.speed(-margin)
   var selector = Selector(scene, last_speed)
   var horse = Horse(scene.body, scene.gaits[selector.gait])
   var spells = List<Spell>()
-  var spell = Spell { gait: selector.gait, began: -margin, settled: -margin }
+  var spell = Spell { gait: selector.gait, began: -margin, ended: -margin, settled: -margin }
 
   for time in -margin..motion.duration + margin {
     invariant horse.time() == time and horse.follows(motion)
@@ -62,11 +82,27 @@ pub fn plan(scene: Scene) -> Plan {
       }
     }
 
+    invariant if time > -margin { last_speed == motion.speed_at(time - 1) }
+    invariant spell.ended == time and rules.cover(spells, spell.began) and spell.is_in_order()
+    invariant every earlier in spells {
+      every past in earlier.began..earlier.ended {
+        earlier.is_standing(past) == rules.are_square(horse.at(past, motion))
+      }
+    }
+
+    invariant every past in spell.began..time {
+      spell.is_standing(past) == rules.are_square(horse.at(past, motion))
+    }
+
+    invariant if spell.stood is not none {
+      last_speed == 0 and rules.are_square(horse.at(time - 1, motion))
+    }
+
     speed = motion.speed(time)
     if selector.follow(time, speed) {
       horse.change_to(scene.gaits[selector.gait], scene.transition_strides)
       spells.push(spell)
-      spell = Spell { gait: selector.gait, began: time, settled: none }
+      spell = Spell { gait: selector.gait, began: time, ended: time }
     }
 
     if last_speed == 0 and speed > 0 {
@@ -77,7 +113,7 @@ pub fn plan(scene: Scene) -> Plan {
       has_lost_rhythm = spell.settled is not none and not rhythm.are_settled(horse.rhythms())
       if has_lost_rhythm or spell.stood is not none {
         spells.push(spell)
-        spell = Spell { gait: selector.gait, began: time, settled: none }
+        spell = Spell { gait: selector.gait, began: time, ended: time }
       }
     }
 
@@ -88,19 +124,19 @@ pub fn plan(scene: Scene) -> Plan {
       spell.settled = time
     }
 
-    if spell.stood is none and horse.legs.all(leg => leg.is_square()) { spell.stood = time }
+    if spell.stood is none and horse.is_square() { spell.stood = time }
+    spell.ended = time + 1
     last_speed = speed
   }
 
   spells.push(spell)
   tracks = horse.legs.map(leg => leg.final_track(motion))
-  planned = Plan { motion, spells, tracks }
   prove every time: Int {
-    if time < horse.time() { planned.at(time) == horse.at(time, planned.motion) }
+    if time < horse.time() { states_at(tracks, time, motion) == horse.at(time, motion) }
   } by {
-    unfold planned.at(time)
-    unfold horse.at(time, planned.motion)
+    unfold states_at(tracks, time, motion)
+    unfold horse.at(time, motion)
   }
 
-  planned
+  Plan { motion, spells, tracks }
 }

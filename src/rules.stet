@@ -1,5 +1,7 @@
 // The rules that a finished plan keeps, as terms for its claims. They read only what's drawn from:
 // the motion, the tracks and the spells. Each `hooves` is in Hoof's order.
+import ./motion { margin }
+import ./planner { Spell }
 import ./scene { Hoof }
 import ./track { HoofState }
 
@@ -24,5 +26,20 @@ pub spec fn squares_up(before: [HoofState], hooves: [HoofState]) -> Bool {
 
   every i in 0..4 {
     if before[i].is_square or (hooves[i].is_down and not before[i].is_down) { hooves[i].is_square }
+  }
+}
+
+pub spec fn are_square(hooves: [HoofState]) -> Bool {
+  opaque
+
+  hooves.all(hoof => hoof.is_square)
+}
+
+// The spells follow each other from the start of the motion to this time, with no gap or overlap.
+pub spec fn cover(spells: [Spell], end: Int) -> Bool {
+  (spells.last()?.ended else -margin) == end and every i, spell in spells {
+    spell.is_in_order()
+      and spell.ended <= end
+      and spell.began == if i == 0 { -margin } else { spells[i - 1].ended }
   }
 }

@@ -1,6 +1,7 @@
 // What the plan shows during the schedule, without the margins before and after it. The stage and
 // the footfall bar both draw from this, so they agree.
 import ./planner { Plan }
+import ./rules
 import ./scene { Hoof, Scene }
 import ./svg { Span }
 
@@ -15,12 +16,41 @@ pub fn stances(plan: Plan, hoof: Hoof) -> List<Span> {
   plan.track(hoof).contacts.filter_map(contact => visible(plan, contact.landed, contact.lifted))
 }
 
+// The captions follow each other from 0 to this time, with no gap or overlap.
+spec fn cover(captions: [Caption], end: Int) -> Bool {
+  (captions.last()?.span.end else 0) == end and every i, caption in captions {
+    caption.span.start < caption.span.end
+      and caption.span.start == if i == 0 { 0 } else { captions[i - 1].span.end }
+  }
+}
+
+// It says "standing" whenever the horse is stopped and square, and otherwise only as a gait's name.
+spec fn tells_standing(caption: Caption, scene: Scene, plan: Plan) -> Bool {
+  every time in caption.span.start..caption.span.end {
+    if rules.are_square(plan.at(time)) {
+      caption.text == "standing"
+    } else {
+      caption.text != "standing" or scene.gaits.any(gait => gait.name == "standing")
+    }
+  }
+}
+
 pub fn captions(scene: Scene, plan: Plan) -> List<Caption> {
+  // There's one caption at every moment of the schedule.
+  claim cover(result, plan.motion.duration)
+
+  claim every caption in result { tells_standing(caption, scene, plan) }
+
   var found = List<Caption>()
   for i, spell in plan.spells {
+    invariant cover(
+      found,
+      (plan.spells.get(i)?.began else plan.motion.duration).clamp(0, plan.motion.duration),
+    )
+    invariant every caption in found { tells_standing(caption, scene, plan) }
+
     name = scene.gaits[spell.gait].name
-    end = plan.spells.get(i + 1)?.began else plan.motion.duration
-    stood = spell.stood else end
+    stood = spell.stood else spell.ended
     settled = spell.settled else stood
     if visible(plan, spell.began, settled) is some(span) {
       found.push(Caption { span, text: "shifting to {name}", is_shifting: true })
@@ -30,7 +60,7 @@ pub fn captions(scene: Scene, plan: Plan) -> List<Caption> {
       found.push(Caption { span, text: name, is_shifting: false })
     }
 
-    if visible(plan, stood, end) is some(span) {
+    if visible(plan, stood, spell.ended) is some(span) {
       found.push(Caption { span, text: "standing", is_shifting: false })
     }
   }
