@@ -12,6 +12,10 @@ import ./track { HoofState, Track }
 // spell's end, the horse is stopped and square.
 pub data Spell { gait: Size, began: Int, ended: Int, settled: Int? = none, stood: Int? = none }
 
+pub spec fn Spell.is_settled(self, time: Int) -> Bool {
+  @settled is some(settled) and settled <= time
+}
+
 pub spec fn Spell.is_standing(self, time: Int) -> Bool { @stood is some(stood) and stood <= time }
 
 pub spec fn Spell.is_in_order(self) -> Bool {
@@ -66,6 +70,16 @@ spec fn states_at(tracks: [Track], time: Int, motion: Motion) -> [HoofState] {
 }
 
 pub fn plan(scene: Scene) -> Plan {
+  // The spells are in the gaits that the speed calls for, and a wobble never flips them.
+  claim every spell in result.spells {
+    every time in spell.began..spell.ended {
+      rules.suits(scene, spell.gait, result.motion.speed_at(time))
+    }
+  }
+
+  claim rules.change_with_speed(scene, result.spells, result.motion)
+  claim rules.never_flip(result.spells, result.motion, scene.wobble.units)
+
   motion = Motion(scene.speeds)
   var last_speed = motion.speed(-margin)
   var selector = Selector(scene, last_speed)
@@ -97,6 +111,19 @@ pub fn plan(scene: Scene) -> Plan {
     invariant if spell.stood is not none {
       last_speed == 0 and rules.are_square(horse.at(time - 1, motion))
     }
+
+    invariant selector.is_for(scene) and spell.gait == selector.gait
+    invariant every earlier in spells {
+      every past in earlier.began..earlier.ended {
+        rules.suits(scene, earlier.gait, motion.speed_at(past))
+      }
+    }
+
+    invariant every past in spell.began..time {
+      rules.suits(scene, spell.gait, motion.speed_at(past))
+    }
+
+    invariant rules.change_with_speed(scene, spells + [spell], motion)
 
     speed = motion.speed(time)
     if selector.follow(time, speed) {

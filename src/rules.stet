@@ -1,8 +1,8 @@
 // The rules that a finished plan keeps, as terms for its claims. They read only what's drawn from:
 // the motion, the tracks and the spells. Each `hooves` is in Hoof's order.
-import ./motion { margin }
+import ./motion { Motion, margin }
 import ./planner { Spell }
-import ./scene { Hoof }
+import ./scene { Hoof, Scene }
 import ./track { HoofState }
 
 // If any hoof lifts between these two milliseconds, two others are down in both.
@@ -41,5 +41,49 @@ pub spec fn cover(spells: [Spell], end: Int) -> Bool {
     spell.is_in_order()
       and spell.ended <= end
       and spell.began == if i == 0 { -margin } else { spells[i - 1].ended }
+  }
+}
+
+// The gait's range of speeds runs from a wobble below its from_speed, up to the next gait's.
+pub spec fn suits(scene: Scene, gait: Int, speed: Int) -> Bool {
+  0 <= gait < scene.gaits.size
+    and speed >= scene.gaits[gait].from_speed.units - scene.wobble.units
+    and (if scene.gaits.get(gait + 1) is some(next) { speed < next.from_speed.units } else { true })
+}
+
+// The horse only leaves a gait that no longer suits the speed, and takes up a faster one only at
+// its from_speed.
+pub spec fn may_change(scene: Scene, from: Int, to: Int, speed: Int) -> Bool {
+  0 <= from < scene.gaits.size
+    and 0 <= to < scene.gaits.size
+    and (if to > from {
+      speed >= scene.gaits[from + 1].from_speed.units and speed >= scene.gaits[to].from_speed.units
+    })
+    and (if to < from {
+      speed < scene.gaits[from].from_speed.units - scene.wobble.units
+        and speed < scene.gaits[to + 1].from_speed.units - scene.wobble.units
+    })
+}
+
+// If the horse comes into a gait from one side, and ever goes back out on that side, its speeds at
+// those two times differ by more than a wobble.
+pub spec fn never_flip(spells: [Spell], motion: Motion, wobble: Int) -> Bool {
+  every j in 1..spells.size {
+    every i in 1..j {
+      gait = spells[i].gait
+      drop = motion.speed_at(spells[i].began) - motion.speed_at(spells[j].began)
+      if spells[j - 1].gait == gait {
+        (if spells[i - 1].gait < gait and spells[j].gait < gait { drop > wobble })
+          and (if spells[i - 1].gait > gait and spells[j].gait > gait { -drop > wobble })
+      } else {
+        true
+      }
+    }
+  }
+}
+
+pub spec fn change_with_speed(scene: Scene, spells: [Spell], motion: Motion) -> Bool {
+  every i in 1..spells.size {
+    may_change(scene, spells[i - 1].gait, spells[i].gait, motion.speed_at(spells[i].began))
   }
 }

@@ -1,5 +1,6 @@
 // Which gait suits the speed. The horse takes up a gait at its from_speed, and keeps it until the
 // speed is more than a wobble below that. Gaits are named by their place in the scene's list.
+import ./rules
 import ./scene { Scene }
 
 pub data Change { time: Int, speed: Int, from: Size, to: Size }
@@ -37,8 +38,16 @@ spec fn Selector.suits(self, gait: Int, speed: Int) -> Bool {
     and (gait == @from_speeds.size - 1 or speed < @from_speeds[gait + 1])
 }
 
+pub spec fn Selector.is_for(self, scene: Scene) -> Bool {
+  @wobble == scene.wobble.units
+    and @from_speeds.size == scene.gaits.size
+    and every i, gait in scene.gaits { @from_speeds[i] == gait.from_speed.units }
+}
+
 // Starts in the fastest gait whose from_speed has been reached.
 pub fn Selector.new(scene: Scene, speed: Int) -> Selector {
+  claim result.is_for(scene) and result.suits(result.gait, speed)
+
   from_speeds: List<Size> = scene.gaits.map(gait => Size(gait.from_speed.units))
   gait = from_speeds.find_last_where(from => from <= speed) else panic("the first gait is from 0")
   Selector { from_speeds, wobble: scene.wobble.units, gait, changes: [] }
@@ -55,6 +64,12 @@ pub fn Selector.follow(edit self, time: Int, speed: Int) -> Bool {
     } else {
       old @changes
     }
+
+  claim every scene: Scene {
+    if @is_for(scene) and speed >= 0 {
+      rules.suits(scene, @gait, speed) and rules.may_change(scene, old @gait, @gait, speed)
+    }
+  }
 
   claim @from_speeds == old @from_speeds and @wobble == old @wobble
 

@@ -35,11 +35,33 @@ spec fn tells_standing(caption: Caption, scene: Scene, plan: Plan) -> Bool {
   }
 }
 
+// Unless the horse is standing, it names the spell's gait, with "shifting to" until that has
+// settled.
+spec fn tells_gait(caption: Caption, scene: Scene, plan: Plan) -> Bool {
+  any spell in plan.spells {
+    spell.began <= caption.span.start
+      and caption.span.end <= spell.ended
+      and spell.gait < scene.gaits.size
+      and every time in caption.span.start..caption.span.end {
+        name = scene.gaits[spell.gait].name
+        if spell.is_standing(time) {
+          not caption.is_shifting
+        } else if spell.is_settled(time) {
+          caption.text == name and not caption.is_shifting
+        } else {
+          caption.text == "shifting to " + name and caption.is_shifting
+        }
+      }
+  }
+}
+
 pub fn captions(scene: Scene, plan: Plan) -> List<Caption> {
   // There's one caption at every moment of the schedule.
   claim cover(result, plan.motion.duration)
 
-  claim every caption in result { tells_standing(caption, scene, plan) }
+  claim every caption in result {
+    tells_standing(caption, scene, plan) and tells_gait(caption, scene, plan)
+  }
 
   var found = List<Caption>()
   for i, spell in plan.spells {
@@ -47,7 +69,9 @@ pub fn captions(scene: Scene, plan: Plan) -> List<Caption> {
       found,
       (plan.spells.get(i)?.began else plan.motion.duration).clamp(0, plan.motion.duration),
     )
-    invariant every caption in found { tells_standing(caption, scene, plan) }
+    invariant every caption in found {
+      tells_standing(caption, scene, plan) and tells_gait(caption, scene, plan)
+    }
 
     name = scene.gaits[spell.gait].name
     stood = spell.stood else spell.ended
