@@ -1,8 +1,10 @@
 // Four legs on one clock, which step through a millisecond together.
+part horse_order
+
 import ./leg { Leg }
 import ./motion { Motion, margin }
 import ./rhythm { Goal, Rhythm, stride }
-import ./rules
+import ./rules { Tally }
 import ./scene { Body, Gait, Hoof, Strides }
 import ./track { HoofState }
 
@@ -33,6 +35,9 @@ pub type Horse { pub readonly legs: List<Leg>, beat: Int }
   claim @legs.size == 4
   claim every leg in @legs { leg.time == @legs[0].time }
 
+  // A hoof in the air lands in the first millisecond that begins on or after its beat.
+  claim every leg in @legs { leg.is_down() or @beat < leg.rhythm.landing + max_tempo }
+
 pub spec fn Horse.time(self) -> Int { @legs[0].time }
 
 // What the hooves did in a millisecond that the horse has lived through.
@@ -42,7 +47,9 @@ pub spec fn Horse.at(self, time: Int, motion: Motion) -> [HoofState] {
   claim result.size == 4
   claim if time == @time() - 1 and @follows(motion) {
     every i in 0..4 {
-      result[i].is_down == @legs[i].is_down() and result[i].is_square == @legs[i].is_square()
+      result[i].is_down == @legs[i].is_down()
+        and result[i].is_square == @legs[i].is_square()
+        and result[i].landings == @legs[i].landings()
     }
   }
 
@@ -65,6 +72,10 @@ pub spec fn Horse.keeps_past(self, earlier: Horse, motion: Motion) -> Bool {
 
 pub fn Horse.new(body: Body, gait: Gait) -> Horse {
   claim result.time() == -margin and every motion: Motion { result.follows(motion) }
+  claim result.aims_at(gait)
+    and result.is_on_time()
+    and result.has_shifted()
+    and result.is_in_step()
 
   legs = Hoof.all.map(hoof => Leg(Goal(gait, hoof, 0), body.height.units * reach))
   Horse { legs, beat: 0 }
@@ -76,9 +87,16 @@ fn Horse.is_down(self, hoof: Hoof) -> Bool { @leg(hoof).is_down() }
 
 pub fn Horse.is_square(self) -> Bool { @legs.all(leg => leg.is_square()) }
 
-pub fn Horse.rhythms(self) -> List<Rhythm> { @legs.map(leg => leg.rhythm) }
+fn Horse.rhythms(self) -> List<Rhythm> { @legs.map(leg => leg.rhythm) }
+
+pub fn Horse.is_settled(self) -> Bool {
+  claim result == (@has_shifted() and @is_in_step())
+
+  rhythm.are_settled(@rhythms())
+}
 
 pub fn Horse.change_to(edit self, gait: Gait, steps: Strides) {
+  claim @aims_at(gait) and @is_on_time() == (old self).is_on_time()
   claim @time() == (old self).time()
   claim every motion: Motion {
     @keeps_past(old self, motion) and @follows(motion) == (old self).follows(motion)
@@ -92,6 +110,7 @@ pub fn Horse.change_to(edit self, gait: Gait, steps: Strides) {
 // first of them lets the legs take up their order where they left it.
 pub fn Horse.move_off(edit self) {
   claim @legs == old @legs
+  claim @is_on_time()
   claim every motion: Motion { @keeps_past(old self, motion) }
 
   for leg in @legs {
@@ -136,7 +155,10 @@ fn Horse.supports(self, gait: Gait) -> List<Hoof> {
 // Turns the clock back for a hoof that has been held too long to land on its beat. That puts off
 // the other landings as well, so they keep their order.
 fn Horse.leave_time_to_swing(edit self, held: [Hoof]) {
-  claim @legs == old @legs
+  claim @legs == old @legs and @beat <= old @beat
+  claim every hoof in Hoof.all {
+    if @is_down(hoof) and not held.has(hoof) { @beat < @landing(hoof) }
+  }
 
   for hoof in Hoof.all {
     if not held.has(hoof) and @leg(hoof).lift_beat() is some(lift) {
@@ -149,6 +171,7 @@ fn Horse.leave_time_to_swing(edit self, held: [Hoof]) {
 pub fn Horse.tick(edit self, body: Body, gait: Gait, speed: Int, motion: Motion) {
   proved require @follows(motion) and @time() < motion.duration + margin
   proved require speed == motion.speed_at(@time())
+  proved require @aims_at(gait) and (speed == 0 or @is_on_time())
 
   // A stopped horse lifts a hoof only if two others are down, and stay down.
   claim if speed == 0 and Hoof.all.any(hoof => (old self).is_down(hoof) and not @is_down(hoof)) {
@@ -168,22 +191,40 @@ pub fn Horse.tick(edit self, body: Body, gait: Gait, speed: Int, motion: Motion)
   claim if @is_square() { speed == 0 }
   claim if speed == 0 and rules.are_square(@at(@time() - 2, motion)) { @is_square() }
 
+  // Once the legs are in step, they stay so while the horse moves, and land in turn.
+  claim @aims_at(gait) and (speed == 0 or @is_on_time())
+  claim if (old self).has_shifted() { @has_shifted() and @head_start() == (old self).head_start() }
+  claim if speed > 0 and (old self).has_shifted() and (old self).is_in_step() { @is_in_step() }
+
+  claim if @has_shifted() and @is_in_step() {
+    rules.are_in_turn(gait, @at(@time() - 1, motion), @head_start())
+  } by {
+    beats_give_turns(self, gait, motion)
+  }
+
   var held = List<Hoof>()
   if speed == 0 {
     held = @supports(gait)
     @leave_time_to_swing(held)
   }
 
+  spec before = self
   var tempo = natural_tempo(body, speed)
   for i, edit leg in @legs {
     invariant every hoof in held { @legs[Int(hoof)].is_down() }
+    invariant every done in 0..i {
+      before.legs[done].leads_to(@legs[done], @beat, speed, held.has(Hoof.all[done]))
+    }
 
     leg.tick(@beat, speed, motion, is_held: held.has(Hoof.all[i]))
     tempo = max(tempo, leg.slowest_tempo(speed))
   }
 
   @beat += min(tempo, max_tempo)
-  proof { step_is_recorded(old self, self, motion) }
+  proof {
+    step_is_recorded(old self, self, motion)
+    if speed > 0 { moves_in_step(before, self, speed) }
+  }
 }
 
 proof fn step_is_recorded(before: Horse, after: Horse, motion: Motion) {

@@ -27,6 +27,39 @@ pub type Leg {
     (print - since.place).abs() <= @track.reach and @place <= print + @track.reach
   }
 
+  claim if @planted is some(since) { since.lift <= @rhythm.landing - rhythm.shortest_swing }
+
+pub spec fn Leg.landings(self) -> Int {
+  @track.contacts.size + if @is_down() { 1 } else { 0 }
+}
+
+// The hoof's landings, less the strides from its goal's beat to its next landing.
+pub spec fn Leg.head_start(self) -> Int {
+  @landings() - (@rhythm.landing - @rhythm.goal.beat).floor_div(rhythm.stride)
+}
+
+// What a millisecond does to the leg, if it begins with the clock at `beat`.
+pub spec fn Leg.leads_to(self, next: Leg, beat: Int, speed: Int, is_held: Bool) -> Bool {
+  lands = not @is_down() and beat >= @rhythm.landing
+  next.rhythm.goal == @rhythm.goal
+    and next.landings() == @landings() + (if lands { 1 } else { 0 })
+    and next.is_square() == (speed == 0 and next.is_down() and (lands or @is_square()))
+    and if lands {
+      next.lift_beat() is some(lift)
+        and lift >= @rhythm.landing + rhythm.shortest_swing
+        and next.rhythm.steps_left == max(@rhythm.steps_left - 1, 0)
+        and (if @rhythm.steps_left == 0 { next.rhythm.landing == @rhythm.landing + rhythm.stride })
+    } else {
+      is_let_go = @lift_beat() is some(lift) and beat >= lift and not is_held
+      next.rhythm == @rhythm
+        and if next.is_down() {
+          next.lift_beat() == @lift_beat() and not is_let_go
+        } else {
+          not @is_down() or is_let_go or speed > 0
+        }
+    }
+}
+
 // Whether the leg has come this far by this motion.
 pub spec fn Leg.follows(self, motion: Motion) -> Bool {
   -margin <= @time <= motion.duration + margin
@@ -46,12 +79,18 @@ pub spec fn Leg.at(self, time: Int, motion: Motion) -> HoofState {
   opaque
 
   claim if time == @time - 1 and @follows(motion) {
-    result.is_down == @is_down() and result.is_square == @is_square()
+    result.is_down == @is_down()
+      and result.is_square == @is_square()
+      and result.landings == @landings()
   }
 
   if @planted is some(since) and since.time <= time {
     is_below = since.print is some(print) and print == motion.place_at(time)
-    HoofState { is_down: true, is_square: motion.speed_at(time) == 0 and is_below }
+    HoofState {
+      landings: @landings(),
+      is_down: true,
+      is_square: motion.speed_at(time) == 0 and is_below,
+    }
   } else {
     @track.at(time, motion)
   }
@@ -101,7 +140,7 @@ fn contact(since: Planted, time: Int, place: Int, reach: Size, motion: Motion) -
 pub fn Leg.tick(edit self, beat: Int, speed: Int, motion: Motion, is_held: Bool) {
   proved require @follows(motion) and @time < motion.duration + margin
   proved require speed == motion.speed_at(@time)
-  claim @follows(motion)
+  claim @follows(motion) and (old self).leads_to(self, beat, speed, is_held)
   claim if speed == 0 and is_held and (old self).is_down() { @is_down() }
 
   claim @time == old @time + 1

@@ -1,16 +1,25 @@
 // Rides through the schedule a millisecond at a time, and finds every footfall.
+part planner_invariants
+
 import ./horse { Horse }
 import ./motion { Motion, margin }
-import ./rhythm
-import ./rules
-import ./scene { Hoof, Scene }
+import ./rules { Tally }
+import ./scene { Gait, Hoof, Scene }
 import ./selection { Selector }
 import ./track { HoofState, Track }
 
 // A time in one gait, from `began` until just before `ended`. The legs are still shifting up to and
 // including the time `settled`, which is none if they never finish. From the time `stood` to the
-// spell's end, the horse is stopped and square.
-pub data Spell { gait: Size, began: Int, ended: Int, settled: Int? = none, stood: Int? = none }
+// spell's end, the horse is stopped and square. The landings that the order of a settled spell
+// leaves out are its `head_start`.
+pub data Spell {
+  gait: Size,
+  began: Int,
+  ended: Int,
+  settled: Int? = none,
+  stood: Int? = none,
+  head_start: ProofOnly<Tally> = proof_only(Tally {}),
+}
 
 pub spec fn Spell.is_settled(self, time: Int) -> Bool {
   @settled is some(settled) and settled <= time
@@ -80,50 +89,37 @@ pub fn plan(scene: Scene) -> Plan {
   claim rules.change_with_speed(scene, result.spells, result.motion)
   claim rules.never_flip(result.spells, result.motion, scene.wobble.units)
 
+  // Once a spell has settled, a moving horse's hooves land in its gait's listed order.
+  claim every spell in result.spells {
+    every time in spell.began..spell.ended {
+      if spell.is_settled(time) and result.motion.speed_at(time) > 0 {
+        rules.are_in_turn(scene.gaits[spell.gait], result.at(time), spell.head_start)
+      }
+    }
+  }
+
   motion = Motion(scene.speeds)
   var last_speed = motion.speed(-margin)
   var selector = Selector(scene, last_speed)
   var horse = Horse(scene.body, scene.gaits[selector.gait])
   var spells = List<Spell>()
-  var spell = Spell { gait: selector.gait, began: -margin, ended: -margin, settled: -margin }
+  var spell = Spell {
+    gait: selector.gait,
+    began: -margin,
+    ended: -margin,
+    settled: -margin,
+    head_start: proof_only(horse.head_start()),
+  }
 
   for time in -margin..motion.duration + margin {
-    invariant horse.time() == time and horse.follows(motion)
-    invariant every past in -margin..time {
-      if motion.speed_at(past) == 0 {
-        rules.is_supported(horse.at(past - 1, motion), horse.at(past, motion))
-          and rules.squares_up(horse.at(past - 1, motion), horse.at(past, motion))
-      }
-    }
-
-    invariant if time > -margin { last_speed == motion.speed_at(time - 1) }
-    invariant spell.ended == time and rules.cover(spells, spell.began) and spell.is_in_order()
-    invariant every earlier in spells {
-      every past in earlier.began..earlier.ended {
-        earlier.is_standing(past) == rules.are_square(horse.at(past, motion))
-      }
-    }
-
-    invariant every past in spell.began..time {
-      spell.is_standing(past) == rules.are_square(horse.at(past, motion))
-    }
-
-    invariant if spell.stood is not none {
-      last_speed == 0 and rules.are_square(horse.at(time - 1, motion))
-    }
-
+    invariant horse.time() == time and horse.follows(motion) and halts_well(horse, motion)
+    invariant time == -margin or last_speed == motion.speed_at(time - 1)
     invariant selector.is_for(scene) and spell.gait == selector.gait
-    invariant every earlier in spells {
-      every past in earlier.began..earlier.ended {
-        rules.suits(scene, earlier.gait, motion.speed_at(past))
-      }
-    }
-
-    invariant every past in spell.began..time {
-      rules.suits(scene, spell.gait, motion.speed_at(past))
-    }
-
+    invariant rules.cover(spells, spell.began)
     invariant rules.change_with_speed(scene, spells + [spell], motion)
+    invariant every earlier in spells { earlier.is_borne_out(horse, scene, motion) }
+    invariant spell.is_borne_out(horse, scene, motion)
+    invariant spell.is_under_way(horse, scene.gaits[spell.gait], motion, last_speed)
 
     speed = motion.speed(time)
     if selector.follow(time, speed) {
@@ -137,7 +133,7 @@ pub fn plan(scene: Scene) -> Plan {
 
       // A halt ends the spell if the horse stood, or if waiting for support has left one leg a step
       // behind another.
-      has_lost_rhythm = spell.settled is not none and not rhythm.are_settled(horse.rhythms())
+      has_lost_rhythm = spell.settled is not none and not horse.is_settled()
       if has_lost_rhythm or spell.stood is not none {
         spells.push(spell)
         spell = Spell { gait: selector.gait, began: time, ended: time }
@@ -147,8 +143,9 @@ pub fn plan(scene: Scene) -> Plan {
     horse.tick(scene.body, scene.gaits[selector.gait], speed, motion)
 
     // A transition can't end in a halt, where a hoof that's square sits out its turn.
-    if spell.settled is none and speed > 0 and rhythm.are_settled(horse.rhythms()) {
+    if spell.settled is none and speed > 0 and horse.is_settled() {
       spell.settled = time
+      spell.head_start = proof_only(horse.head_start())
     }
 
     if spell.stood is none and horse.is_square() { spell.stood = time }

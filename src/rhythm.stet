@@ -9,7 +9,8 @@ pub const stride = 1_000_000  // in beats
 // How many beats of a stride a hoof stays down.
 pub type Stance = Int where stride / 20 <= it <= stride / 20 * 19
 
-// The longest stance, in the shortest step, leaves this many beats for the swing.
+// The longest stance, in the shortest step, leaves this many beats for the swing. No stance is
+// shorter either.
 pub const shortest_swing = stride / 20 * 3 / 4
 
 // A leg's part in a gait. It lands on `beat`, give or take whole strides.
@@ -59,7 +60,7 @@ pub fn Rhythm.aim(edit self, goal: Goal, steps: Strides) {
 
 // Takes the step that begins at `landing`, and returns the beat on which the hoof lifts.
 pub fn Rhythm.step(edit self) -> Int {
-  claim old @landing < result <= @landing - shortest_swing
+  claim old @landing + shortest_swing <= result <= @landing - shortest_swing
   claim @goal == old @goal and @steps_left == max(old @steps_left - 1, 0)
 
   // No step is so short or so long that the horse would seem to stumble.

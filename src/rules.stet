@@ -2,7 +2,7 @@
 // the motion, the tracks and the spells. Each `hooves` is in Hoof's order.
 import ./motion { Motion, margin }
 import ./planner { Spell }
-import ./scene { Hoof, Scene }
+import ./scene { Gait, Hoof, Scene }
 import ./track { HoofState }
 
 // If any hoof lifts between these two milliseconds, two others are down in both.
@@ -86,4 +86,28 @@ pub spec fn change_with_speed(scene: Scene, spells: [Spell], motion: Motion) -> 
   every i in 1..spells.size {
     may_change(scene, spells[i - 1].gait, spells[i].gait, motion.speed_at(spells[i].began))
   }
+}
+
+// A number of landings for each hoof.
+pub spec data Tally { counts: [Int] = [0, 0, 0, 0] } where counts.size == 4
+
+// Leaving out the landings in `head_start`, no hoof is behind one that's listed after it, or more
+// than one landing ahead. While that lasts, the hooves land in the listed order, round and round.
+pub spec fn are_in_turn(gait: Gait, hooves: [HoofState], head_start: Tally) -> Bool {
+  opaque
+
+  require hooves.size == 4
+
+  every a in Hoof.all {
+    every b in Hoof.all {
+      if gait.rank(a) < gait.rank(b) { 0 <= lead(a, b, hooves, head_start) <= 1 }
+    }
+  }
+}
+
+pub spec fn lead(a: Hoof, b: Hoof, hooves: [HoofState], head_start: Tally) -> Int {
+  require hooves.size == 4
+
+  (hooves[Int(a)].landings - head_start.counts[Int(a)])
+    - (hooves[Int(b)].landings - head_start.counts[Int(b)])
 }

@@ -87,7 +87,31 @@ fn is_slow_enough(speeds: [Waypoint], body: Body) -> Bool {
   speeds.all(point => point.speed.units <= body.height.units * max_heights_per_second)
 }
 
+// Where the gait lists this hoof.
+pub spec fn Gait.rank(self, hoof: Hoof) -> Int {
+  opaque
+
+  claim 0 <= result < @footfalls.size and @footfalls[result].hoof == hoof
+
+  @footfalls.find_where(footfall => footfall.hoof == hoof) else 0
+}
+
+// These two are in thousandths of a stride.
+pub spec fn Gait.lands(self, hoof: Hoof) -> Int { @footfalls[@rank(hoof)].lands.units }
+
+pub spec fn Gait.down(self, hoof: Hoof) -> Int { @footfalls[@rank(hoof)].down.units }
+
+pub proof fn lands_as_listed(gait: Gait) {
+  claim every a in Hoof.all {
+    0 <= gait.lands(a) < 1000 and every b in Hoof.all {
+      if gait.rank(a) < gait.rank(b) { gait.lands(a) <= gait.lands(b) }
+    }
+  }
+}
+
 pub fn Gait.footfall(self, hoof: Hoof) -> Footfall {
+  claim result.lands.units == @lands(hoof) and result.down.units == @down(hoof)
+
   @footfalls.first_where(footfall => footfall.hoof == hoof) else panic("a gait lists every hoof")
 }
 

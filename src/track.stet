@@ -25,11 +25,12 @@ pub spec fn is_within(contact: Contact, reach: Int) -> Bool {
 
 // What a hoof is doing in one millisecond. It's square if it's down, straight below its leg, and
 // the horse is stopped.
-pub spec data HoofState { is_down: Bool, is_square: Bool }
+pub spec data HoofState { landings: Int, is_down: Bool, is_square: Bool }
 
 // In the millisecond that begins at this time.
 pub spec fn Track.at(self, time: Int, motion: Motion) -> HoofState {
   HoofState {
+    landings: @contacts.count(contact => contact.landed <= time),
     is_down: @contacts.any(contact => contact.landed <= time < contact.lifted),
     is_square: motion.speed_at(time) == 0 and @contacts.any(contact => {
       contact.landed <= time < contact.lifted and contact.place == motion.place_at(time)
