@@ -19,15 +19,23 @@ const max_tempo = rhythm.shortest_swing / 2
 // fewer beats than this, or it would seem to snap into place.
 const hurried_swing = stride / 5
 
+// A stopped horse's clock is slower than this, so it can tell landings apart that are two
+// thousandths of a stride from each other.
+const max_resting_tempo = 2 * stride / 1000
+
 // The beats in a millisecond that come naturally at this speed. Animals of all sizes take strides
 // of about 2.1 hip heights times their Froude number to the power 0.3 (after Alexander, 1976). That
 // would hang a slow horse's hoof in the air, so below a slow walk it takes shorter strides instead.
 fn natural_tempo(body: Body, speed: Int) -> Int {
+  claim if speed == 0 { 0 < result <= max_resting_tempo }
+
   gravity = 9.81
   hip_height = 0.82 * F64(body.height)
   froude = max((F64(speed) / 1000).powi(2) / (gravity * hip_height), 0.06)
   strides_a_second = (gravity / hip_height).sqrt() * froude.pow(0.2) / 2.1
-  (strides_a_second * F64(stride / 1000)).round().to_int() else panic("a tempo is a small number")
+  fastest = if speed == 0 { max_resting_tempo } else { stride }
+  (strides_a_second * F64(stride / 1000)).round().to_int(1, fastest)
+    else panic("a horse's height limits its tempo")
 }
 
 // The four legs, in Hoof's order, and the clock that they share.
@@ -77,6 +85,8 @@ pub fn Horse.new(body: Body, gait: Gait) -> Horse {
     and result.has_shifted()
     and result.is_in_step()
 
+  claim every motion: Motion { rules.may_lose_order(gait, result.at(-margin - 1, motion)) }
+
   legs = Hoof.all.map(hoof => Leg(Goal(gait, hoof, 0), body.height.units * reach))
   Horse { legs, beat: 0 }
 }
@@ -118,6 +128,24 @@ pub fn Horse.move_off(edit self) {
   }
 }
 
+// The hooves that aren't square yet, in the order that they're due to land.
+fn Horse.to_land(self, gait: Gait) -> List<Hoof> {
+  claim every hoof in Hoof.all { result.has(hoof) == not @leg(hoof).is_square() }
+  claim if result.size > 0 { @is_next(result[0], gait) }
+
+  var hooves = gait.footfalls.map(footfall => footfall.hoof)
+  hooves.retain(hoof => not @leg(hoof).is_square())
+  prove every j in 0..hooves.size {
+    every i in 0..j { gait.rank(hooves[i]) < gait.rank(hooves[j]) }
+  } by {
+    scene.ranks_as_listed(gait)
+  }
+
+  hooves.sort_by(hoof => @leg(hoof).rhythm.landing)
+  prove every j in 1..hooves.size { @goes_before(hooves[0], hooves[j], gait) }
+  hooves
+}
+
 // The hooves that a stopped horse keeps down for the next millisecond. It lets the others lift to
 // square up, as they fall due, so long as two are left.
 fn Horse.supports(self, gait: Gait) -> List<Hoof> {
@@ -129,11 +157,21 @@ fn Horse.supports(self, gait: Gait) -> List<Hoof> {
   claim Hoof.all.count(hoof => result.has(hoof)) >= 2
     or Hoof.all.all(hoof => result.has(hoof) == @is_down(hoof))
 
+  claim @frees_next(result, gait)
+
   var down = Hoof.all.filter(hoof => @is_down(hoof))
-  var to_land = gait.footfalls.map(footfall => footfall.hoof)
-  to_land.retain(hoof => not @leg(hoof).is_square())
-  to_land.sort_by(hoof => @leg(hoof).rhythm.landing)
-  for hoof in to_land {
+  to_land = @to_land(gait)
+  prove every hoof in Hoof.all {
+    @is_next(hoof, gait) == (to_land.size > 0 and hoof == to_land[0])
+  }
+
+  for i, hoof in to_land {
+    invariant if i == 0 {
+      every other in Hoof.all { down.has(other) == @is_down(other) }
+    } else {
+      @frees_next(down, gait)
+    }
+
     invariant every other in down { @is_down(other) }
     invariant every other in Hoof.all {
       if @leg(other).is_square() { down.has(other) }
@@ -196,7 +234,22 @@ pub fn Horse.tick(edit self, body: Body, gait: Gait, speed: Int, motion: Motion)
   claim if (old self).has_shifted() { @has_shifted() and @head_start() == (old self).head_start() }
   claim if speed > 0 and (old self).has_shifted() and (old self).is_in_step() { @is_in_step() }
 
-  claim if @has_shifted() and @is_in_step() {
+  claim if (old self).has_shifted()
+      and speed == 0
+      and (old self).squares_in_turn(gait)
+      and not rules.is_crowded(gait) {
+    @squares_in_turn(gait)
+  }
+
+  claim if speed > 0
+      and @is_in_step()
+      and not rules.may_lose_order(gait, @at(@time() - 1, motion)) {
+    @squares_in_turn(gait)
+  } by {
+    stops_in_turn(self, gait, motion)
+  }
+
+  claim if @has_shifted() and (@is_in_step() or @squares_in_turn(gait)) {
     rules.are_in_turn(gait, @at(@time() - 1, motion), @head_start())
   } by {
     beats_give_turns(self, gait, motion)
@@ -211,6 +264,7 @@ pub fn Horse.tick(edit self, body: Body, gait: Gait, speed: Int, motion: Motion)
   spec before = self
   var tempo = natural_tempo(body, speed)
   for i, edit leg in @legs {
+    invariant speed > 0 or 0 < tempo <= max_resting_tempo
     invariant every hoof in held { @legs[Int(hoof)].is_down() }
     invariant every done in 0..i {
       before.legs[done].leads_to(@legs[done], @beat, speed, held.has(Hoof.all[done]))
@@ -224,6 +278,13 @@ pub fn Horse.tick(edit self, body: Body, gait: Gait, speed: Int, motion: Motion)
   proof {
     step_is_recorded(old self, self, motion)
     if speed > 0 { moves_in_step(before, self, speed) }
+    if speed == 0
+        and (old self).has_shifted()
+        and (old self).squares_in_turn(gait)
+        and not rules.is_crowded(gait) {
+      spreads_out(old self, gait)
+      squares_next(old self, self, before.beat, held, gait)
+    }
   }
 }
 

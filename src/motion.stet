@@ -26,6 +26,16 @@ pub spec fn Motion.place_at(self, time: Int) -> Int {
 
 pub spec fn Motion.speed_at(self, time: Int) -> Int { @place_at(time + 1) - @place_at(time) }
 
+// When the halt began, if the horse is stopped at this time.
+pub spec fn Motion.halt_began(self, time: Int) -> Int {
+  opaque
+
+  decreases time + margin
+  claim min(time, -margin) <= result <= time
+
+  if time > -margin and @speed_at(time - 1) == 0 { @halt_began(time - 1) } else { time }
+}
+
 fn scheduled_speed(schedule: Schedule, time: Int) -> Size {
   claim if time <= 0 { result == schedule[0].speed.units }
 

@@ -78,6 +78,20 @@ spec fn states_at(tracks: [Track], time: Int, motion: Motion) -> [HoofState] {
   ]
 }
 
+// Only in two kinds of halt may the order give way, and then only until the horse moves off.
+spec fn Plan.keeps_order(self, spell: Spell, scene: Scene) -> Bool {
+  opaque
+
+  gait = scene.gaits.get(spell.gait) else return false
+  every time in spell.began..spell.ended {
+    if spell.is_settled(time) {
+      rules.are_in_turn(gait, @at(time), spell.head_start)
+        or (@motion.speed_at(time) == 0
+          and rules.may_lose_order(gait, @at(@motion.halt_began(time) - 1)))
+    }
+  }
+}
+
 pub fn plan(scene: Scene) -> Plan {
   // The spells are in the gaits that the speed calls for, and a wobble never flips them.
   claim every spell in result.spells {
@@ -89,14 +103,8 @@ pub fn plan(scene: Scene) -> Plan {
   claim rules.change_with_speed(scene, result.spells, result.motion)
   claim rules.never_flip(result.spells, result.motion, scene.wobble.units)
 
-  // Once a spell has settled, a moving horse's hooves land in its gait's listed order.
-  claim every spell in result.spells {
-    every time in spell.began..spell.ended {
-      if spell.is_settled(time) and result.motion.speed_at(time) > 0 {
-        rules.are_in_turn(scene.gaits[spell.gait], result.at(time), spell.head_start)
-      }
-    }
-  }
+  // Once a spell has settled, the hooves land in its gait's listed order.
+  claim every spell in result.spells { result.keeps_order(spell, scene) }
 
   motion = Motion(scene.speeds)
   var last_speed = motion.speed(-margin)
@@ -121,6 +129,7 @@ pub fn plan(scene: Scene) -> Plan {
     invariant spell.is_borne_out(horse, scene, motion)
     invariant spell.is_under_way(horse, scene.gaits[spell.gait], motion, last_speed)
 
+    spec before = horse
     speed = motion.speed(time)
     if selector.follow(time, speed) {
       horse.change_to(scene.gaits[selector.gait], scene.transition_strides)
@@ -141,6 +150,23 @@ pub fn plan(scene: Scene) -> Plan {
     }
 
     horse.tick(scene.body, scene.gaits[selector.gait], speed, motion)
+    prove horse.keeps_past(before, motion)
+    prove every earlier in spells { earlier.is_borne_out(horse, scene, motion) } by {
+      stays_borne_out(earlier, before, horse, scene, motion)
+    }
+
+    spec so_far = spell
+    spec gait = scene.gaits[spell.gait]
+    prove spell.is_borne_out(horse, scene, motion) by {
+      if spell.began < time { stays_borne_out(spell, before, horse, scene, motion) }
+      unfold spell.is_borne_out(horse, scene, motion)
+    }
+
+    prove may_lose_order(horse, gait, time, motion) == may_lose_order(before, gait, time, motion)
+    prove motion.halt_began(time + 1)
+        == if speed == 0 { motion.halt_began(time) } else { time + 1 } by {
+      unfold motion.halt_began(time + 1)
+    }
 
     // A transition can't end in a halt, where a hoof that's square sits out its turn.
     if spell.settled is none and speed > 0 and horse.is_settled() {
@@ -151,6 +177,8 @@ pub fn plan(scene: Scene) -> Plan {
     if spell.stood is none and horse.is_square() { spell.stood = time }
     spell.ended = time + 1
     last_speed = speed
+    prove spell.fits(time, horse, scene, motion)
+    proof grows(so_far, spell, horse, scene, motion)
   }
 
   spells.push(spell)
@@ -162,5 +190,16 @@ pub fn plan(scene: Scene) -> Plan {
     unfold horse.at(time, motion)
   }
 
-  Plan { motion, spells, tracks }
+  prove every each_spell in spells {
+    every time in each_spell.began..each_spell.ended { each_spell.fits(time, horse, scene, motion) }
+  } by {
+    unfold each_spell.is_borne_out(horse, scene, motion)
+  }
+
+  planned = Plan { motion, spells, tracks }
+  prove every each_spell in planned.spells { planned.keeps_order(each_spell, scene) } by {
+    carries_over(each_spell, horse, planned, scene)
+  }
+
+  planned
 }

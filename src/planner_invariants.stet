@@ -11,16 +11,28 @@ spec fn halts_well(horse: Horse, motion: Motion) -> Bool {
   }
 }
 
-// The plan's rules for a spell hold of what the horse did in this one.
+// If the horse is stopped at this time.
+spec fn may_lose_order(horse: Horse, gait: Gait, time: Int, motion: Motion) -> Bool {
+  rules.may_lose_order(gait, horse.at(motion.halt_began(time) - 1, motion))
+}
+
+// The plan's rules for a spell hold of what the horse did in this millisecond.
+spec fn Spell.fits(self, time: Int, horse: Horse, scene: Scene, motion: Motion) -> Bool {
+  hooves = horse.at(time, motion)
+  speed = motion.speed_at(time)
+  rules.suits(scene, @gait, speed)
+    and @is_standing(time) == rules.are_square(hooves)
+    and if @is_settled(time) {
+      gait = scene.gaits[@gait]
+      rules.are_in_turn(gait, hooves, @head_start)
+        or (speed == 0 and may_lose_order(horse, gait, time, motion))
+    }
+}
+
 spec fn Spell.is_borne_out(self, horse: Horse, scene: Scene, motion: Motion) -> Bool {
-  @gait < scene.gaits.size and every time in @began..@ended {
-    hooves = horse.at(time, motion)
-    rules.suits(scene, @gait, motion.speed_at(time))
-      and @is_standing(time) == rules.are_square(hooves)
-      and if @is_settled(time) and motion.speed_at(time) > 0 {
-        rules.are_in_turn(scene.gaits[@gait], hooves, @head_start)
-      }
-  }
+  opaque
+
+  @gait < scene.gaits.size and every time in @began..@ended { @fits(time, horse, scene, motion) }
 }
 
 // The horse is doing what this spell says, so it can go on with it.
@@ -42,5 +54,49 @@ spec fn Spell.is_under_way(
       horse.has_shifted()
         and horse.head_start() == @head_start
         and (last_speed == 0 or horse.is_in_step())
+        and (may_lose_order(horse, gait, @ended, motion) or horse.squares_in_turn(gait))
     })
+}
+
+proof fn stays_borne_out(spell: Spell, before: Horse, after: Horse, scene: Scene, motion: Motion) {
+  require spell.is_borne_out(before, scene, motion)
+  require spell.ended <= before.time() and after.keeps_past(before, motion)
+  claim spell.is_borne_out(after, scene, motion)
+
+  unfold spell.is_borne_out(before, scene, motion)
+  unfold spell.is_borne_out(after, scene, motion)
+}
+
+// `longer` is the spell after one more millisecond, in which it may have settled or stood.
+proof fn grows(spell: Spell, longer: Spell, horse: Horse, scene: Scene, motion: Motion) {
+  require spell.is_borne_out(horse, scene, motion)
+    and longer.fits(spell.ended, horse, scene, motion)
+  require longer.gait == spell.gait
+    and longer.began == spell.began
+    and longer.ended == spell.ended + 1
+  require longer.stood == spell.stood or (spell.stood is none and longer.stood == spell.ended)
+  require (longer.settled == spell.settled and longer.head_start == spell.head_start)
+    or (spell.settled is none and longer.settled == spell.ended)
+  claim longer.is_borne_out(horse, scene, motion)
+
+  unfold spell.is_borne_out(horse, scene, motion)
+  unfold longer.is_borne_out(horse, scene, motion)
+}
+
+proof fn carries_over(spell: Spell, horse: Horse, plan: Plan, scene: Scene) {
+  require spell.is_borne_out(horse, scene, plan.motion)
+    and -margin <= spell.began
+    and spell.ended <= horse.time()
+  require every time: Int {
+    if time < horse.time() { plan.at(time) == horse.at(time, plan.motion) }
+  }
+
+  claim plan.keeps_order(spell, scene)
+
+  unfold spell.is_borne_out(horse, scene, plan.motion)
+  unfold plan.keeps_order(spell, scene)
+  prove every time in spell.began..spell.ended {
+    plan.at(plan.motion.halt_began(time) - 1)
+      == horse.at(plan.motion.halt_began(time) - 1, plan.motion)
+  }
 }

@@ -39,6 +39,7 @@ pub spec fn are_square(hooves: [HoofState]) -> Bool {
 pub spec fn cover(spells: [Spell], end: Int) -> Bool {
   (spells.last()?.ended else -margin) == end and every i, spell in spells {
     spell.is_in_order()
+      and -margin <= spell.began
       and spell.ended <= end
       and spell.began == if i == 0 { -margin } else { spells[i - 1].ended }
   }
@@ -110,4 +111,23 @@ pub spec fn lead(a: Hoof, b: Hoof, hooves: [HoofState], head_start: Tally) -> In
 
   (hooves[Int(a)].landings - head_start.counts[Int(a)])
     - (hooves[Int(b)].landings - head_start.counts[Int(b)])
+}
+
+// README.md's limit: support may cost a halt its order only if two hooves are in the air in the
+// last millisecond before it, or if three land within a thousandth of a stride.
+pub spec fn may_lose_order(gait: Gait, before_halt: [HoofState]) -> Bool {
+  opaque
+
+  require before_halt.size == 4
+  claim result or not is_crowded(gait)
+
+  Hoof.all.count(hoof => not before_halt[Int(hoof)].is_down) >= 2 or is_crowded(gait)
+}
+
+pub spec fn is_crowded(gait: Gait) -> Bool {
+  opaque
+
+  Hoof.all.any(first => {
+    Hoof.all.count(hoof => (gait.lands(hoof) - gait.lands(first)).floor_mod(1000) <= 1) >= 3
+  })
 }

@@ -109,6 +109,10 @@ pub proof fn lands_as_listed(gait: Gait) {
   }
 }
 
+pub proof fn ranks_as_listed(gait: Gait) {
+  claim every i, footfall in gait.footfalls { gait.rank(footfall.hoof) == i }
+}
+
 pub fn Gait.footfall(self, hoof: Hoof) -> Footfall {
   claim result.lands.units == @lands(hoof) and result.down.units == @down(hoof)
 
