@@ -1,5 +1,5 @@
 // Four legs on one clock, which step through a millisecond together.
-part horse_order
+part horse_order, horse_progress
 
 import ./leg { Leg }
 import ./motion { Motion, margin }
@@ -194,11 +194,14 @@ fn Horse.supports(self, gait: Gait) -> List<Hoof> {
 // the other landings as well, so they keep their order.
 fn Horse.leave_time_to_swing(edit self, held: [Hoof]) {
   claim @legs == old @legs and @beat <= old @beat
+  claim @beat == old @beat or @lifts_one(held, @beat)
   claim every hoof in Hoof.all {
     if @is_down(hoof) and not held.has(hoof) { @beat < @landing(hoof) }
   }
 
   for hoof in Hoof.all {
+    invariant @beat == old @beat or @lifts_one(held, @beat)
+
     if not held.has(hoof) and @leg(hoof).lift_beat() is some(lift) {
       @beat = min(@beat, max(lift, @leg(hoof).rhythm.landing - hurried_swing))
     }
@@ -224,6 +227,9 @@ pub fn Horse.tick(edit self, body: Body, gait: Gait, speed: Int, motion: Motion)
   claim if speed == 0 {
     rules.squares_up(@at(@time() - 2, motion), @at(@time() - 1, motion))
   }
+
+  // However it was caught, a horse that stays stopped does square up.
+  claim if speed == 0 and not (old self).is_square() { @is_nearer_square(old self) }
 
   claim @is_square() == rules.are_square(@at(@time() - 1, motion))
   claim if @is_square() { speed == 0 }
@@ -278,6 +284,10 @@ pub fn Horse.tick(edit self, body: Body, gait: Gait, speed: Int, motion: Motion)
   proof {
     step_is_recorded(old self, self, motion)
     if speed > 0 { moves_in_step(before, self, speed) }
+    if speed == 0 and not (old self).is_square() {
+      nears_square(old self, self, before.beat, held, gait)
+    }
+
     if speed == 0
         and (old self).has_shifted()
         and (old self).squares_in_turn(gait)

@@ -33,6 +33,11 @@ pub spec fn Leg.landings(self) -> Int {
   @track.contacts.size + if @is_down() { 1 } else { 0 }
 }
 
+// The lifts and landings that would make the hoof square, in a halt.
+pub spec fn Leg.moves_left(self) -> Int {
+  if @is_square() { 0 } else if @is_down() { 2 } else { 1 }
+}
+
 // The hoof's landings, less the strides from its goal's beat to its next landing.
 pub spec fn Leg.head_start(self) -> Int {
   @landings() - (@rhythm.landing - @rhythm.goal.beat).floor_div(rhythm.stride)
