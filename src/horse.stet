@@ -106,7 +106,7 @@ pub fn Horse.is_settled(self) -> Bool {
 }
 
 pub fn Horse.change_to(edit self, gait: Gait, steps: Strides) {
-  claim @aims_at(gait) and @is_on_time() == (old self).is_on_time()
+  claim @aims_at(gait) and @shifts_within(steps) and @is_on_time() == (old self).is_on_time()
   claim @time() == (old self).time()
   claim every motion: Motion {
     @keeps_past(old self, motion) and @follows(motion) == (old self).follows(motion)
@@ -234,6 +234,11 @@ pub fn Horse.tick(edit self, body: Body, gait: Gait, speed: Int, motion: Motion)
   claim @is_square() == rules.are_square(@at(@time() - 1, motion))
   claim if @is_square() { speed == 0 }
   claim if speed == 0 and rules.are_square(@at(@time() - 2, motion)) { @is_square() }
+
+  claim if speed > 0 { (old self).moves_to(self, speed) }
+  claim every i in 0..4 {
+    @legs[i].rhythm.steps_left <= (old @legs)[i].rhythm.steps_left
+  }
 
   // Once the legs are in step, they stay so while the horse moves, and land in turn.
   claim @aims_at(gait) and (speed == 0 or @is_on_time())

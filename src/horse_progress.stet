@@ -1,4 +1,4 @@
-// Why the horse can't get stuck halfway through squaring up.
+// Why the horse can't get stuck halfway through squaring up, or halfway through a transition.
 part of horse
 
 // The lifts and landings that a stopped horse still has to make.
@@ -38,4 +38,56 @@ spec fn Horse.lifts_one(self, held: [Hoof], beat: Int) -> Bool {
   any hoof in Hoof.all {
     not held.has(hoof) and @leg(hoof).lift_beat() is some(lift) and beat >= lift
   }
+}
+
+pub spec fn Horse.shifts_within(self, steps: Int) -> Bool {
+  every leg in @legs { leg.rhythm.steps_left <= steps }
+}
+
+// Each landing since `start` has used up one of its leg's steps, and a leg that has landed once
+// more than that isn't a stride ahead of any other.
+pub spec fn Horse.has_shifted_since(self, start: [HoofState], steps: Int) -> Bool {
+  opaque
+
+  require start.size == 4
+
+  every i in 0..4 {
+    taken = @legs[i].landings() - start[i].landings
+    @legs[i].rhythm.steps_left <= max(steps - taken, 0)
+      and if taken > steps {
+        every other in @legs { @legs[i].rhythm.landing - other.rhythm.landing < stride }
+      }
+  }
+}
+
+// What a millisecond on the move does to the legs.
+pub spec fn Horse.moves_to(self, after: Horse, speed: Int) -> Bool {
+  opaque
+
+  @is_on_time() and every i in 0..4 { @legs[i].leads_to(after.legs[i], @beat, speed, false) }
+}
+
+pub proof fn begins_to_shift(horse: Horse, steps: Int, motion: Motion) {
+  require horse.follows(motion) and horse.shifts_within(steps)
+  claim horse.has_shifted_since(horse.at(horse.time() - 1, motion), steps)
+}
+
+pub proof fn shifts_on(
+  before: Horse,
+  after: Horse,
+  start: [HoofState],
+  steps: Int,
+  speed: Int,
+  motion: Motion,
+) {
+  require start.size == 4 and speed > 0 and after.follows(motion)
+  require before.has_shifted_since(start, steps) and before.moves_to(after, speed)
+  claim after.has_shifted_since(start, steps)
+  claim if rules.have_landed(start, after.at(after.time() - 1, motion), steps + 1) {
+    after.has_shifted() and after.is_in_step()
+  }
+
+  unfold before.moves_to(after, speed)
+  unfold before.has_shifted_since(start, steps)
+  unfold after.has_shifted_since(start, steps)
 }

@@ -72,7 +72,7 @@ pub spec fn Leg.follows(self, motion: Motion) -> Bool {
     and if @planted is some(since) {
       since.time >= -margin and since.place == motion.place_at(since.time) and match since.print {
         some(print) => print <= @place and (print == @place) == (since.place == @place)
-        none => every time in since.time..@time { motion.speed_at(time) > 0 }
+        none => motion.is_moving(since.time, @time)
       }
     } else {
       true

@@ -26,6 +26,11 @@ pub spec fn Motion.place_at(self, time: Int) -> Int {
 
 pub spec fn Motion.speed_at(self, time: Int) -> Int { @place_at(time + 1) - @place_at(time) }
 
+// Whether the horse is on the move from `start` until just before `end`.
+pub spec fn Motion.is_moving(self, start: Int, end: Int) -> Bool {
+  every time in start..end { @speed_at(time) > 0 }
+}
+
 // When the halt began, if the horse is stopped at this time.
 pub spec fn Motion.halt_began(self, time: Int) -> Int {
   opaque

@@ -1,7 +1,7 @@
 // Rides through the schedule a millisecond at a time, and finds every footfall.
 part planner_invariants
 
-import ./horse { Horse }
+import ./horse { Horse, begins_to_shift, shifts_on }
 import ./motion { Motion, margin }
 import ./rules { Tally }
 import ./scene { Gait, Hoof, Scene }
@@ -106,6 +106,21 @@ pub fn plan(scene: Scene) -> Plan {
   // Once a spell has settled, the hooves land in its gait's listed order.
   claim every spell in result.spells { result.keeps_order(spell, scene) }
 
+  // Unless a halt gets in its way, a spell has settled by the time each hoof has taken the steps of
+  // a transition, and one more.
+  claim every spell in result.spells {
+    every time in spell.began..spell.ended {
+      if result.motion.is_moving(spell.began, time + 1)
+          and rules.have_landed(
+            result.at(spell.began - 1),
+            result.at(time),
+            scene.transition_strides + 1,
+          ) {
+        spell.is_settled(time)
+      }
+    }
+  }
+
   motion = Motion(scene.speeds)
   var last_speed = motion.speed(-margin)
   var selector = Selector(scene, last_speed)
@@ -129,6 +144,11 @@ pub fn plan(scene: Scene) -> Plan {
     invariant spell.is_borne_out(horse, scene, motion)
     invariant spell.is_under_way(horse, scene.gaits[spell.gait], motion, last_speed)
 
+    invariant horse.shifts_within(scene.transition_strides)
+    invariant if spell.settled is none and motion.is_moving(spell.began, time) {
+      horse.has_shifted_since(horse.at(spell.began - 1, motion), scene.transition_strides)
+    }
+
     spec before = horse
     speed = motion.speed(time)
     if selector.follow(time, speed) {
@@ -149,7 +169,22 @@ pub fn plan(scene: Scene) -> Plan {
       }
     }
 
+    spec ready = horse
     horse.tick(scene.body, scene.gaits[selector.gait], speed, motion)
+    proof {
+      if spell.settled is none and motion.is_moving(spell.began, time + 1) {
+        if spell.began == time { begins_to_shift(ready, scene.transition_strides, motion) }
+        shifts_on(
+          ready,
+          horse,
+          horse.at(spell.began - 1, motion),
+          scene.transition_strides,
+          speed,
+          motion,
+        )
+      }
+    }
+
     prove horse.keeps_past(before, motion)
     prove every earlier in spells { earlier.is_borne_out(horse, scene, motion) } by {
       stays_borne_out(earlier, before, horse, scene, motion)

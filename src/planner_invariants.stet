@@ -22,7 +22,10 @@ spec fn Spell.fits(self, time: Int, horse: Horse, scene: Scene, motion: Motion) 
   speed = motion.speed_at(time)
   rules.suits(scene, @gait, speed)
     and @is_standing(time) == rules.are_square(hooves)
-    and if @is_settled(time) {
+    and if not @is_settled(time) {
+      not (motion.is_moving(@began, time + 1)
+        and rules.have_landed(horse.at(@began - 1, motion), hooves, scene.transition_strides + 1))
+    } else {
       gait = scene.gaits[@gait]
       rules.are_in_turn(gait, hooves, @head_start)
         or (speed == 0 and may_lose_order(horse, gait, time, motion))
@@ -60,7 +63,9 @@ spec fn Spell.is_under_way(
 
 proof fn stays_borne_out(spell: Spell, before: Horse, after: Horse, scene: Scene, motion: Motion) {
   require spell.is_borne_out(before, scene, motion)
-  require spell.ended <= before.time() and after.keeps_past(before, motion)
+  require -margin <= spell.began
+    and spell.ended <= before.time()
+    and after.keeps_past(before, motion)
   claim spell.is_borne_out(after, scene, motion)
 
   unfold spell.is_borne_out(before, scene, motion)

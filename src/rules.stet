@@ -131,3 +131,12 @@ pub spec fn is_crowded(gait: Gait) -> Bool {
     Hoof.all.count(hoof => (gait.lands(hoof) - gait.lands(first)).floor_mod(1000) <= 1) >= 3
   })
 }
+
+// Every hoof has landed at least this many times between the two.
+pub spec fn have_landed(before: [HoofState], hooves: [HoofState], times: Int) -> Bool {
+  opaque
+
+  require before.size == 4 and hooves.size == 4
+
+  every i in 0..4 { hooves[i].landings - before[i].landings >= times }
+}
