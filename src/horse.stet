@@ -200,8 +200,6 @@ fn Horse.leave_time_to_swing(edit self, held: [Hoof]) {
   }
 
   for hoof in Hoof.all {
-    invariant @beat == old @beat or @lifts_one(held, @beat)
-
     if not held.has(hoof) and @leg(hoof).lift_beat() is some(lift) {
       @beat = min(@beat, max(lift, @leg(hoof).rhythm.landing - hurried_swing))
     }

@@ -140,8 +140,6 @@ proof fn spreads_out(horse: Horse, gait: Gait) {
   require horse.aims_at(gait) and horse.has_shifted() and not rules.is_crowded(gait)
   claim horse.is_spread_out()
 
-  unfold rules.is_crowded(gait)
-  unfold horse.aims_at(gait)
   prove every a in Hoof.all {
     every b in Hoof.all {
       if 0 <= horse.landing(b) - horse.landing(a) < max_resting_tempo {

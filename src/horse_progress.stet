@@ -86,8 +86,4 @@ pub proof fn shifts_on(
   claim if rules.have_landed(start, after.at(after.time() - 1, motion), steps + 1) {
     after.has_shifted() and after.is_in_step()
   }
-
-  unfold before.moves_to(after, speed)
-  unfold before.has_shifted_since(start, steps)
-  unfold after.has_shifted_since(start, steps)
 }

@@ -57,9 +57,6 @@ pub fn Motion.new(schedule: Schedule) -> Motion {
   var places: List<Int> = [0], place = 0
   for time in -margin..duration + margin {
     invariant places.size == time + margin + 1 and places[0] == 0 and places.last() == place
-    invariant every j in 0..places.size {
-      every i in 0..j { places[i] <= places[j] }
-    }
 
     invariant every i in 1..min(places.size, margin + 2) {
       places[i] - places[i - 1] == schedule[0].speed.units

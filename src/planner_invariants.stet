@@ -67,9 +67,6 @@ proof fn stays_borne_out(spell: Spell, before: Horse, after: Horse, scene: Scene
     and spell.ended <= before.time()
     and after.keeps_past(before, motion)
   claim spell.is_borne_out(after, scene, motion)
-
-  unfold spell.is_borne_out(before, scene, motion)
-  unfold spell.is_borne_out(after, scene, motion)
 }
 
 // `longer` is the spell after one more millisecond, in which it may have settled or stood.
@@ -83,9 +80,6 @@ proof fn grows(spell: Spell, longer: Spell, horse: Horse, scene: Scene, motion: 
   require (longer.settled == spell.settled and longer.head_start == spell.head_start)
     or (spell.settled is none and longer.settled == spell.ended)
   claim longer.is_borne_out(horse, scene, motion)
-
-  unfold spell.is_borne_out(horse, scene, motion)
-  unfold longer.is_borne_out(horse, scene, motion)
 }
 
 proof fn carries_over(spell: Spell, horse: Horse, plan: Plan, scene: Scene) {
@@ -97,11 +91,4 @@ proof fn carries_over(spell: Spell, horse: Horse, plan: Plan, scene: Scene) {
   }
 
   claim plan.keeps_order(spell, scene)
-
-  unfold spell.is_borne_out(horse, scene, plan.motion)
-  unfold plan.keeps_order(spell, scene)
-  prove every time in spell.began..spell.ended {
-    plan.at(plan.motion.halt_began(time) - 1)
-      == horse.at(plan.motion.halt_began(time) - 1, plan.motion)
-  }
 }

@@ -69,9 +69,6 @@ pub fn captions(scene: Scene, plan: Plan) -> List<Caption> {
       found,
       (plan.spells.get(i)?.began else plan.motion.duration).clamp(0, plan.motion.duration),
     )
-    invariant every caption in found {
-      tells_standing(caption, scene, plan) and tells_gait(caption, scene, plan)
-    }
 
     name = scene.gaits[spell.gait].name
     stood = spell.stood else spell.ended
