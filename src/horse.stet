@@ -169,7 +169,7 @@ fn Horse.supports(self, gait: Gait) -> List<Hoof> {
     invariant if i == 0 {
       every other in Hoof.all { down.has(other) == @is_down(other) }
     } else {
-      @frees_next(down, gait)
+      @frees(to_land[0], down)
     }
 
     invariant every other in down { @is_down(other) }
@@ -301,6 +301,7 @@ pub fn Horse.tick(edit self, body: Body, gait: Gait, speed: Int, motion: Motion)
   }
 }
 
+// If each leg keeps its past, so does the horse.
 proof fn step_is_recorded(before: Horse, after: Horse, motion: Motion) {
   require before.follows(motion) and after.follows(motion) and after.time() == before.time() + 1
   require every i in 0..4 {

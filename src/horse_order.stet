@@ -108,18 +108,18 @@ pub spec fn Horse.squares_in_turn(self, gait: Gait) -> Bool {
   }
 }
 
-// The next hoof is let go when it's due, if it has support, and no other hoof takes that away.
+// This hoof is let go when it's due, if it has support, and no other hoof takes that away.
+spec fn Horse.frees(self, next: Hoof, held: [Hoof]) -> Bool {
+  is_due = @leg(next).lift_beat() is some(lift) and @beat >= lift
+  is_supported = Hoof.all.count(other => other != next and @is_down(other)) >= 2
+  (if is_due and is_supported { not held.has(next) })
+    and (Hoof.all.count(other => other != next and held.has(other)) >= 2
+      or every hoof in Hoof.all { held.has(hoof) == @is_down(hoof) })
+}
+
 spec fn Horse.frees_next(self, held: [Hoof], gait: Gait) -> Bool {
-  every next in Hoof.all {
-    if @is_next(next, gait) {
-      (if @leg(next).lift_beat() is some(lift)
-          and @beat >= lift
-          and Hoof.all.count(other => other != next and @is_down(other)) >= 2 {
-        not held.has(next)
-      })
-        and (Hoof.all.count(other => other != next and held.has(other)) >= 2
-          or every hoof in Hoof.all { held.has(hoof) == @is_down(hoof) })
-    }
+  every hoof in Hoof.all {
+    if @is_next(hoof, gait) { @frees(hoof, held) }
   }
 }
 

@@ -78,20 +78,6 @@ spec fn states_at(tracks: [Track], time: Int, motion: Motion) -> [HoofState] {
   ]
 }
 
-// Only in two kinds of halt may the order give way, and then only until the horse moves off.
-spec fn Plan.keeps_order(self, spell: Spell, scene: Scene) -> Bool {
-  opaque
-
-  gait = scene.gaits.get(spell.gait) else return false
-  every time in spell.began..spell.ended {
-    if spell.is_settled(time) {
-      rules.are_in_turn(gait, @at(time), spell.head_start)
-        or (@motion.speed_at(time) == 0
-          and rules.may_lose_order(gait, @at(@motion.halt_began(time) - 1)))
-    }
-  }
-}
-
 pub fn plan(scene: Scene) -> Plan {
   // The spells are in the gaits that the speed calls for, and a wobble never flips them.
   claim every spell in result.spells {
@@ -104,22 +90,11 @@ pub fn plan(scene: Scene) -> Plan {
   claim rules.never_flip(result.spells, result.motion, scene.wobble.units)
 
   // Once a spell has settled, the hooves land in its gait's listed order.
-  claim every spell in result.spells { result.keeps_order(spell, scene) }
+  claim every spell in result.spells { rules.keeps_order(result, spell, scene) }
 
   // Unless a halt gets in its way, a spell has settled by the time each hoof has taken the steps of
   // a transition, and one more.
-  claim every spell in result.spells {
-    every time in spell.began..spell.ended {
-      if result.motion.is_moving(spell.began, time + 1)
-          and rules.have_landed(
-            result.at(spell.began - 1),
-            result.at(time),
-            scene.transition_strides + 1,
-          ) {
-        spell.is_settled(time)
-      }
-    }
-  }
+  claim every spell in result.spells { rules.settles(result, spell, scene.transition_strides + 1) }
 
   motion = Motion(scene.speeds)
   var last_speed = motion.speed(-margin)
@@ -142,12 +117,7 @@ pub fn plan(scene: Scene) -> Plan {
     invariant rules.change_with_speed(scene, spells + [spell], motion)
     invariant every earlier in spells { earlier.is_borne_out(horse, scene, motion) }
     invariant spell.is_borne_out(horse, scene, motion)
-    invariant spell.is_under_way(horse, scene.gaits[spell.gait], motion, last_speed)
-
-    invariant horse.shifts_within(scene.transition_strides)
-    invariant if spell.settled is none and motion.is_moving(spell.began, time) {
-      horse.has_shifted_since(horse.at(spell.began - 1, motion), scene.transition_strides)
-    }
+    invariant spell.is_under_way(horse, scene, motion, last_speed)
 
     spec before = horse
     speed = motion.speed(time)
@@ -170,37 +140,15 @@ pub fn plan(scene: Scene) -> Plan {
     }
 
     spec ready = horse
+    spec so_far = spell
     horse.tick(scene.body, scene.gaits[selector.gait], speed, motion)
     proof {
+      past_stands(spells, spell, before, horse, scene, motion)
       if spell.settled is none and motion.is_moving(spell.began, time + 1) {
+        start = horse.at(spell.began - 1, motion)
         if spell.began == time { begins_to_shift(ready, scene.transition_strides, motion) }
-        shifts_on(
-          ready,
-          horse,
-          horse.at(spell.began - 1, motion),
-          scene.transition_strides,
-          speed,
-          motion,
-        )
+        shifts_on(ready, horse, start, scene.transition_strides, speed, motion)
       }
-    }
-
-    prove horse.keeps_past(before, motion)
-    prove every earlier in spells { earlier.is_borne_out(horse, scene, motion) } by {
-      stays_borne_out(earlier, before, horse, scene, motion)
-    }
-
-    spec so_far = spell
-    spec gait = scene.gaits[spell.gait]
-    prove spell.is_borne_out(horse, scene, motion) by {
-      if spell.began < time { stays_borne_out(spell, before, horse, scene, motion) }
-      unfold spell.is_borne_out(horse, scene, motion)
-    }
-
-    prove may_lose_order(horse, gait, time, motion) == may_lose_order(before, gait, time, motion)
-    prove motion.halt_began(time + 1)
-        == if speed == 0 { motion.halt_began(time) } else { time + 1 } by {
-      unfold motion.halt_began(time + 1)
     }
 
     // A transition can't end in a halt, where a hoof that's square sits out its turn.
@@ -212,29 +160,11 @@ pub fn plan(scene: Scene) -> Plan {
     if spell.stood is none and horse.is_square() { spell.stood = time }
     spell.ended = time + 1
     last_speed = speed
-    prove spell.fits(time, horse, scene, motion)
     proof grows(so_far, spell, horse, scene, motion)
   }
 
   spells.push(spell)
   tracks = horse.legs.map(leg => leg.final_track(motion))
-  prove every time: Int {
-    if time < horse.time() { states_at(tracks, time, motion) == horse.at(time, motion) }
-  } by {
-    unfold states_at(tracks, time, motion)
-    unfold horse.at(time, motion)
-  }
-
-  prove every each_spell in spells {
-    every time in each_spell.began..each_spell.ended { each_spell.fits(time, horse, scene, motion) }
-  } by {
-    unfold each_spell.is_borne_out(horse, scene, motion)
-  }
-
-  planned = Plan { motion, spells, tracks }
-  prove every each_spell in planned.spells { planned.keeps_order(each_spell, scene) } by {
-    carries_over(each_spell, horse, planned, scene)
-  }
-
-  planned
+  proof tracks_agree(tracks, spells, horse, scene, motion)
+  Plan { motion, spells, tracks }
 }

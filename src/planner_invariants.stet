@@ -42,14 +42,19 @@ spec fn Spell.is_borne_out(self, horse: Horse, scene: Scene, motion: Motion) -> 
 spec fn Spell.is_under_way(
   self,
   horse: Horse,
-  gait: Gait,
+  scene: Scene,
   motion: Motion,
   last_speed: Int,
 ) -> Bool {
+  gait = scene.gaits.get(@gait) else return false
   @ended == horse.time()
     and @is_in_order()
     and horse.aims_at(gait)
     and (last_speed == 0 or horse.is_on_time())
+    and horse.shifts_within(scene.transition_strides)
+    and (if @settled is none and motion.is_moving(@began, @ended) {
+      horse.has_shifted_since(horse.at(@began - 1, motion), scene.transition_strides)
+    })
     and (if @stood is not none {
       last_speed == 0 and rules.are_square(horse.at(@ended - 1, motion))
     })
@@ -69,6 +74,40 @@ proof fn stays_borne_out(spell: Spell, before: Horse, after: Horse, scene: Scene
   claim spell.is_borne_out(after, scene, motion)
 }
 
+// A millisecond changes nothing that was known of the times before it.
+proof fn past_stands(
+  spells: [Spell],
+  spell: Spell,
+  before: Horse,
+  after: Horse,
+  scene: Scene,
+  motion: Motion,
+) {
+  require after.keeps_past(before, motion) and rules.cover(spells, spell.began)
+  require -margin <= spell.began <= spell.ended
+    and spell.ended == before.time()
+    and spell.gait < scene.gaits.size
+  require every earlier in spells { earlier.is_borne_out(before, scene, motion) }
+  require spell.began == spell.ended or spell.is_borne_out(before, scene, motion)
+  claim every earlier in spells { earlier.is_borne_out(after, scene, motion) } by {
+    stays_borne_out(earlier, before, after, scene, motion)
+  }
+
+  claim spell.is_borne_out(after, scene, motion)
+  claim after.at(spell.began - 1, motion) == before.at(spell.began - 1, motion)
+  claim after.at(motion.halt_began(spell.ended) - 1, motion)
+    == before.at(motion.halt_began(spell.ended) - 1, motion)
+  claim motion.halt_began(spell.ended + 1)
+    == if motion.speed_at(spell.ended) == 0 {
+      motion.halt_began(spell.ended)
+    } else {
+      spell.ended + 1
+    }
+
+  if spell.began < spell.ended { stays_borne_out(spell, before, after, scene, motion) }
+  unfold motion.halt_began(spell.ended + 1)
+}
+
 // `longer` is the spell after one more millisecond, in which it may have settled or stood.
 proof fn grows(spell: Spell, longer: Spell, horse: Horse, scene: Scene, motion: Motion) {
   require spell.is_borne_out(horse, scene, motion)
@@ -82,13 +121,32 @@ proof fn grows(spell: Spell, longer: Spell, horse: Horse, scene: Scene, motion: 
   claim longer.is_borne_out(horse, scene, motion)
 }
 
-proof fn carries_over(spell: Spell, horse: Horse, plan: Plan, scene: Scene) {
-  require spell.is_borne_out(horse, scene, plan.motion)
-    and -margin <= spell.began
-    and spell.ended <= horse.time()
-  require every time: Int {
-    if time < horse.time() { plan.at(time) == horse.at(time, plan.motion) }
+// The finished tracks show what the horse did, so the spells fit them too.
+proof fn tracks_agree(
+  tracks: [Track],
+  spells: [Spell],
+  horse: Horse,
+  scene: Scene,
+  motion: Motion,
+) {
+  require tracks.size == 4 and every spell in spells { spell.is_borne_out(horse, scene, motion) }
+  require every i in 0..4 {
+    every time: Int {
+      if time < horse.time() { tracks[i].at(time, motion) == horse.legs[i].at(time, motion) }
+    }
   }
 
-  claim plan.keeps_order(spell, scene)
+  claim every time: Int {
+    if time < horse.time() { states_at(tracks, time, motion) == horse.at(time, motion) }
+  } by {
+    unfold states_at(tracks, time, motion)
+    unfold horse.at(time, motion)
+  }
+
+  claim every spell in spells {
+    spell.gait < scene.gaits.size
+      and every time in spell.began..spell.ended { spell.fits(time, horse, scene, motion) }
+  } by {
+    unfold spell.is_borne_out(horse, scene, motion)
+  }
 }

@@ -1,7 +1,7 @@
 // The rules that a finished plan keeps, as terms for its claims. They read only what's drawn from:
 // the motion, the tracks and the spells. Each `hooves` is in Hoof's order.
 import ./motion { Motion, margin }
-import ./planner { Spell }
+import ./planner { Plan, Spell }
 import ./scene { Gait, Hoof, Scene }
 import ./track { HoofState }
 
@@ -139,4 +139,23 @@ pub spec fn have_landed(before: [HoofState], hooves: [HoofState], times: Int) ->
   require before.size == 4 and hooves.size == 4
 
   every i in 0..4 { hooves[i].landings - before[i].landings >= times }
+}
+
+pub spec fn settles(plan: Plan, spell: Spell, landings: Int) -> Bool {
+  every time in spell.began..spell.ended {
+    has_had_time = have_landed(plan.at(spell.began - 1), plan.at(time), landings)
+    if has_had_time and plan.motion.is_moving(spell.began, time + 1) { spell.is_settled(time) }
+  }
+}
+
+// Only in two kinds of halt may the order give way, and then only until the horse moves off.
+pub spec fn keeps_order(plan: Plan, spell: Spell, scene: Scene) -> Bool {
+  gait = scene.gaits.get(spell.gait) else return false
+  every time in spell.began..spell.ended {
+    before_halt = plan.at(plan.motion.halt_began(time) - 1)
+    is_excused = plan.motion.speed_at(time) == 0 and may_lose_order(gait, before_halt)
+    if spell.is_settled(time) and not is_excused {
+      are_in_turn(gait, plan.at(time), spell.head_start)
+    }
+  }
 }
