@@ -1,7 +1,8 @@
-// These read the finished SVG back, as a player would, and use nothing of the planner's.
+// These read the finished SVG back, as a player would. Only `check_shows_plan` uses the planner.
 import vectors { vec2 }
 import ./player { Player, Position, after, attribute, whole }
 import ./samples { Sketch, ride }
+import ./timeline
 import ./scene { Footfall, Gait, Hoof, Number }
 
 // The times from which and until which the footfall bar shows the hoof as down.
@@ -230,6 +231,31 @@ fn captions(picture: Str) -> List<(Int, Text)> {
 
   expect on_stage.sorted() == on_bar
   on_bar
+}
+
+// The proofs stop at the plan's tracks and captions, so those have to be just what's drawn.
+fn check_shows_plan(scene: Scene) {
+  picture = draw(scene)
+  plan = planner.plan(scene)
+  duration = plan.motion.duration
+  for hoof in Hoof.all {
+    seen = plan.track(hoof).contacts.filter(it => it.lifted > 0 and it.landed < duration)
+    expect blocks(picture, hoof) == seen.map(it => (max(it.landed, 0), min(it.lifted, duration)))
+  }
+
+  planned = timeline.captions(scene, plan)
+  expect captions(picture) == planned.map(caption => (caption.span.start, caption.text))
+
+  // A caption also goes out on time, so the stage never shows two at once.
+  player = Player(picture)
+  shown = player.all("font-size='24'", "text").flat_map(line => player.showings(line))
+  expect shown.sorted() == planned.map(caption => (caption.span.start, caption.span.end))
+}
+
+test "the example shows its plan's footfalls and captions" { check_shows_plan(ride()) }
+
+test "any scene shows its plan's footfalls and captions" (sketch: Sketch) {
+  for scene in sketch.scenes() { check_shows_plan(scene) }
 }
 
 fn landing_order(picture: Str, from: Int) -> Text {
