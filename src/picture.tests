@@ -168,6 +168,10 @@ test "in any scene, a hoof stays put while the bar shows it down, and is lifted 
   for scene in sketch.scenes() { check_hooves(scene) }
 }
 
+test "a horse that keeps stopping and starting is drawn with its hooves staying put" (seed: u64) {
+  check_hooves(samples.stop_and_go(seed))
+}
+
 // One leg's long step sets a quick tempo, while another takes a short one.
 test "the briefest swings, in a large shift at the top speed, still leave the ground" {
   change = Number.units(each(100..140))

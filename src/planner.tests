@@ -77,6 +77,10 @@ test "any scene keeps hooves in reach, and in order once settled" (sketch: Sketc
   for scene in sketch.scenes() { check_rules(scene) }
 }
 
+test "a horse that keeps stopping and starting lands in order once settled" (seed: u32) {
+  for ride in 0..4 { check_rules(samples.stop_and_go(u64(seed) * 4 + u64(ride))) }
+}
+
 test "in any scene, a stopped horse lifts a hoof only while two others stay down" (sketch: Sketch) {
   for scene in sketch.scenes() {
     planned = plan(scene)

@@ -1,4 +1,5 @@
 // Scenes that the tests share.
+import random
 import ./scene {
   Body, Down, Footfall, Gait, Hoof, Lands, Number, Scene, Seconds, Speed, Strides, Waypoint,
 }
@@ -92,4 +93,39 @@ fn Sketch.halting_scene(self) -> Scene {
 pub fn Sketch.scenes(self) -> List<Scene> {
   halting = @halting_scene()
   [@scene(), halting, Scene { ..halting, gaits: [halting.gaits[0]] }]
+}
+
+fn between(edit rng: random.Rng, low: Int, high: Int) -> Int { low + rng.below(high - low + 1) }
+
+// Hooves often land together, or a thousandth apart, and are often down as briefly as they may be.
+fn awkward_gait(edit rng: random.Rng, from_speed: Int) -> Gait {
+  var hooves: List<Hoof> = copy Hoof.all[..], footfalls = List<Footfall>()
+  rng.shuffle(edit hooves)
+  for hoof in hooves {
+    lands = [0, 1, between(edit rng, 0, 999), between(edit rng, 0, 999)][between(edit rng, 0, 3)]
+    down = [50, 950, between(edit rng, 50, 950)][between(edit rng, 0, 2)]
+    footfalls.push(Footfall { hoof, lands: Number.units(lands), down: Number.units(down) })
+  }
+
+  footfalls.sort_by(footfall => footfall.lands)
+  Gait { name: "from {from_speed}", from_speed: Number.units(from_speed), footfalls }
+}
+
+// A small horse that keeps stopping and starting, often in the middle of a transition or of
+// squaring up. A sketch has two halts, which is too few to meet the rare ones.
+pub fn stop_and_go(seed: u64) -> Scene {
+  var rng = random.new(seed), speeds = List<Waypoint>(), time = 0
+  gaits: List<Gait> = [awkward_gait(edit rng, 0), awkward_gait(edit rng, 1000)]
+  for _ in 0..15 {
+    for speed in [[1, 999, 999, 6000][between(edit rng, 0, 3)], 0] {
+      lasts = between(edit rng, 1, 900)
+      for at in [time, time + lasts] {
+        speeds.push(Waypoint { time: Number.units(at), speed: Number.units(speed) })
+      }
+
+      time += lasts + 1
+    }
+  }
+
+  Scene { body: Body { height: 0.3 }, gaits, speeds, wobble: 0, transition_strides: 2 }
 }
