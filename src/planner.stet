@@ -111,7 +111,7 @@ pub fn plan(scene: Scene) -> Plan {
 
   for time in -margin..motion.duration + margin {
     invariant horse.time() == time and horse.follows(motion) and halts_well(horse, motion)
-    invariant time == -margin or last_speed == motion.speed_at(time - 1)
+    invariant last_speed == motion.speed_at(max(time - 1, -margin))
     invariant selector.is_for(scene) and spell.gait == selector.gait
     invariant rules.cover(spells, spell.began)
     invariant rules.change_with_speed(scene, spells + [spell], motion)

@@ -83,9 +83,13 @@ pub spec fn never_flip(spells: [Spell], motion: Motion, wobble: Int) -> Bool {
   }
 }
 
+// A spell only gives way to another gait, or to moving off, so nothing else can restart its order.
 pub spec fn change_with_speed(scene: Scene, spells: [Spell], motion: Motion) -> Bool {
   every i in 1..spells.size {
-    may_change(scene, spells[i - 1].gait, spells[i].gait, motion.speed_at(spells[i].began))
+    speed = motion.speed_at(spells[i].began)
+    moves_off = speed > 0 and motion.speed_at(spells[i].began - 1) == 0
+    may_change(scene, spells[i - 1].gait, spells[i].gait, speed)
+      and (spells[i].gait != spells[i - 1].gait or moves_off)
   }
 }
 
