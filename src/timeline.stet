@@ -13,6 +13,12 @@ fn visible(plan: Plan, from: Int, to: Int) -> Span? {
 }
 
 pub fn stances(plan: Plan, hoof: Hoof) -> List<Span> {
+  // At each moment of the schedule, the hoof is shown as down exactly when it is.
+  claim every time in 0..plan.motion.duration {
+    result.any(span => span.start <= time < span.end)
+      == plan.tracks[Int(hoof)].at(time, plan.motion).is_down
+  }
+
   plan.track(hoof).contacts.filter_map(contact => visible(plan, contact.landed, contact.lifted))
 }
 
