@@ -47,27 +47,48 @@ only if two or more hooves are in the air as the horse stops, or if the gait lan
 thousandth of a stride.
 
 ## What's proved, and what's tested
+The proofs are about the finished plan: each hoof's landings, prints and lifts, and the captions.
+They cover every scene, but say nothing about a run that panics. They stop before the SVG is
+written, and they take the speed at each millisecond as given.
+
 Proved:
 - **A planted hoof never slides.** From a landing to its lift, every pose has the toe on the same
-  point. Writing the poses into the SVG is only tested.
-- **Each leg strictly alternates landing and lifting.**
-- **A stopped horse never lifts a hoof unless two others are down, and stay down.** That's proved of
-  each millisecond that the planner steps through. That the finished footfalls show it, and that the
-  horse does square up, is only tested.
-- **A wobble never flips the gait.** If the chosen gait goes up and then down, or down and then up,
-  the speeds at those two changes differ by more than `wobble`. It changes whenever the speed is
-  outside its range. That the legs then follow the chosen gait is only tested.
+  point.
+- **Each leg strictly alternates landing and lifting.** The times that are passed to the bar and to
+  the lights are exactly those when the hoof is down.
+- **A wobble never flips the gait.** If the gait goes up and then down, or down and then up, the
+  speeds at those two changes differ by more than `wobble`. It changes exactly when the speed leaves
+  its range.
+- **The caption names that gait,** with "shifting to" until it has settled, unless the horse is
+  standing. There's one caption at every moment.
+- **Once settled, the hooves land in that gait's listed order.** That holds through a halt too,
+  except for the two kinds under Stopping. For the proof, a hoof that lands in a halt's first
+  millisecond was in the air as the horse stopped. The order is counted afresh after "standing" or
+  "shifting to".
+- **A transition does settle,** by the time each hoof has landed `transition_strides` times and once
+  more, if the horse neither stops nor changes gait first.
 - **A shifting leg ends exactly on the beat that it aims for,** after the steps that it was given,
   and none of them is more than a quarter of a stride short or long.
-- **A hoof is planned within its leg's reach** when it lands and when it lifts. That the bones can
-  really span that reach is tested, and checked at run time in every pose.
+- **A stopped horse never lifts a hoof unless two others are down, and stay down** through that
+  millisecond.
+- **A stopped horse squares up.** A hoof that lands in a halt is straight below its leg, and stays
+  there until the horse moves off. Until all four have, each millisecond that the planner steps
+  through brings that nearer, so it can't get stuck. How long it takes is only tested.
+- **The caption says "standing" exactly when the horse is stopped and square** on all four hooves,
+  unless a gait is itself named "standing".
+- **A hoof is planned within its leg's reach** when it lands and when it lifts.
 
-Only tested, on the example and on generated scenes:
-- Once a gait has settled, the hooves land in its listed order, even across a halt, within the
-  limit under Stopping.
-- The caption says "standing" exactly when the horse is stopped and square on all four hooves.
-- In the finished SVG, a hoof stays put while the bar shows it down, and is lifted in between.
-- Bones keep their lengths and stay joined to the body, and no toe goes below the ground.
+Checked at run time, and tested:
+- In every pose, the bones can span the leg's reach.
+- At speed 0, the legs' rhythm advances, by at most two thousandths of a stride in a millisecond.
+  The proofs of squaring up and of the order in a halt rest on that. It's tested for every height.
 
-Only tested, on the example's gaits: the settled timing of each hoof, the choice of the gentlest
-transition, and the pitch of the body.
+Only tested, on the example and on generated scenes, mostly by playing the finished SVG:
+- The SVG shows just the plan's footfalls and captions.
+- A hoof stays on one point of the ground that's drawn while the bar shows it down, and is lifted in
+  between. The ground passes at the schedule's speed, and the horse stays in the middle.
+- A hoof's light is on, and its row's block is at the playhead, exactly while that hoof is down.
+- Bones keep their lengths, each leg stays joined to the trunk, and no toe goes below the ground.
+
+Only tested, on the example's gaits: the settled timing of each hoof, that a horse moves off from
+standing where its order left off, the choice of the gentlest transition, and the pitch of the body.
