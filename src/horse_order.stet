@@ -173,7 +173,6 @@ proof fn squares_next(before: Horse, after: Horse, beat: Int, held: [Hoof], gait
   claim after.squares_in_turn(gait)
 
   unfold before.squares_in_turn(gait)
-  unfold after.squares_in_turn(gait)
   prove every hoof in Hoof.all { after.halt_landing(hoof) == before.halt_landing(hoof) }
   has_next(before, gait)
   if Hoof.all.first_where(hoof => before.is_next(hoof, gait)) is some(next) {

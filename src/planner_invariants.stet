@@ -66,14 +66,6 @@ spec fn Spell.is_under_way(
     })
 }
 
-proof fn stays_borne_out(spell: Spell, before: Horse, after: Horse, scene: Scene, motion: Motion) {
-  require spell.is_borne_out(before, scene, motion)
-  require -margin <= spell.began
-    and spell.ended <= before.time()
-    and after.keeps_past(before, motion)
-  claim spell.is_borne_out(after, scene, motion)
-}
-
 // A millisecond changes nothing that was known of the times before it.
 proof fn past_stands(
   spells: [Spell],
@@ -89,9 +81,7 @@ proof fn past_stands(
     and spell.gait < scene.gaits.size
   require every earlier in spells { earlier.is_borne_out(before, scene, motion) }
   require spell.began == spell.ended or spell.is_borne_out(before, scene, motion)
-  claim every earlier in spells { earlier.is_borne_out(after, scene, motion) } by {
-    stays_borne_out(earlier, before, after, scene, motion)
-  }
+  claim every earlier in spells { earlier.is_borne_out(after, scene, motion) }
 
   claim spell.is_borne_out(after, scene, motion)
   claim after.at(spell.began - 1, motion) == before.at(spell.began - 1, motion)
@@ -103,9 +93,6 @@ proof fn past_stands(
     } else {
       spell.ended + 1
     }
-
-  if spell.began < spell.ended { stays_borne_out(spell, before, after, scene, motion) }
-  unfold motion.halt_began(spell.ended + 1)
 }
 
 // `longer` is the spell after one more millisecond, in which it may have settled or stood.
@@ -138,15 +125,10 @@ proof fn tracks_agree(
 
   claim every time: Int {
     if time < horse.time() { states_at(tracks, time, motion) == horse.at(time, motion) }
-  } by {
-    unfold states_at(tracks, time, motion)
-    unfold horse.at(time, motion)
   }
 
   claim every spell in spells {
     spell.gait < scene.gaits.size
       and every time in spell.began..spell.ended { spell.fits(time, horse, scene, motion) }
-  } by {
-    unfold spell.is_borne_out(horse, scene, motion)
   }
 }
