@@ -54,8 +54,8 @@ written, and they take the speed at each millisecond as given.
 Proved:
 - **A planted hoof never slides.** From a landing to its lift, every pose has the toe on the same
   point.
-- **Each leg strictly alternates landing and lifting.** The times that are passed to the bar and to
-  the lights are exactly those when the hoof is down.
+- **Each leg strictly alternates landing and lifting.** A hoof's list of stances has exactly the
+  times when it's down. Drawing its row and its light from that list is only tested.
 - **A wobble never flips the gait.** If the gait goes up and then down, or down and then up, the
   speeds at those two changes differ by more than `wobble`. It changes exactly when the speed leaves
   its range.
