@@ -49,3 +49,14 @@ test "files that can't be used are reported, and the scene is never overwritten"
     expect read_file("ride.json") == short_ride
   })
 }
+
+test "a scene that comes on standard input isn't overwritten either" with scenarios {
+  with_tool(() => {
+    expect run_command("- -o ride.json", input: short_ride) == CommandResult {
+      exit_code: 2,
+      stderr: "horse: --out would overwrite the scene (see --help)\n",
+    }
+
+    expect read_file("ride.json") == short_ride
+  })
+}
