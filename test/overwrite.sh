@@ -1,0 +1,32 @@
+#!/bin/sh
+# However the scene reaches $PROGRAM, and whatever --out calls its file, the scene is kept.
+set -eu
+
+original="$(dirname "$0")/../examples/pony.json"
+cp "$original" scene.json
+ln -s scene.json soft.json
+ln scene.json hard.json
+
+for out in scene.json ./scene.json soft.json hard.json; do
+  for command in \
+    '"$PROGRAM" scene.json --out "$1"' \
+    '"$PROGRAM" soft.json --out "$1"' \
+    '"$PROGRAM" /dev/stdin --out "$1" < scene.json' \
+    '"$PROGRAM" - --out "$1" < scene.json' \
+    '"$PROGRAM" - --out "$1" <> scene.json' \
+    'cat scene.json | "$PROGRAM" - --out "$1"' \
+    'cat scene.json | "$PROGRAM" /dev/stdin --out "$1"'
+  do
+    status=0
+    sh -c "$command" sh "$out" 2> error.txt || status=$?
+    if [ "$status" != 2 ] || ! grep -q 'would overwrite' error.txt || ! cmp "$original" "$out"; then
+      echo "with $out as \$1, this exited with $status: $command"
+      exit 1
+    fi
+  done
+done
+
+# Any other file is replaced, even one of the scene's size.
+tr 1 2 < "$original" > other.svg
+"$PROGRAM" - --out other.svg < scene.json
+test "$(tail -n 1 other.svg)" = "</svg>"
