@@ -35,4 +35,5 @@
   has left a leg a step behind, it's "shifting to" the gait until that leg lands.
 - A stance or a swing is a whole number of milliseconds.
 - The animation jumps back to its start when the schedule ends.
-- A field that the scene doesn't know is refused, and so is an `--out` that's the scene's own file.
+- A field that the scene doesn't know is refused.
+- An `--out` that holds the scene, or an exact copy of it, is refused, however the scene was read.

@@ -45,6 +45,7 @@ test "files that can't be used are reported, and the scene is never overwritten"
     expect run_command("x")
       == CommandResult { exit_code: 2, stderr: "horse: \"x\": no such file or folder\n" }
     expect run_command("ride.json -o x/ride.svg").exit_code == 3
+    expect run_command("ride.json -o {"x".repeat(300)}").exit_code == 3
     expect run_command("ride.json -o ./ride.json").exit_code == 2
     expect read_file("ride.json") == short_ride
   })
