@@ -73,6 +73,13 @@ test "the example goes up through the gaits and down again, and settles in each"
   check_rules(ride())
 }
 
+test "the example's trot is in order from the millisecond in which it's settled" {
+  planned = plan(ride())
+  spell = planned.spells[2]
+  settled = spell.settled else panic("there's time to settle")
+  expect land_in_order(planned, ride().gaits[spell.gait], settled - 1, spell.ended)
+}
+
 test "any scene keeps hooves in reach, and in order once settled" (sketch: Sketch) {
   for scene in sketch.scenes() { check_rules(scene) }
 }
