@@ -30,7 +30,7 @@ fn may_lose_order(plan: Plan, gait: Gait, stop: Int) -> Bool {
 
 // The order runs on through a halt, unless that's one which may lose it.
 fn check_order(plan: Plan, gait: Gait, settled: Int, end: Int) {
-  var from = settled, is_excused = false
+  var from = settled - 1, is_excused = false
   for time in max(settled, 0)..end {
     if plan.motion.speed(time) > 0 {
       is_excused = false

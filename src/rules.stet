@@ -152,14 +152,16 @@ pub spec fn settles(plan: Plan, spell: Spell, landings: Int) -> Bool {
   }
 }
 
-// Only in two kinds of halt may the order give way, and then only until the horse moves off.
+// The hooves are in turn before each settled millisecond and after it, so its landings count. Only
+// in two kinds of halt may the order give way, and then only until the horse moves off.
 pub spec fn keeps_order(plan: Plan, spell: Spell, scene: Scene) -> Bool {
   gait = scene.gaits.get(spell.gait) else return false
   every time in spell.began..spell.ended {
     before_halt = plan.at(plan.motion.halt_began(time) - 1)
     is_excused = plan.motion.speed_at(time) == 0 and may_lose_order(gait, before_halt)
     if spell.is_settled(time) and not is_excused {
-      are_in_turn(gait, plan.at(time), spell.head_start)
+      are_in_turn(gait, plan.at(time - 1), spell.head_start)
+        and are_in_turn(gait, plan.at(time), spell.head_start)
     }
   }
 }
