@@ -258,6 +258,13 @@ pub fn Horse.tick(edit self, body: Body, gait: Gait, speed: Int, motion: Motion)
     stops_in_turn(self, gait, motion)
   }
 
+  claim if (old self).has_shifted()
+      and ((old self).is_in_step() or (old self).squares_in_turn(gait)) {
+    rules.are_in_turn(gait, @at(@time() - 2, motion), @head_start())
+  } by {
+    beats_give_turns(old self, gait, motion)
+  }
+
   claim if @has_shifted() and (@is_in_step() or @squares_in_turn(gait)) {
     rules.are_in_turn(gait, @at(@time() - 1, motion), @head_start())
   } by {

@@ -84,6 +84,6 @@ pub proof fn shifts_on(
   require before.has_shifted_since(start, steps) and before.moves_to(after, speed)
   claim after.has_shifted_since(start, steps)
   claim if rules.have_landed(start, after.at(after.time() - 1, motion), steps + 1) {
-    after.has_shifted() and after.is_in_step()
+    before.has_shifted() and before.is_in_step()
   }
 }

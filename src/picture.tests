@@ -292,7 +292,7 @@ test "a horse at rest throughout is standing on all four hooves" {
 test "a standing horse that stopped from a trot is shifting to walk as it moves off" {
   picture = draw(samples.ride_at([(0, 3.5), (2, 3.5), (3, 0), (8, 0), (9, 1.4), (20, 1.4)]))
   expect captions(picture)[2..]
-    == [(3857, "standing"), (8001, "shifting to walk"), (10_521, "walk")]
+    == [(3857, "standing"), (8001, "shifting to walk"), (10_522, "walk")]
   expect walking.contains(landing_order(picture, 10_521))
 }
 

@@ -8,10 +8,10 @@ import ./scene { Gait, Hoof, Scene }
 import ./selection { Selector }
 import ./track { HoofState, Track }
 
-// A time in one gait, from `began` until just before `ended`. The legs are still shifting up to and
-// including the time `settled`, which is none if they never finish. From the time `stood` to the
-// spell's end, the horse is stopped and square. The landings that the order of a settled spell
-// leaves out are its `head_start`.
+// A time in one gait, from `began` until just before `ended`. The legs are still shifting until
+// just before `settled`, which is none if they never finish. From the time `stood` to the spell's
+// end, the horse is stopped and square. The landings that the order of a settled spell leaves out
+// are its `head_start`.
 pub data Spell {
   gait: Size,
   began: Int,
@@ -141,20 +141,22 @@ pub fn plan(scene: Scene) -> Plan {
 
     spec ready = horse
     spec so_far = spell
+
+    // A transition ends after its last landing, which may be off the new gait's beat. It can't end
+    // in a halt, where a hoof that's square sits out its turn.
+    if spell.settled is none and speed > 0 and horse.is_settled() {
+      spell.settled = time
+      spell.head_start = proof_only(horse.head_start())
+    }
+
     horse.tick(scene.body, scene.gaits[selector.gait], speed, motion)
     proof {
-      past_stands(spells, spell, before, horse, scene, motion)
+      past_stands(spells, so_far, before, horse, scene, motion)
       if spell.settled is none and motion.is_moving(spell.began, time + 1) {
         start = horse.at(spell.began - 1, motion)
         if spell.began == time { begins_to_shift(ready, scene.transition_strides, motion) }
         shifts_on(ready, horse, start, scene.transition_strides, speed, motion)
       }
-    }
-
-    // A transition can't end in a halt, where a hoof that's square sits out its turn.
-    if spell.settled is none and speed > 0 and horse.is_settled() {
-      spell.settled = time
-      spell.head_start = proof_only(horse.head_start())
     }
 
     if spell.stood is none and horse.is_square() { spell.stood = time }

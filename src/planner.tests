@@ -144,7 +144,7 @@ test "a transition takes the strides that the scene asks for" {
   spell = planned.spells[1]
   settled = spell.settled else panic("there's time to settle")
   for hoof in Hoof.all {
-    expect strides <= landings(planned, hoof, spell.began - 1, settled + 1).size <= strides + 1
+    expect strides <= landings(planned, hoof, spell.began - 1, settled).size <= strides + 1
   }
 }
 
@@ -184,7 +184,7 @@ test "a pronk that moves off half squared up isn't settled until the other pair 
   scene = ride_at([(0, 2), (2, 2), (3, 0), (4.2, 0), (5, 2), (9, 2)])
   planned = plan(Scene { ..scene, gaits: [samples.pronk()] })
   expect planned.spells[1].began == 4201
-  expect planned.spells[1].settled == landings(planned, :right_fore, 4200, 9000)[0]
+  expect planned.spells[1].settled == landings(planned, :right_fore, 4200, 9000)[0] + 1
 }
 
 // The left fore's last shifting step squares it up, so it sits out the landing that the others

@@ -27,7 +27,8 @@ spec fn Spell.fits(self, time: Int, horse: Horse, scene: Scene, motion: Motion) 
         and rules.have_landed(horse.at(@began - 1, motion), hooves, scene.transition_strides + 1))
     } else {
       gait = scene.gaits[@gait]
-      rules.are_in_turn(gait, hooves, @head_start)
+      (rules.are_in_turn(gait, horse.at(time - 1, motion), @head_start)
+          and rules.are_in_turn(gait, hooves, @head_start))
         or (speed == 0 and may_lose_order(horse, gait, time, motion))
     }
 }
