@@ -15,3 +15,4 @@ PY
 "$PROGRAM" scene.json --out long.svg
 grep -q "dur='3600000ms'" long.svg
 test "$(tail -n 1 long.svg)" = "</svg>"
+python3 "$(dirname "$0")/browser_limit.py" long.svg
