@@ -2,6 +2,8 @@
 import vectors { vec2 }
 import ./player { Player, Position, after, attribute, whole }
 import ./samples { Sketch, ride }
+import ./scenery
+import ./svg { Point, Reel }
 import ./timeline
 import ./scene { Footfall, Gait, Hoof, Number }
 
@@ -170,6 +172,29 @@ test "in any scene, a hoof stays put while the bar shows it down, and is lifted 
 
 test "a horse that keeps stopping and starting is drawn with its hooves staying put" (seed: u64) {
   check_hooves(samples.stop_and_go(seed))
+}
+
+// An hour at the top speed, and the margin before it, come to a little under this.
+type Heights = Int where 0 <= it <= 72_200
+type Thousandths = Int where 0 <= it < 1000
+
+test "however far the camera has gone, the scenery is there, and a hoof is on its print" (
+  heights: Heights,
+  rest: Thousandths,
+) {
+  far = each(heights, 72_200 - heights) * 1000 + rest
+  reel = Reel([0, 10])
+  hoof = reel.moving([Point { x: 0, y: 0 }, Point { x: far + 7, y: -5 }], "<circle r='1'></circle>")
+  layers: Html = "{scenery.hills(far)}{scenery.fence(far)}{scenery.ground(far)}{hoof}"
+  camera = reel.moving([Point { x: 0, y: 0 }, Point { x: -far, y: 0 }], layers)
+  player = Player("<svg>{camera.xml()}</svg>")
+  circle = player.first("svg", "circle")
+  expect player.on_screen(circle, origin, 5) == vec2(3.5, -2.5)
+  expect player.on_screen(circle, origin, 10) == vec2(7.0, -5.0)
+  for layer in ["hills", "fence", "ground"] {
+    (left, right) = player.corners(player.first("url(#{layer})", "rect"), 10)
+    expect left.x == F64(-far - 3000) and right.x == 3000
+  }
 }
 
 // One leg's long step sets a quick tempo, while another takes a short one.

@@ -15,7 +15,10 @@ pub fn attribute(text: Str, name: Str) -> Str { after(text, " {name}='").cut('\'
 
 fn number(text: Str) -> F64 { text.to_float() else panic("{text} isn't a number") }
 
-fn numbers(text: Str) -> List<F64> { text.replace(",", " ").words().map(number) }
+// Chromium cuts a length or a movement that's any longer, but takes a path's data whole.
+fn length(text: Str) -> F64 { number(text).clamp(-33_554_428, 33_554_428) }
+
+fn numbers(text: Str) -> List<F64> { text.replace(",", " ").words().map(length) }
 
 pub fn whole(text: Str, scale: Int) -> Int {
   (number(text) * F64(scale)).round().to_int() else panic("{text} is too large")
@@ -153,7 +156,7 @@ pub fn Player.showings(self, element: Int) -> List<(Int, Int)> {
 }
 
 pub fn Player.measure(self, element: Int, name: Str) -> F64 {
-  number(attribute(@elements[element].source, name))
+  length(attribute(@elements[element].source, name))
 }
 
 // Where a point of the element's own drawing is on the screen.
