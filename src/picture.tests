@@ -33,7 +33,7 @@ fn toes(picture: Str, hoof: Hoof) -> List<Toe> {
 
 const origin: Position = vec2(0.0, 0.0)
 
-fn ground(player: Player) -> Int { player.first("url(#ground)", "rect") }
+fn ground(player: Player) -> Int { player.first("url(#ground)", "path") }
 
 // Where a point of the element is among the ground's pebbles, in thousandths of the horse's height.
 fn on_ground(player: Player, ground: Int, element: Int, point: Position, time: Int) -> Position {
@@ -126,7 +126,7 @@ fn check_camera(scene: Scene, player: Player, times: [Int]) {
   height = F64(scene.body.height)
   top_speed = F64(scene.speeds.map(point => point.speed).max() else panic("there are points"))
   for time in times {
-    (left, right) = player.corners(pebbles, time)
+    (left, right) = player.path_corners(pebbles, time)
     expect left.x <= 0 and right.x >= 960
     expect player.on_screen(trunk, origin, time).x.is_near(480, 1e-6)
 
@@ -192,7 +192,7 @@ test "however far the camera has gone, the scenery is there, and a hoof is on it
   expect player.on_screen(circle, origin, 5) == vec2(3.5, -2.5)
   expect player.on_screen(circle, origin, 10) == vec2(7.0, -5.0)
   for layer in ["hills", "fence", "ground"] {
-    (left, right) = player.corners(player.first("url(#{layer})", "rect"), 10)
+    (left, right) = player.path_corners(player.first("url(#{layer})", "path"), 10)
     expect left.x == F64(-far - 3000) and right.x == 3000
   }
 }

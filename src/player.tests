@@ -176,6 +176,17 @@ pub fn Player.corners(self, rect: Int, time: Int) -> (Position, Position) {
   (@on_screen(rect, start, time), @on_screen(rect, start + size, time))
 }
 
+// The same, for a path that goes clockwise round a rectangle from its top left corner.
+pub fn Player.path_corners(self, path: Int, time: Int) -> (Position, Position) {
+  steps = attribute(@elements[path].source, "d").split_in(ascii_set("M HVZ")).list()
+  ["", left, top, right, bottom, back, ""] = steps else panic("the path isn't a rectangle")
+  expect back == left
+  (
+    @on_screen(path, vec2(number(left), number(top)), time),
+    @on_screen(path, vec2(number(right), number(bottom)), time),
+  )
+}
+
 // A polygon's corners on the screen.
 pub fn Player.outline(self, polygon: Int, time: Int) -> List<Position> {
   points = @elements[polygon].points else panic("the polygon has no frames")

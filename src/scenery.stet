@@ -5,9 +5,10 @@ import markup
 // No picture shows more than this on either side of the horse.
 const half_view = 3000
 
-// A strip begins below its pattern's top edge, where the next tile's colors would bleed in.
+// A strip begins below its pattern's top edge, where the next tile's colors would bleed in. It's a
+// path, since a browser would cut a long ride's rectangle short.
 fn strip(length: Int, top: Int, height: Int) -> Html {
-  "<rect x='{-half_view}' y='{top}' width='{length + 2 * half_view}' height='{height}'/>"
+  "<path d='M{-half_view} {top}H{length + half_view}V{top + height}H{-half_view}Z'/>"
 }
 
 // Each of these is long enough for a camera that moves on by `length`.

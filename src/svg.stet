@@ -3,6 +3,9 @@ import markup
 
 pub data Point { x: Int, y: Int }
 
+// Chromium cuts a longer translation down to this.
+const max_length = 33_554_428
+
 // The moments of an animation's key frames, in milliseconds. A player draws straight lines between
 // their values, so what's equal in two frames stays exactly still between them.
 pub type Reel { pub readonly times: List<Int>, duration: Int, key_times: Text }
@@ -29,6 +32,13 @@ fn Point.pair(self) -> Text { "{@x},{@y}" }
 
 // Each of these takes a value for each frame. The first is also drawn where nothing plays.
 pub fn Reel.moving(self, points: [Point], content: Html) -> Html {
+  // A movement that's too long is made in two halves, one inside the other.
+  if points.any(point => point.x.abs() > max_length) {
+    half = points.map(point => Point { x: point.x / 2, y: 0 })
+    rest = points.map(point => Point { ..point, x: point.x - point.x / 2 })
+    return @moving(half, @moving(rest, content))
+  }
+
   values = points.map(point => point.pair())
   animation = @animation("animateTransform attributeName='transform' type='translate'", values)
   "<g transform='translate({values[0]})'>{animation}{content}</g>"
