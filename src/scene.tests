@@ -43,3 +43,9 @@ test "a mistake is refused with its place and its reason" {
     == `"transition_strides": must be 2 to 100`
   expect refusal(`"wobble": 0.4`, `"wobble": 1.9`).starts_with("wobble must be less than")
 }
+
+test "a gait can't take the caption of a horse that's standing" {
+  expect refusal(`"walk"`, each(`"standing"`, `" Standing "`))
+    == `"gaits[0].name": can't be "standing", which is the caption of a horse at rest`
+  expect refusal(`"walk"`, `"standing start"`) == "accepted"
+}
