@@ -30,14 +30,10 @@ spec fn cover(captions: [Caption], end: Int) -> Bool {
   }
 }
 
-// It says "standing" whenever the horse is stopped and square, and otherwise only as a gait's name.
-spec fn tells_standing(caption: Caption, scene: Scene, plan: Plan) -> Bool {
+// It says "standing" exactly when the horse is stopped and square.
+spec fn tells_standing(caption: Caption, plan: Plan) -> Bool {
   every time in caption.span.start..caption.span.end {
-    if rules.are_square(plan.at(time)) {
-      caption.text == "standing"
-    } else {
-      caption.text != "standing" or scene.gaits.any(gait => gait.name == "standing")
-    }
+    (caption.text == "standing") == rules.are_square(plan.at(time))
   }
 }
 
@@ -66,7 +62,7 @@ pub fn captions(scene: Scene, plan: Plan) -> List<Caption> {
   claim cover(result, plan.motion.duration)
 
   claim every caption in result {
-    tells_standing(caption, scene, plan) and tells_gait(caption, scene, plan)
+    tells_standing(caption, plan) and tells_gait(caption, scene, plan)
   }
 
   var found = List<Caption>()
