@@ -7,8 +7,6 @@
   reach. The horse takes quicker strides, and keeps the gait's shares of a stride.
 - SPEC.md gives no limits. The ranges in README.md are there because time is counted in whole
   milliseconds, and because the drawing has to stay a horse.
-- May a gait be named "standing"? It's accepted, and its name is shown while the horse moves, though
-  that reads like rule 8's caption.
 
 ## Rules that must always hold
 1. A planted hoof never slides.

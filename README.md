@@ -23,7 +23,7 @@ three decimal places.
 | `body.depth` | withers to belly, likewise. The rest of the height is leg | 0.3 to 0.6 | 0.44 |
 | `body.neck` | its length, likewise | 0.3 to 0.9 | 0.52 |
 | `body.head` | its length, likewise | 0.25 to 0.55 | 0.39 |
-| `gaits[].name` | shown in the picture | | |
+| `gaits[].name` | shown in the picture | anything but a blank or "standing" | |
 | `gaits[].from_speed` | the speed at which the horse takes up this gait, in m/s | rising from 0, up to 100 | |
 | `gaits[].footfalls[].hoof` | `left_hind`, `left_fore`, `right_hind` or `right_fore` | each once, in landing order | |
 | `gaits[].footfalls[].lands` | when it lands, as a share of the stride. Equal values land together | 0 to 0.999 | |
@@ -74,8 +74,7 @@ Proved:
 - **A stopped horse squares up.** A hoof that lands in a halt is straight below its leg, and stays
   there until the horse moves off. Until all four have, each millisecond that the planner steps
   through brings that nearer, so it can't get stuck. How long it takes is only tested.
-- **The caption says "standing" exactly when the horse is stopped and square** on all four hooves,
-  unless a gait is itself named "standing".
+- **The caption says "standing" exactly when the horse is stopped and square** on all four hooves.
 - **A hoof is planned within its leg's reach** when it lands and when it lifts.
 
 Checked at run time, and tested:

@@ -15,7 +15,11 @@ pub type Head = Number where 0.25 <= it <= 0.55, "must be 0.25 to 0.55 of the he
 pub type Lands = Number where 0 <= it < 1, "must be at least 0 and less than 1 stride"
 pub type Down = Number where 0.05 <= it <= 0.95, "must be 0.05 to 0.95 of a stride"
 pub type Strides = Int where 2 <= it <= 100
-pub type Name = Text where not it.is_blank(), "can't be blank"
+
+pub type Name = Text
+  where not it.is_blank(), "can't be blank",
+    not reads_as_standing(it),
+    `can't be "standing", which is the caption of a horse at rest`
 
 // Any faster, and a whole step could fall between two milliseconds.
 pub const max_heights_per_second = 20
@@ -66,6 +70,9 @@ pub data Scene {
     "wobble must be less than the second gait's from_speed, or the horse couldn't return to the first"
 
 pub Scene is Json
+
+// A browser doesn't show the spaces around a caption.
+fn reads_as_standing(name: Str) -> Bool { name.trim().equals_no_case_ascii("standing") }
 
 fn has_each_hoof_once(footfalls: [Footfall]) -> Bool {
   Hoof.all.all(hoof => footfalls.count(footfall => footfall.hoof == hoof) == 1)
