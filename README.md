@@ -64,18 +64,21 @@ Proved:
 - **Once settled, the hooves land in that gait's listed order.** That holds through a halt too,
   except for the two kinds under Stopping. For the proof, a hoof that lands in a halt's first
   millisecond was in the air as the horse stopped. The order is counted afresh after "standing" or
-  "shifting to".
+  "shifting to". Hooves that land in the same millisecond count as in order. That the hooves keep
+  landing, and how far apart, is only tested.
 - **A transition does settle,** by the time each hoof has landed `transition_strides` times and once
   more, if the horse neither stops nor changes gait first.
 - **A shifting leg ends exactly on the beat that it aims for,** after the steps that it was given,
-  and none of them is more than a quarter of a stride short or long.
+  and none of them is more than a quarter of a stride short or long. That's counted in shares of a
+  stride, and not in seconds, since the strides quicken with the speed.
 - **A stopped horse never lifts a hoof unless two others are down, and stay down** through that
   millisecond.
 - **A stopped horse squares up.** A hoof that lands in a halt is straight below its leg, and stays
   there until the horse moves off. Until all four have, each millisecond that the planner steps
   through brings that nearer, so it can't get stuck. How long it takes is only tested.
 - **The caption says "standing" exactly when the horse is stopped and square** on all four hooves.
-- **A hoof is planned within its leg's reach** when it lands and when it lifts.
+- **A hoof is planned within its leg's reach** of the places noted for the body as it lands and as
+  it lifts. That the body really is at those places is only tested.
 
 Checked at run time, and tested:
 - In every pose, the bones can span the leg's reach.
@@ -88,6 +91,8 @@ Only tested, on the example and on generated scenes, mostly by playing the finis
   between. The ground passes at the schedule's speed, and the horse stays in the middle.
 - A hoof's light is on, and its row's block is at the playhead, exactly while that hoof is down.
 - Bones keep their lengths, each leg stays joined to the trunk, and no toe goes below the ground.
+- However far the ride goes, no movement is too long for Chromium to follow.
 
 Only tested, on the example's gaits: the settled timing of each hoof, that a horse moves off from
-standing where its order left off, the choice of the gentlest transition, and the pitch of the body.
+standing where its order left off, and straight into the gait if its legs are in rhythm, the choice
+of the gentlest transition, and the pitch of the body.
