@@ -1,6 +1,12 @@
 # Notes
 
 ## Open questions
+- Should rule 7 hold at a crawl too? It applies only at speed 0. The example's horse, slowed from
+  3.5 m/s to 0.01 m/s in a second, still hops with all four hooves up, as it finishes its trot. The
+  alternative is to ask for support below some speed, which would change rides that never stop.
+- Should a sudden start keep the gait's support? Hooves that run out of reach lift early, so a horse
+  that jumps from rest to 1.4 m/s is briefly on one hoof while it says "walk". The alternative is to
+  hurry the first steps.
 - SPEC.md doesn't say how small a "small wobble" is. The scene says, with `wobble`, and the default
   is 0.4 m/s from the top of a wobble to its bottom.
 - SPEC.md doesn't say what happens when a gait would keep a hoof down for longer than its leg can
@@ -23,7 +29,8 @@
 - The horse starts already settled, in the fastest gait whose `from_speed` its first speed reaches.
 - A jump in speed may skip gaits, and a new transition may interrupt one that's under way.
 - A transition lines up the new gait wherever the legs have to shift least, and each leg takes the
-  shorter way round. A leg's shift begins at its next landing. A transition only ends on the move.
+  shorter way round. A leg's shift begins at its next landing. A transition only ends on the move,
+  once its last landing is over.
 - If quicker strides aren't enough, a hoof lifts early and lands on its beat. That happens in a
   sudden start, or when it would take more than 18.75 strides a second.
 - As a leg trails, its hoof tips forward over the toe, which stays put. That isn't a slide.
@@ -32,6 +39,7 @@
 - The horse moves off in the order where it left off. If it hadn't finished squaring up, and waiting
   has left a leg a step behind, it's "shifting to" the gait until that leg lands.
 - A stance or a swing is a whole number of milliseconds.
+- A speed is a whole number of mm/s, so a horse moves off only once its schedule reaches 1 mm/s.
 - The animation jumps back to its start when the schedule ends.
 - A field that the scene doesn't know is refused.
 - An `--out` that holds the scene, or an exact copy of it, is refused, however the scene was read.
