@@ -5,7 +5,7 @@ import ./samples { Sketch, ride }
 import ./scenery
 import ./svg { Point, Reel }
 import ./timeline
-import ./scene { Footfall, Gait, Hoof, Number }
+import ./scene { Footfall, Gait, Hoof, Number, Seconds, Speed }
 
 // The times from which and until which the footfall bar shows the hoof as down.
 fn blocks(picture: Str, hoof: Hoof) -> List<(Int, Int)> {
@@ -324,4 +324,57 @@ test "a standing horse that stopped from a trot is shifting to walk as it moves 
 test "a standing horse whose legs are in the walk's rhythm moves straight off in it" {
   picture = draw(samples.ride_at([(0, 0), (1, 0), (2, 1.4), (3, 0), (6, 0), (7, 1.4)]))
   expect captions(picture).map(((_, text)) => text).join(", ") == "standing, walk, standing, walk"
+}
+
+// The fewest hooves that the bar shows as down at once, from `from` until just before `to`.
+fn fewest_down(picture: Str, from: Int, to: Int) -> Int {
+  down = Hoof.all.flat_map(hoof => blocks(picture, hoof))
+  var fewest = 4
+  for time in from..to {
+    fewest = min(fewest, down.count(((start, end)) => start <= time < end))
+  }
+
+  fewest
+}
+
+// The horse stands until 1 s, and has reached this speed by this time.
+fn start(time: Seconds, speed: Speed) -> Scene {
+  samples.ride_at([(0, 0), (1, 0), (time, speed), (8, speed)])
+}
+
+test "a brisk start walks in order, on at least two hooves" {
+  scene = each(start(1.5, 1.4), start(1.1, 1.8))
+  picture = draw(scene)
+  expect captions(picture) == [(0, "standing"), (1001, "walk")]
+  expect walking.starts_with(landing_order(picture, 0))
+  expect fewest_down(picture, 0, 8000) == 2
+  check_hooves(scene)
+}
+
+test "a walk that moves on briskly before it has squared up stays on at least two hooves" {
+  scene = samples.ride_at([(0, 1.4), (2, 1.4), (2.1, 0), (2.15, 0), (2.25, 1.8), (4, 1.8)])
+  expect fewest_down(draw(scene), 0, 4000) == 2
+}
+
+test "after a brisk start, the strides are as long as ever" {
+  down = blocks(draw(start(1.1, 1.8)), each(Hoof.all)).filter(((landed, _)) => landed >= 3000)
+  expect down.size >= 4
+  for i in 1..down.size { expect down[i].0 - down[i - 1].0 is 1012 | 1013 }
+}
+
+test "a gentle start isn't hurried" {
+  picture = draw(start(3, 1.5))
+  expect Hoof.all.map(hoof => copy blocks(picture, hoof)[..4]) == [
+    [(0, 1002), (1515, 2345), (2801, 3480), (3894, 4568)],
+    [(0, 1339), (1852, 2651), (3077, 3752), (4166, 4840)],
+    [(0, 1676), (2188, 2935), (3349, 4024), (4438, 5112)],
+    [(0, 2013), (2507, 3208), (3621, 4296), (4710, 5384)],
+  ]
+}
+
+test "a start that's too sudden for any stride is a gallop, with no slide or stretched leg" {
+  scene = samples.ride_at([(0, 0), (1, 0), (1.001, 32), (5, 32)])
+  expect captions(draw(scene)).map(((_, text)) => text).join(", ")
+    == "standing, shifting to gallop, gallop"
+  check_hooves(scene)
 }
