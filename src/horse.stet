@@ -1,5 +1,5 @@
 // Four legs on one clock, which step through a millisecond together.
-part horse_order, horse_progress
+part horse_footing, horse_order, horse_progress
 
 import ./leg { Leg }
 import ./motion { Motion, margin }
@@ -216,6 +216,11 @@ pub fn Horse.tick(edit self, body: Body, gait: Gait, speed: Int, motion: Motion)
   claim if speed == 0 and Hoof.all.any(hoof => (old self).is_down(hoof) and not @is_down(hoof)) {
     Hoof.all.count(hoof => (old self).is_down(hoof) and @is_down(hoof)) >= 2
   }
+
+  // A halt fixes the print of every hoof that's down. On moving off, such a hoof stays down until
+  // its turn to lift, unless even the quickest strides would be too slow.
+  claim if speed == 0 { @legs.all(leg => leg.is_fixed() == leg.is_down()) }
+  claim if speed > 0 { @awaits_turns(old self, motion) }
 
   claim @time() == (old self).time() + 1 and @follows(motion) and @keeps_past(old self, motion)
   claim if speed == 0 {

@@ -65,6 +65,18 @@ pub spec fn Leg.leads_to(self, next: Leg, beat: Int, speed: Int, is_held: Bool) 
     }
 }
 
+// Whether a halt has fixed where the hoof stands, as it has for one that stood square.
+pub spec fn Leg.is_fixed(self) -> Bool { @planted is some(since) and since.print is not none }
+
+// Whether the leg can reach its fixed print until its turn to lift, if the clock goes on from
+// `beat` at 18.75 strides a second, which is 18,750 beats in a millisecond.
+pub spec fn Leg.can_await_turn(self, beat: Int, motion: Motion) -> Bool {
+  @planted is some(since) and since.print is some(print) and {
+    turn = @time + max(since.lift - beat, 0).ceil_div(18_750)
+    motion.place_at(min(turn, motion.duration + margin)) <= print + @track.reach
+  }
+}
+
 // Whether the leg has come this far by this motion.
 pub spec fn Leg.follows(self, motion: Motion) -> Bool {
   -margin <= @time <= motion.duration + margin

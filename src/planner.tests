@@ -120,6 +120,35 @@ test "in any scene, a stopped horse squares up, and stays so until it moves off"
   }
 }
 
+// The fewest hooves that the gait has down at once.
+fn least_support(gait: Gait) -> Int {
+  counts = List.filled_by(1000, moment => {
+    gait.footfalls.count(it => (moment - it.lands.units).floor_mod(1000) < it.down.units)
+  })
+
+  counts.min() else panic("a stride has moments")
+}
+
+// No lift is two strides off, so at three heights a second the quickest strides are quick enough.
+test "any gait moves off from standing with as many hooves down as it ever has" (sketch: Sketch) {
+  height = sketch.body.height.units
+  speed = Number.units(max(3 * height * sketch.first_effort / 100, 1))
+  ramp = Number.units(sketch.stretches[0].lasts)
+  speeds = ride_at([(0, 0), (ramp, speed), (5, speed)]).speeds
+  for drawn in sketch.scene().gaits + ride().gaits {
+    gait = Gait { ..drawn, from_speed: 0 }
+    planned = plan(Scene { body: sketch.body, gaits: [gait], speeds })
+    settled = planned.spells[1].settled else continue
+    if settled > planned.spells[1].began { continue }
+
+    least = least_support(gait)
+    contacts = planned.tracks.flat_map(track => track.contacts)
+    for stood in contacts.filter(contact => contact.landed < 0 < contact.lifted) {
+      expect contacts.count(other => other.landed <= stood.lifted < other.lifted) >= least
+    }
+  }
+}
+
 test "a settled horse keeps its gait's timing, even where it has to hurry" {
   speed: Speed = each(1.4, 3, 6, 12, 32)
   scene = ride_at([(0, each(0.5, 7)), (0.1, speed), (12, speed)])
