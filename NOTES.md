@@ -4,9 +4,6 @@
 - Should rule 7 hold at a crawl too? It applies only at speed 0. The example's horse, slowed from
   3.5 m/s to 0.01 m/s in a second, still hops with all four hooves up, as it finishes its trot. The
   alternative is to ask for support below some speed, which would change rides that never stop.
-- Should a sudden start keep the gait's support? Hooves that run out of reach lift early, so a horse
-  that jumps from rest to 1.4 m/s is briefly on one hoof while it says "walk". The alternative is to
-  hurry the first steps.
 - SPEC.md doesn't say how small a "small wobble" is. The scene says, with `wobble`, and the default
   is 0.4 m/s from the top of a wobble to its bottom.
 - SPEC.md doesn't say what happens when a gait would keep a hoof down for longer than its leg can
@@ -23,6 +20,7 @@
 6. The footfall bar shows a hoof as down exactly when the horse has it down.
 7. A horse that has stopped never lifts a hoof unless two others are down, and stay down.
 8. The caption says "standing" exactly when the horse is stopped and square on all four hooves.
+9. A hoof that stood square never lifts before its turn, unless the quickest strides are too slow.
 
 ## Other rules
 - The length of a stride comes from the horse's height and speed, so a pony steps faster.
@@ -31,8 +29,10 @@
 - A transition lines up the new gait wherever the legs have to shift least, and each leg takes the
   shorter way round. A leg's shift begins at its next landing. A transition only ends on the move,
   once its last landing is over.
-- If quicker strides aren't enough, a hoof lifts early and lands on its beat. That happens in a
-  sudden start, or when it would take more than 18.75 strides a second.
+- If even 18.75 strides a second aren't enough, a hoof lifts early and lands on its beat.
+- On moving off, the legs hurry only while their present strides are both too slow for the time that
+  a hoof has left, and too long for its distance, or if even the quickest couldn't catch up later.
+  So a start that lurches fast and slow may gain a few milliseconds that it turns out not to need.
 - As a leg trails, its hoof tips forward over the toe, which stays put. That isn't a slide.
 - A hoof is square when it's straight below its leg. That leaves it half its reach for moving off.
 - While squaring up, a hoof also waits if lifting would keep the next one to land from stepping.

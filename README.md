@@ -46,6 +46,12 @@ apart. A gait that lands all four together squares up two at a time. The order i
 only if two or more hooves are in the air as the horse stops, or if the gait lands three within a
 thousandth of a stride.
 
+## Moving off
+A hoof that stood square stays down until its turn to lift, and so does one that a brief halt caught
+on the ground. If its leg wouldn't reach that long, all four legs hurry together, in their order and
+with their shares of a stride, for as long as reach needs it. The hoof lifts early only if even 18.75
+strides a second, from the latest moving off, would be too slow.
+
 ## What's proved, and what's tested
 The proofs are about the finished plan: each hoof's landings, prints and lifts, and the captions.
 They cover every scene, but say nothing about a run that panics. They stop before the SVG is
@@ -77,6 +83,9 @@ Proved:
   there until the horse moves off. Until all four have, each millisecond that the planner steps
   through brings that nearer, so it can't get stuck. How long it takes is only tested.
 - **The caption says "standing" exactly when the horse is stopped and square** on all four hooves.
+- **On moving off, a hoof that was down in the halt never lifts before its turn,** if 18.75 strides
+  a second would get there within its reach. That's proved of each millisecond that the planner
+  steps through, by the legs' own rhythm. That they hurry no more than they need is only tested.
 - **A hoof is planned within its leg's reach** of the places noted for the body as it lands and as
   it lifts. That the body really is at those places is only tested.
 
@@ -89,6 +98,7 @@ Only tested, on the example and on generated scenes, mostly by playing the finis
 - The SVG shows just the plan's footfalls and captions.
 - A hoof stays on one point of the ground that's drawn while the bar shows it down, and is lifted in
   between. The ground passes at the schedule's speed, and the horse stays in the middle.
+- A gait that moves straight off from standing has as many hooves down as it ever does.
 - A hoof's light is on, and its row's block is at the playhead, exactly while that hoof is down.
 - Bones keep their lengths, each leg stays joined to the trunk, and no toe goes below the ground.
 - However far the ride goes, no movement is too long for Chromium to follow.

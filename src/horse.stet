@@ -3,17 +3,13 @@ part horse_footing, horse_order, horse_progress
 
 import ./leg { Leg }
 import ./motion { Motion, margin }
-import ./rhythm { Goal, Rhythm, stride }
+import ./rhythm { Goal, Rhythm, max_tempo, stride }
 import ./rules { Tally }
 import ./scene { Body, Gait, Hoof, Strides }
 import ./track { HoofState }
 
 // How far a hoof can stand ahead of its leg, or behind it, in thousandths of the horse's height.
 pub const reach = 375
-
-// A swing needs two milliseconds, to have a frame in the air. If this is too slow for a leg's
-// reach, its hoof lifts early.
-const max_tempo = rhythm.shortest_swing / 2
 
 // A hoof that had to wait for support hurries to land on its beat, but its swing is never cut to
 // fewer beats than this, or it would seem to snap into place.
@@ -206,6 +202,23 @@ fn Horse.leave_time_to_swing(edit self, held: [Hoof]) {
   }
 }
 
+// The tempo that a horse needs as it moves off, to lift each hoof before it's out of reach.
+fn Horse.hurried_tempo(self, motion: Motion) -> Int {
+  proved require @follows(motion)
+  claim result >= 0 and @is_quick_enough(min(result, max_tempo), motion)
+
+  var tempo = 0
+  for i, leg in @legs {
+    invariant every done in 0..i {
+      @legs[done].is_quick_enough(@beat, min(tempo, max_tempo), motion)
+    }
+
+    tempo = max(tempo, leg.hurried_tempo(@beat, motion))
+  }
+
+  tempo
+}
+
 // Every leg follows the quickest tempo that any of them needs, so they keep the gait's pattern.
 pub fn Horse.tick(edit self, body: Body, gait: Gait, speed: Int, motion: Motion) {
   proved require @follows(motion) and @time() < motion.duration + margin
@@ -283,8 +296,11 @@ pub fn Horse.tick(edit self, body: Body, gait: Gait, speed: Int, motion: Motion)
   }
 
   spec before = self
-  var tempo = natural_tempo(body, speed)
+  hurried = if speed > 0 { @hurried_tempo(motion) } else { 0 }
+  var tempo = max(natural_tempo(body, speed), hurried)
   for i, edit leg in @legs {
+    invariant tempo >= hurried
+    invariant every done in 0..i { before.legs[done].holds_on(@legs[done], @beat, motion) }
     invariant speed > 0 or 0 < tempo <= max_resting_tempo
     invariant every hoof in held { @legs[Int(hoof)].is_down() }
     invariant every done in 0..i {
@@ -298,7 +314,12 @@ pub fn Horse.tick(edit self, body: Body, gait: Gait, speed: Int, motion: Motion)
   @beat += min(tempo, max_tempo)
   proof {
     step_is_recorded(old self, self, motion)
-    if speed > 0 { moves_in_step(before, self, speed) }
+    if speed > 0 {
+      moves_in_step(before, self, speed)
+      hurries_enough(before, self, min(hurried, max_tempo), motion)
+    }
+
+    if speed == 0 { leans_on(old self, self, held, motion) }
     if speed == 0 and not (old self).is_square() {
       nears_square(old self, self, before.beat, held, gait)
     }
@@ -326,4 +347,17 @@ proof fn step_is_recorded(before: Horse, after: Horse, motion: Motion) {
 
   claim after.keeps_past(before, motion)
   claim after.at(after.time() - 2, motion) == before.at(before.time() - 1, motion)
+}
+
+// A stopped horse has the support of the hooves that it holds down.
+proof fn leans_on(before: Horse, after: Horse, held: [Hoof], motion: Motion) {
+  require before.follows(motion) and after.follows(motion)
+  require every hoof in held { before.is_down(hoof) and after.is_down(hoof) }
+  require Hoof.all.count(hoof => held.has(hoof)) >= 2
+    or Hoof.all.all(hoof => held.has(hoof) == before.is_down(hoof))
+  claim if Hoof.all.any(hoof => before.is_down(hoof) and not after.is_down(hoof)) {
+    Hoof.all.count(hoof => before.is_down(hoof) and after.is_down(hoof)) >= 2
+  }
+
+  claim rules.is_supported(before.at(before.time() - 1, motion), after.at(after.time() - 1, motion))
 }

@@ -4,6 +4,8 @@ part of horse
 // Each hoof that could wait for its turn at 18.75 strides a second has either lifted in its turn,
 // or still can. So one that could as the horse moved off never lifts early.
 spec fn Horse.awaits_turns(self, before: Horse, motion: Motion) -> Bool {
+  opaque
+
   every i, leg in before.legs {
     if leg.can_await_turn(before.beat, motion) {
       if @legs[i].is_down() {
@@ -13,4 +15,15 @@ spec fn Horse.awaits_turns(self, before: Horse, motion: Motion) -> Bool {
       }
     }
   }
+}
+
+spec fn Horse.is_quick_enough(self, tempo: Int, motion: Motion) -> Bool {
+  every leg in @legs { leg.is_quick_enough(@beat, tempo, motion) }
+}
+
+proof fn hurries_enough(before: Horse, after: Horse, tempo: Int, motion: Motion) {
+  require before.follows(motion) and before.time() < motion.duration + margin
+  require 0 <= tempo <= after.beat - before.beat and before.is_quick_enough(tempo, motion)
+  require every i in 0..4 { before.legs[i].holds_on(after.legs[i], before.beat, motion) }
+  claim after.awaits_turns(before, motion)
 }

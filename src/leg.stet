@@ -1,6 +1,6 @@
 // Lands and lifts one hoof to its rhythm, a millisecond at a time, and keeps its track.
 import ./motion { Motion, margin }
-import ./rhythm { Goal, Rhythm }
+import ./rhythm { Goal, Rhythm, max_tempo }
 import ./scene { Strides }
 import ./track { Contact, HoofState, Track }
 
@@ -77,6 +77,35 @@ pub spec fn Leg.can_await_turn(self, beat: Int, motion: Motion) -> Bool {
   }
 }
 
+// Whether a millisecond at this tempo, or a quicker one, leaves the hoof its chance to lift in
+// turn.
+pub spec fn Leg.is_quick_enough(self, beat: Int, tempo: Int, motion: Motion) -> Bool {
+  opaque
+
+  if @can_await_turn(beat, motion) and @lift_beat() is some(lift) and beat < lift {
+    @can_await_turn(beat + tempo - max_tempo, motion)
+  } else {
+    true
+  }
+}
+
+// The hoof keeps its print, if it's fixed, and stays down if it can and isn't due.
+pub spec fn Leg.holds_on(self, next: Leg, beat: Int, motion: Motion) -> Bool {
+  opaque
+
+  if @planted is some(since) and since.print is some(print) {
+    is_in_reach = motion.place_at(@time + 1) <= print + @track.reach
+    next.time == @time + 1
+      and if next.is_down() {
+        next.planted == @planted and next.track.reach == @track.reach and is_in_reach
+      } else {
+        beat >= since.lift or not is_in_reach
+      }
+  } else {
+    true
+  }
+}
+
 // Whether the leg has come this far by this motion.
 pub spec fn Leg.follows(self, motion: Motion) -> Bool {
   -margin <= @time <= motion.duration + margin
@@ -138,6 +167,26 @@ pub fn Leg.is_square(self) -> Bool { @planted is some(since) and since.place == 
 // The fewest beats in a millisecond that end this leg's stance before the hoof is out of reach.
 pub fn Leg.slowest_tempo(self, speed: Int) -> Int { (speed * @stance).ceil_div(2 * @track.reach) }
 
+// A print that a halt has fixed leaves less reach than `slowest_tempo` counts on. These are the
+// fewest beats in the next millisecond that keep the clock on course to lift the hoof in time.
+pub fn Leg.hurried_tempo(self, beat: Int, motion: Motion) -> Int {
+  proved require @follows(motion)
+  claim @is_quick_enough(beat, min(result, max_tempo), motion)
+
+  since = @planted else return 0
+  print = since.print else return 0
+  deadline = motion.time_passing(print + @track.reach) else return 0
+  beats = since.lift - beat
+  if beats <= 0 or deadline <= @time { return 0 }
+
+  // There's no hurry yet if the strides are quick enough for the time that's left, or short enough
+  // for the distance. The horse may be about to slow down, or to speed up.
+  by_time = beats.ceil_div(deadline - @time)
+  by_distance = (beats * motion.speed(@time)).ceil_div(motion.place(deadline) - @place)
+  cannot_wait = beats - (deadline - @time - 1) * max_tempo
+  max(min(by_time, by_distance), cannot_wait)
+}
+
 // The hoof goes below where the body is halfway through the stance, or as near as the leg allows.
 fn contact(since: Planted, time: Int, place: Int, reach: Size, motion: Motion) -> Contact {
   proved require place - since.place <= 2 * reach
@@ -158,6 +207,7 @@ pub fn Leg.tick(edit self, beat: Int, speed: Int, motion: Motion, is_held: Bool)
   proved require @follows(motion) and @time < motion.duration + margin
   proved require speed == motion.speed_at(@time)
   claim @follows(motion) and (old self).leads_to(self, beat, speed, is_held)
+  claim (old self).holds_on(self, beat, motion)
   claim if speed == 0 and is_held and (old self).is_down() { @is_down() }
 
   claim @time == old @time + 1

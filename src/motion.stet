@@ -74,6 +74,16 @@ pub fn Motion.place(self, time: Int) -> Int { @places[time + margin] }
 // The speed in the millisecond that begins at this time.
 pub fn Motion.speed(self, time: Int) -> Int { @place(time + 1) - @place(time) }
 
+// The millisecond in which the body goes past this place, if it ever does.
+pub fn Motion.time_passing(self, place: Int) -> Int? {
+  claim every time in -margin..=@duration + margin {
+    (@place_at(time) > place) == (result is some(passing) and passing < time)
+  }
+
+  next = @places.partition_point(reached => reached <= place)
+  if next < @places.size { next - 1 - margin } else { none }
+}
+
 // The mean speed over the second around this time, which has no sudden jumps.
 pub fn Motion.eased_speed(self, time: Int) -> Int {
   (@place(time + 500) - @place(time - 500)) / 1000

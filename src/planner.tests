@@ -149,6 +149,34 @@ test "any gait moves off from standing with as many hooves down as it ever has" 
   }
 }
 
+// When the hooves that stood square first lift, if the horse begins to move off at 0.
+fn first_lifts(plan: Plan) -> List<Int> {
+  plan.tracks.map(track => {
+    :planted(contact) = track.footing(0) else panic("the horse is standing")
+    contact.lifted
+  })
+}
+
+test "a horse that moves off hurries just enough to lift its last hoof as the reach runs out" {
+  speed: Speed = each(1.4, 1.8)
+  planned = plan(ride_at([(0, 0), (each(0.001, 0.1, 0.5), speed), (3, speed)]))
+  last = first_lifts(planned)[3]
+  expect planned.motion.place(last) <= 600_000 < planned.motion.place(last + 1)
+}
+
+test "a lurch that's over before a leg runs out of reach isn't hurried" {
+  planned = plan(ride_at([(0, 0), (0.001, 1.8), (0.1, 1.8), (0.2, 0.2), (3, 0.2)]))
+  expect first_lifts(planned) == [1, 295, 632, 969]
+}
+
+test "a start that only the quickest strides can keep up with still lifts each hoof in its turn" {
+  scene = ride_at([(0, 0), (0.001, 0.001), (0.05, 0.001), (0.051, 32), (1, 32)])
+  planned = plan(Scene { ..scene, gaits: [scene.gaits[0]] })
+
+  // The right fore lifts after the left fore has landed again.
+  expect first_lifts(planned)[3] > landings(planned, :left_fore, 0, 1000)[0]
+}
+
 test "a settled horse keeps its gait's timing, even where it has to hurry" {
   speed: Speed = each(1.4, 3, 6, 12, 32)
   scene = ride_at([(0, each(0.5, 7)), (0.1, speed), (12, speed)])

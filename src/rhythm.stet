@@ -13,6 +13,10 @@ pub type Stance = Int where stride / 20 <= it <= stride / 20 * 19
 // shorter either.
 pub const shortest_swing = stride / 20 * 3 / 4
 
+// A swing needs two milliseconds, to have a frame in the air. If this is too slow for a leg's
+// reach, its hoof lifts early.
+pub const max_tempo = shortest_swing / 2
+
 // A leg's part in a gait. It lands on `beat`, give or take whole strides.
 pub data Goal { beat: Int, stance: Stance }
 
