@@ -378,3 +378,44 @@ test "a start that's too sudden for any stride is a gallop, with no slide or str
     == "standing, shifting to gallop, gallop"
   check_hooves(scene)
 }
+
+fn trot_to_a_crawl() -> Scene { samples.ride_at([(0, 3.5), (2, 3.5), (3, 0.1), (12, 0.1)]) }
+
+test "a horse that slows from a trot to a crawl keeps a hoof down, and lands on its beats" {
+  picture = draw(trot_to_a_crawl())
+  expect captions(picture) == [(0, "trot"), (2589, "shifting to walk"), (6656, "walk")]
+  expect Hoof.all.map(hoof => blocks(picture, hoof).map(((landed, _)) => landed)) == [
+    [0, 534, 1310, 2087, 3174, 4578, 5982, 7385, 8733, 10_081, 11_429],
+    [146, 922, 1698, 2537, 3848, 5139, 6431, 7722, 9070, 10_418, 11_766],
+    [146, 922, 1698, 2537, 3848, 5252, 6655, 8059, 9407, 10_755],
+    [0, 534, 1310, 2087, 3174, 4465, 5757, 7049, 8396, 9744, 11_092],
+  ]
+
+  expect fewest_down(picture, 2589, 12_000) >= 1
+  check_hooves(trot_to_a_crawl())
+}
+
+test "hooves that are due to lift together wait together, until another lands" {
+  expect blocks(draw(trot_to_a_crawl()), each(:left_fore, :right_hind))[3] == (2537, 3174)
+}
+
+test "a horse that slows from a trot to a stop keeps a hoof down" {
+  picture = draw(samples.ride_at([(0, 3.5), (2, 3.5), (4, 0), (12, 0)]))
+  expect fewest_down(picture, 3144, 12_000) >= 1
+}
+
+test "a horse that stops from a trot, and walks on briskly, keeps a hoof down" {
+  picture = draw(samples.ride_at([(0, 3.5), (2, 3.5), (3, 0), (7, 0), (7.25, 1.4), (12, 1.4)]))
+  expect fewest_down(picture, 3000, 12_000) >= 1
+}
+
+test "no hoof waits in a shift from a canter to a trot, which leaves the ground anyway" {
+  picture = draw(samples.ride_at([(0, 6), (2, 6), (4, 3.5), (10, 3.5)]))
+  expect captions(picture) == [(0, "canter"), (3441, "shifting to trot"), (5497, "trot")]
+  expect Hoof.all.map(hoof => copy blocks(picture, hoof)[5..10]) == [
+    [(3329, 3545), (4074, 4311), (4785, 5046), (5496, 5780), (6207, 6517)],
+    [(3509, 3755), (4268, 4552), (5043, 5354), (5819, 6130), (6595, 6905)],
+    [(3509, 3755), (4268, 4552), (5043, 5354), (5819, 6130), (6595, 6905)],
+    [(3693, 3966), (4526, 4834), (5367, 5703), (6207, 6517), (6983, 7293)],
+  ]
+}
