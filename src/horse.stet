@@ -235,6 +235,13 @@ pub fn Horse.tick(edit self, body: Body, gait: Gait, speed: Int, motion: Motion)
   claim if speed == 0 { @legs.all(leg => leg.is_fixed() == leg.is_down()) }
   claim if speed > 0 { @awaits_turns(old self, motion) }
 
+  // On the move, a horse that's shifting to a gait that always has a hoof down stays on the ground.
+  claim if speed > 0
+      and rules.never_flies(gait)
+      and not ((old self).has_shifted() and (old self).is_in_step()) {
+    @keeps_footing(old self, speed)
+  }
+
   claim @time() == (old self).time() + 1 and @follows(motion) and @keeps_past(old self, motion)
   claim if speed == 0 {
     rules.is_supported(@at(@time() - 2, motion), @at(@time() - 1, motion))

@@ -17,6 +17,18 @@ spec fn Horse.awaits_turns(self, before: Horse, motion: Motion) -> Bool {
   }
 }
 
+// The horse has a hoof down, unless each that it had down could reach no farther, or had only a
+// fifth of a stride left to swing. One that's already in the air had none.
+spec fn Horse.keeps_footing(self, before: Horse, speed: Int) -> Bool {
+  opaque
+
+  @legs.any(leg => leg.is_down()) or every leg in before.legs {
+    not leg.is_down()
+      or leg.is_at_full_reach(speed)
+      or leg.rhythm.landing - before.beat <= stride / 5
+  }
+}
+
 spec fn Horse.is_quick_enough(self, tempo: Int, motion: Motion) -> Bool {
   every leg in @legs { leg.is_quick_enough(@beat, tempo, motion) }
 }

@@ -65,6 +65,14 @@ pub spec fn Leg.leads_to(self, next: Leg, beat: Int, speed: Int, is_held: Bool) 
     }
 }
 
+// Whether another millisecond at this speed would put the hoof out of reach, wherever it may stand.
+pub spec fn Leg.is_at_full_reach(self, speed: Int) -> Bool {
+  @planted is some(since) and match since.print {
+    some(print) => @place + speed - print > @track.reach
+    none => @place + speed - since.place > 2 * @track.reach
+  }
+}
+
 // Whether a halt has fixed where the hoof stands, as it has for one that stood square.
 pub spec fn Leg.is_fixed(self) -> Bool { @planted is some(since) and since.print is not none }
 

@@ -120,15 +120,6 @@ test "in any scene, a stopped horse squares up, and stays so until it moves off"
   }
 }
 
-// The fewest hooves that the gait has down at once.
-fn least_support(gait: Gait) -> Int {
-  counts = List.filled_by(1000, moment => {
-    gait.footfalls.count(it => (moment - it.lands.units).floor_mod(1000) < it.down.units)
-  })
-
-  counts.min() else panic("a stride has moments")
-}
-
 // No lift is two strides off, so at three heights a second the quickest strides are quick enough.
 test "any gait moves off from standing with as many hooves down as it ever has" (sketch: Sketch) {
   height = sketch.body.height.units
@@ -141,7 +132,7 @@ test "any gait moves off from standing with as many hooves down as it ever has" 
     settled = planned.spells[1].settled else continue
     if settled > planned.spells[1].began { continue }
 
-    least = least_support(gait)
+    least = samples.least_support(gait)
     contacts = planned.tracks.flat_map(track => track.contacts)
     for stood in contacts.filter(contact => contact.landed < 0 < contact.lifted) {
       expect contacts.count(other => other.landed <= stood.lifted < other.lifted) >= least

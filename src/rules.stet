@@ -136,6 +136,15 @@ pub spec fn is_crowded(gait: Gait) -> Bool {
   })
 }
 
+// The gait's `lands` and `down` leave no thousandth of a stride without a hoof on the ground.
+pub spec fn never_flies(gait: Gait) -> Bool {
+  opaque
+
+  every moment in 0..1000 {
+    gait.footfalls.any(it => (moment - it.lands.units).floor_mod(1000) < it.down.units)
+  }
+}
+
 // Every hoof has landed at least this many times between the two.
 pub spec fn have_landed(before: [HoofState], hooves: [HoofState], times: Int) -> Bool {
   opaque

@@ -29,6 +29,15 @@ pub fn pronk_to_a_stop() -> Scene {
   Scene { ..ride_at([(0, 2), (2, 2), (3, 0), (12, 0)]), gaits: [pronk()] }
 }
 
+// The fewest hooves that the gait has down at once.
+pub fn least_support(gait: Gait) -> Int {
+  counts = List.filled_by(1000, moment => {
+    gait.footfalls.count(it => (moment - it.lands.units).floor_mod(1000) < it.down.units)
+  })
+
+  counts.min() else panic("a stride has moments")
+}
+
 // Generated scenes, from every part of the ranges that a scene allows.
 pub type Percent = Int where 0 <= it <= 100
 pub type Pause = Int where 1 <= it <= 4000
