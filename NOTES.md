@@ -1,9 +1,6 @@
 # Notes
 
 ## Open questions
-- Should rule 7 hold at a crawl too? It applies only at speed 0. The example's horse, slowed from
-  3.5 m/s to 0.01 m/s in a second, still hops with all four hooves up, as it finishes its trot. The
-  alternative is to ask for support below some speed, which would change rides that never stop.
 - SPEC.md doesn't say how small a "small wobble" is. The scene says, with `wobble`, and the default
   is 0.4 m/s from the top of a wobble to its bottom.
 - SPEC.md doesn't say what happens when a gait would keep a hoof down for longer than its leg can
@@ -21,6 +18,8 @@
 7. A horse that has stopped never lifts a hoof unless two others are down, and stay down.
 8. The caption says "standing" exactly when the horse is stopped and square on all four hooves.
 9. A hoof that stood square never lifts before its turn, unless the quickest strides are too slow.
+10. A horse that's shifting to a gait that always has a hoof down never leaves the ground, within
+    README.md's two limits.
 
 ## Other rules
 - The length of a stride comes from the horse's height and speed, so a pony steps faster.

@@ -52,6 +52,18 @@ on the ground. If its leg wouldn't reach that long, all four legs hurry together
 with their shares of a stride, for as long as reach needs it. The hoof lifts early only if even 18.75
 strides a second, from the latest moving off, would be too slow.
 
+## Shifting to a gait that stays on the ground
+A gait always has a hoof down if its `lands` and `down` leave no moment without one. One hoof lifting
+just as another lands leaves no such moment. The example's walk and the pony's tölt are such gaits,
+and the trot isn't.
+
+While a moving horse is shifting to one, at any speed, a lift that would leave no hoof on the ground
+waits until another hoof lands. Hooves that are due to lift together wait together. Each then swings
+quicker, and lands on its beat. A horse that's already in the air just comes down.
+
+**There are two limits.** A hoof stops waiting when its leg can reach no farther, or when it has only
+a fifth of a stride left to swing. The horse may then leave the ground.
+
 ## What's proved, and what's tested
 The proofs are about the finished plan: each hoof's landings, prints and lifts, and the captions.
 They cover every scene, but say nothing about a run that panics. They stop before the SVG is
@@ -86,6 +98,9 @@ Proved:
 - **On moving off, a hoof that was down in the halt never lifts before its turn,** if 18.75 strides
   a second would get there within its reach. That's proved of each millisecond that the planner
   steps through, by the legs' own rhythm. That they hurry no more than they need is only tested.
+- **A moving horse that's shifting to a gait that always has a hoof down never leaves the ground,**
+  unless each hoof that it had down is at one of the two limits. That too is proved of each
+  millisecond that the planner steps through. That the landings keep their times is only tested.
 - **A hoof is planned within its leg's reach** of the places noted for the body as it lands and as
   it lifts. That the body really is at those places is only tested.
 

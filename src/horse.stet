@@ -202,6 +202,16 @@ fn Horse.leave_time_to_swing(edit self, held: [Hoof]) {
   }
 }
 
+// The hooves that a moving horse keeps down for the next millisecond, so as not to leave the ground
+// on its way into a gait that never does.
+fn Horse.last_supports(self, gait: Gait, speed: Int) -> List<Hoof> {
+  claim @waits_with(result, gait, speed)
+
+  is_taking_off = not @legs.any(leg => leg.will_be_down(@beat, speed))
+  if not is_taking_off or not gait.always_has_hoof_down() or @is_settled() { return [] }
+  Hoof.all.filter(hoof => @is_down(hoof) and @leg(hoof).rhythm.landing - @beat > hurried_swing)
+}
+
 // The tempo that a horse needs as it moves off, to lift each hoof before it's out of reach.
 fn Horse.hurried_tempo(self, motion: Motion) -> Int {
   proved require @follows(motion)
@@ -300,6 +310,8 @@ pub fn Horse.tick(edit self, body: Body, gait: Gait, speed: Int, motion: Motion)
   if speed == 0 {
     held = @supports(gait)
     @leave_time_to_swing(held)
+  } else {
+    held = @last_supports(gait, speed)
   }
 
   spec before = self
@@ -309,7 +321,7 @@ pub fn Horse.tick(edit self, body: Body, gait: Gait, speed: Int, motion: Motion)
     invariant tempo >= hurried
     invariant every done in 0..i { before.legs[done].holds_on(@legs[done], @beat, motion) }
     invariant speed > 0 or 0 < tempo <= max_resting_tempo
-    invariant every hoof in held { @legs[Int(hoof)].is_down() }
+    invariant speed > 0 or every hoof in held { @legs[Int(hoof)].is_down() }
     invariant every done in 0..i {
       before.legs[done].leads_to(@legs[done], @beat, speed, held.has(Hoof.all[done]))
     }
@@ -322,7 +334,8 @@ pub fn Horse.tick(edit self, body: Body, gait: Gait, speed: Int, motion: Motion)
   proof {
     step_is_recorded(old self, self, motion)
     if speed > 0 {
-      moves_in_step(before, self, speed)
+      waits_enough(before, self, held, gait, speed)
+      moves_in_step(before, self, held, speed)
       hurries_enough(before, self, min(hurried, max_tempo), motion)
     }
 

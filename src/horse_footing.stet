@@ -39,3 +39,32 @@ proof fn hurries_enough(before: Horse, after: Horse, tempo: Int, motion: Motion)
   require every i in 0..4 { before.legs[i].holds_on(after.legs[i], before.beat, motion) }
   claim after.awaits_turns(before, motion)
 }
+
+// Each held hoof has time to swing, and if the horse has to stay down and otherwise wouldn't, every
+// such hoof is held.
+spec fn Horse.waits_with(self, held: [Hoof], gait: Gait, speed: Int) -> Bool {
+  must_wait = rules.never_flies(gait)
+    and not (@has_shifted() and @is_in_step())
+    and every leg in @legs {
+      if leg.lift_beat() is some(lift) {
+        @beat >= lift or leg.is_at_full_reach(speed)
+      } else {
+        @beat < leg.rhythm.landing
+      }
+    }
+
+  every hoof in Hoof.all {
+    held.has(hoof) == (must_wait and @is_down(hoof) and @landing(hoof) - @beat > hurried_swing)
+  }
+}
+
+proof fn waits_enough(before: Horse, after: Horse, held: [Hoof], gait: Gait, speed: Int) {
+  require before.waits_with(held, gait, speed)
+  require every i in 0..4 {
+    before.legs[i].leads_to(after.legs[i], before.beat, speed, held.has(Hoof.all[i]))
+  }
+
+  claim if rules.never_flies(gait) and not (before.has_shifted() and before.is_in_step()) {
+    after.keeps_footing(before, speed)
+  }
+}

@@ -20,7 +20,9 @@ pub spec fn Horse.is_on_time(self) -> Bool {
   opaque
 
   every leg in @legs {
-    if leg.lift_beat() is some(lift) { @beat < lift + max_tempo }
+    if leg.lift_beat() is some(lift) {
+      @beat < max(lift, leg.rhythm.landing - hurried_swing) + max_tempo
+    }
   }
 }
 
@@ -64,13 +66,14 @@ proof fn beats_give_turns(horse: Horse, gait: Gait, motion: Motion) {
 }
 
 // On the move, the hooves that land are just those whose beats have come.
-proof fn moves_in_step(before: Horse, after: Horse, speed: Int) {
+proof fn moves_in_step(before: Horse, after: Horse, held: [Hoof], speed: Int) {
   require speed > 0 and before.is_on_time() and after.beat <= before.beat + max_tempo
   require every i in 0..4 {
-    before.legs[i].leads_to(after.legs[i], before.beat, speed, false)
+    before.legs[i].leads_to(after.legs[i], before.beat, speed, held.has(Hoof.all[i]))
   }
 
-  claim after.is_on_time()
+  require every hoof in held { before.landing(hoof) - before.beat > hurried_swing }
+  claim after.is_on_time() and before.moves_to(after, speed)
   claim if before.has_shifted() and before.is_in_step() { after.is_in_step() }
 }
 

@@ -64,7 +64,10 @@ pub spec fn Horse.has_shifted_since(self, start: [HoofState], steps: Int) -> Boo
 pub spec fn Horse.moves_to(self, after: Horse, speed: Int) -> Bool {
   opaque
 
-  @is_on_time() and every i in 0..4 { @legs[i].leads_to(after.legs[i], @beat, speed, false) }
+  @is_on_time() and every i in 0..4 {
+    @legs[i].leads_to(after.legs[i], @beat, speed, false)
+      or @legs[i].leads_to(after.legs[i], @beat, speed, true)
+  }
 }
 
 pub proof fn begins_to_shift(horse: Horse, steps: Int, motion: Motion) {

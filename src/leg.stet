@@ -60,7 +60,7 @@ pub spec fn Leg.leads_to(self, next: Leg, beat: Int, speed: Int, is_held: Bool) 
         and if next.is_down() {
           next.lift_beat() == @lift_beat() and not is_let_go
         } else {
-          not @is_down() or is_let_go or speed > 0
+          not @is_down() or is_let_go or (speed > 0 and @is_at_full_reach(speed))
         }
     }
 }
@@ -172,6 +172,17 @@ pub fn Leg.is_down(self) -> Bool { @planted is not none }
 // Whether the hoof has landed in this halt, which puts it straight below its leg.
 pub fn Leg.is_square(self) -> Bool { @planted is some(since) and since.place == @place }
 
+fn Leg.would_slide(self, since: Planted, speed: Int) -> Bool {
+  farthest_print = since.print else (since.place + @track.reach)
+  @place + speed > farthest_print + @track.reach
+}
+
+// Whether the hoof will be down in the next millisecond without being held.
+pub fn Leg.will_be_down(self, beat: Int, speed: Int) -> Bool {
+  since = @planted else return beat >= @rhythm.landing
+  beat < since.lift and not @would_slide(since, speed)
+}
+
 // The fewest beats in a millisecond that end this leg's stance before the hoof is out of reach.
 pub fn Leg.slowest_tempo(self, speed: Int) -> Int { (speed * @stance).ceil_div(2 * @track.reach) }
 
@@ -226,9 +237,7 @@ pub fn Leg.tick(edit self, beat: Int, speed: Int, motion: Motion, is_held: Bool)
   if not 0 <= speed <= 2 * @track.reach { panic("a scene's top speed is limited by its height") }
 
   if @planted is some(since) {
-    farthest_print = since.print else (since.place + @track.reach)
-    would_slide = @place + speed > farthest_print + @track.reach
-    if would_slide or (beat >= since.lift and not is_held) {
+    if @would_slide(since, speed) or (beat >= since.lift and not is_held) {
       @track.add(contact(since, @time, @place, @track.reach, motion))
       @planted = none
     }

@@ -149,6 +149,11 @@ pub fn plan(scene: Scene) -> Plan {
       spell.head_start = proof_only(horse.head_start())
     }
 
+    // So what the horse claims of a shift holds whenever the caption says "shifting to".
+    prove if speed > 0 {
+      (spell.settled is none) == not (horse.has_shifted() and horse.is_in_step())
+    }
+
     horse.tick(scene.body, scene.gaits[selector.gait], speed, motion)
     proof {
       past_stands(spells, so_far, before, horse, scene, motion)

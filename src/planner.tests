@@ -1,4 +1,5 @@
 import ./samples { Sketch, ride, ride_at }
+import ./track { Contact }
 import ./scene { Body, Footfall, Gait, Number, Speed }
 
 fn gait_names(scene: Scene) -> Text {
@@ -266,4 +267,39 @@ test "a pony takes quicker strides than a horse" {
   pony = Scene { ..horse, body: Body { height: 1 } }
   expect landings(plan(horse), :left_hind, 0, 10_000).size == 12
   expect landings(plan(pony), :left_hind, 0, 10_000).size == 17
+}
+
+// From a pronk, a shift of a hundred strides begins with a long gap in each. Returns the stance
+// that ends in one of those gaps, and the hoof's next.
+fn takeoff_from_pronk(speed: Speed) -> (Contact, Contact) {
+  footfalls = samples.pronk().footfalls.map(footfall => Footfall { ..footfall, down: 0.3 })
+  gaits: List<Gait> = [
+    Gait { ..samples.pronk(), footfalls },
+    Gait { ..ride().gaits[0], from_speed: speed },
+  ]
+
+  scene = ride_at([(0, speed - 0.001), (0.001, speed), (5, speed)])
+  planned = plan(Scene { ..scene, gaits, wobble: 0, transition_strides: 100 })
+  for time in 2000..5000 {
+    swings = planned.tracks.filter_map(track => match track.footing(time) {
+      :swinging(left, next) => (left, next)
+      :planted(_) => none
+    })
+
+    if swings.size == 4 {
+      return swings.max_by(((left, _)) => left.lifted) else panic("there are four")
+    }
+  }
+
+  panic("the horse leaves the ground")
+}
+
+test "a hoof stops waiting with a fifth of a stride left to swing" {
+  (left, next) = takeoff_from_pronk(0.5)
+  expect (next.landed - left.lifted - (next.landed - left.landed) / 5).abs() <= 2
+}
+
+test "a hoof stops waiting when its leg can reach no farther" {
+  (left, _) = takeoff_from_pronk(4)
+  expect left.to - left.from == 1_200_000
 }

@@ -140,9 +140,11 @@ pub spec fn is_crowded(gait: Gait) -> Bool {
 pub spec fn never_flies(gait: Gait) -> Bool {
   opaque
 
-  every moment in 0..1000 {
-    gait.footfalls.any(it => (moment - it.lands.units).floor_mod(1000) < it.down.units)
-  }
+  every moment in 0..1000 { has_hoof_down(gait, moment) }
+}
+
+pub spec fn has_hoof_down(gait: Gait, moment: Int) -> Bool {
+  gait.footfalls.any(it => (moment - it.lands.units).floor_mod(1000) < it.down.units)
 }
 
 // Every hoof has landed at least this many times between the two.

@@ -49,3 +49,13 @@ test "a gait can't take the caption of a horse that's standing" {
     == `"gaits[0].name": can't be "standing", which is the caption of a horse at rest`
   expect refusal(`"walk"`, `"standing start"`) == "accepted"
 }
+
+test "a gait always has a hoof down even if one lifts just as another lands" {
+  walk = ride().gaits[0]
+  for (down, is_enough) in [(Down(0.25), true), (Down(0.249), false)] {
+    footfalls = walk.footfalls.map(footfall => Footfall { ..footfall, down })
+    expect Gait { ..walk, footfalls }.always_has_hoof_down() == is_enough
+  }
+
+  expect ride().gaits.map(gait => gait.always_has_hoof_down()) == [true, false, false, false]
+}
