@@ -419,3 +419,14 @@ test "no hoof waits in a shift from a canter to a trot, which leaves the ground 
     [(3693, 3966), (4526, 4834), (5367, 5703), (6207, 6517), (6983, 7293)],
   ]
 }
+
+test "the last steps of a shift don't leave the ground either, once the caption has changed" {
+  slowing = samples.ride_at([(0, 3.5), (2, 3.5), (3, 1), (12, 1)])
+
+  // Each hoof of this walk lifts just as the next one lands.
+  var gaits: List<Gait> = slowing.gaits
+  for edit footfall in gaits[0].footfalls { footfall.down = 0.25 }
+  picture = draw(Scene { ..slowing, gaits })
+  (settled, name) = captions(picture)[2]
+  expect name == "walk" and fewest_down(picture, settled, 12_000) == 1
+}
