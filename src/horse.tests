@@ -1,6 +1,7 @@
-import ./planner { Plan }
+import ./planner { Plan, Spell }
 import ./samples { Sketch }
 import ./scene { Number, Scene }
+import ./track { Contact }
 
 // The proofs take this from a check at run time, since they can't follow a power of a float.
 test "a horse of any height has a tempo at rest, and a quicker one at its top speed" {
@@ -23,15 +24,24 @@ fn closed_up(gait: Gait) -> Gait {
   Gait { ..gait, footfalls }
 }
 
-// Each hoof that the horse leaves the ground from has met one of README.md's two limits.
-fn check_takeoffs(body: Body, plan: Plan, from: Int, to: Int) {
+fn ran_out_of_reach(body: Body, plan: Plan, contact: Contact) -> Bool {
+  plan.motion.place(contact.lifted + 1) - contact.place > body.height.units * 375
+}
+
+// Each hoof that the horse leaves the ground from has met one of README.md's two limits. Once it
+// has settled, it may also be left in the air by another hoof that ran out of reach.
+fn check_takeoffs(body: Body, plan: Plan, spell: Spell) {
   motion = plan.motion
   contacts = plan.tracks.flat_map(track => track.contacts)
   for track in plan.tracks {
     for i, contact in track.contacts {
       lift = contact.lifted
-      if not from <= lift < min(to, motion.duration) or motion.speed(lift) == 0 { continue }
-      if contacts.any(other => other.landed <= lift < other.lifted) { continue }
+      if not max(spell.began, 0) <= lift < min(spell.ended, motion.duration) { continue }
+      if motion.speed(lift) == 0 or contacts.any(it => it.landed <= lift < it.lifted) { continue }
+
+      latest = plan.tracks.map(it => it.contacts[it.landings_by(lift) - 1])
+      is_settled = spell.settled is some(settled) and settled <= lift
+      if is_settled and latest.any(it => ran_out_of_reach(body, plan, it)) { continue }
 
       // The clock is never slower than its natural tempo, but a halt may turn it back.
       var swing = 0
@@ -40,7 +50,7 @@ fn check_takeoffs(body: Body, plan: Plan, from: Int, to: Int) {
         swing += natural_tempo(body, motion.speed(time))
       }
 
-      expect motion.place(lift + 1) - contact.place > body.height.units * 375 or swing < stride / 5
+      expect ran_out_of_reach(body, plan, contact) or swing < stride / 5
     }
   }
 }
@@ -49,12 +59,12 @@ fn check_footing(scene: Scene) {
   plan = planner.plan(scene)
   for spell in plan.spells {
     if samples.least_support(scene.gaits[spell.gait]) > 0 {
-      check_takeoffs(scene.body, plan, spell.began, spell.settled else spell.ended)
+      check_takeoffs(scene.body, plan, spell)
     }
   }
 }
 
-test "in any shift to a gait that always has a hoof down, the horse stays on the ground" (
+test "in a gait that always has a hoof down, or a shift to one, the horse stays on the ground" (
   sketch: Sketch,
   seed: u64,
 ) {
@@ -63,5 +73,20 @@ test "in any shift to a gait that always has a hoof down, the horse stays on the
     gaits[0] = closed_up(gaits[0])
     check_footing(Scene { ..drawn, gaits })
     check_footing(Scene { ..drawn, gaits: drawn.gaits.map(closed_up) })
+  }
+}
+
+// A sketch's own ride is often over before its shift is.
+test "a horse that slows from a trot into any such gait stays on the ground to the shift's end" (
+  sketch: Sketch,
+) {
+  speed = Number.units(1 + 14 * sketch.first_effort)
+  slowing =
+    samples.ride_at([(0, 3.5), (Number.units(sketch.stretches[0].lasts), speed), (12, speed)])
+  for drawn in sketch.scene().gaits {
+    check_footing(Scene {
+      ..slowing,
+      gaits: [closed_up(Gait { ..drawn, from_speed: 0 }), slowing.gaits[1]],
+    })
   }
 }
