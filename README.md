@@ -59,7 +59,8 @@ and the trot isn't.
 
 While a moving horse is shifting to one, at any speed, a lift that would leave no hoof on the ground
 waits until another hoof lands. Hooves that are due to lift together wait together. Each then swings
-quicker, and lands on its beat. A horse that's already in the air just comes down.
+quicker, and lands on its beat. That goes on until every leg has finished its last shifting step,
+about a stride after "shifting to" has gone. A horse that's already in the air just comes down.
 
 **There are two limits.** A hoof stops waiting when its leg can reach no farther, or when it has only
 a fifth of a stride left to swing. The horse may then leave the ground.
@@ -100,7 +101,8 @@ Proved:
   steps through, by the legs' own rhythm. That they hurry no more than they need is only tested.
 - **A moving horse that's shifting to a gait that always has a hoof down never leaves the ground,**
   unless each hoof that it had down is at one of the two limits. That too is proved of each
-  millisecond that the planner steps through. That the landings keep their times is only tested.
+  millisecond that the planner steps through. That the landings keep their times, and that this goes
+  on for long enough after "shifting to" has gone, are only tested.
 - **A hoof is planned within its leg's reach** of the places noted for the body as it lands and as
   it lifts. That the body really is at those places is only tested.
 

@@ -208,7 +208,10 @@ fn Horse.last_supports(self, gait: Gait, speed: Int) -> List<Hoof> {
   claim @waits_with(result, gait, speed)
 
   is_taking_off = not @legs.any(leg => leg.will_be_down(@beat, speed))
-  if not is_taking_off or not gait.always_has_hoof_down() or @is_settled() { return [] }
+  if not is_taking_off or not gait.always_has_hoof_down() { return [] }
+
+  // The last steps of a shift are still under way when the legs count as settled.
+  if @is_settled() and not @legs.any(leg => leg.is_off_beat) { return [] }
   Hoof.all.filter(hoof => @is_down(hoof) and @leg(hoof).rhythm.landing - @beat > hurried_swing)
 }
 
@@ -246,9 +249,7 @@ pub fn Horse.tick(edit self, body: Body, gait: Gait, speed: Int, motion: Motion)
   claim if speed > 0 { @awaits_turns(old self, motion) }
 
   // On the move, a horse that's shifting to a gait that always has a hoof down stays on the ground.
-  claim if speed > 0
-      and rules.never_flies(gait)
-      and not ((old self).has_shifted() and (old self).is_in_step()) {
+  claim if speed > 0 and rules.never_flies(gait) and (old self).is_shifting() {
     @keeps_footing(old self, speed)
   }
 

@@ -28,29 +28,32 @@ fn ran_out_of_reach(body: Body, plan: Plan, contact: Contact) -> Bool {
   plan.motion.place(contact.lifted + 1) - contact.place > body.height.units * 375
 }
 
-// Each hoof that the horse leaves the ground from has met one of README.md's two limits. Once it
-// has settled, it may also be left in the air by another hoof that ran out of reach.
+// The clock is never slower than its natural tempo, but a halt may turn it back.
+fn may_be_within_a_fifth(body: Body, plan: Plan, lift: Int, landing: Int) -> Bool {
+  var beats = 0
+  for time in lift..landing - 1 {
+    if plan.motion.speed(time) == 0 { break }
+    beats += natural_tempo(body, plan.motion.speed(time))
+  }
+
+  beats < stride / 5
+}
+
+// Each lift on the move leaves a hoof down, or has met one of README.md's two limits. A horse that
+// has settled may also be left in the air by another hoof that ran out of reach.
 fn check_takeoffs(body: Body, plan: Plan, spell: Spell) {
-  motion = plan.motion
-  contacts = plan.tracks.flat_map(track => track.contacts)
   for track in plan.tracks {
     for i, contact in track.contacts {
       lift = contact.lifted
-      if not max(spell.began, 0) <= lift < min(spell.ended, motion.duration) { continue }
-      if motion.speed(lift) == 0 or contacts.any(it => it.landed <= lift < it.lifted) { continue }
+      if not max(spell.began, 0) <= lift < min(spell.ended, plan.motion.duration) { continue }
+      if plan.motion.speed(lift) == 0 { continue }
 
       latest = plan.tracks.map(it => it.contacts[it.landings_by(lift) - 1])
       is_settled = spell.settled is some(settled) and settled <= lift
-      if is_settled and latest.any(it => ran_out_of_reach(body, plan, it)) { continue }
-
-      // The clock is never slower than its natural tempo, but a halt may turn it back.
-      var swing = 0
-      for time in lift..track.contacts[i + 1].landed - 1 {
-        if motion.speed(time) == 0 { break }
-        swing += natural_tempo(body, motion.speed(time))
-      }
-
-      expect ran_out_of_reach(body, plan, contact) or swing < stride / 5
+      expect latest.any(it => it.lifted > lift)
+        or ran_out_of_reach(body, plan, contact)
+        or may_be_within_a_fifth(body, plan, lift, track.contacts[i + 1].landed)
+        or (is_settled and latest.any(it => ran_out_of_reach(body, plan, it)))
     }
   }
 }

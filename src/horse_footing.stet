@@ -17,6 +17,11 @@ spec fn Horse.awaits_turns(self, before: Horse, motion: Motion) -> Bool {
   }
 }
 
+// The legs haven't settled, or one is still in the last step of its shift.
+pub spec fn Horse.is_shifting(self) -> Bool {
+  not (@has_shifted() and @is_in_step()) or @legs.any(leg => leg.is_off_beat)
+}
+
 // The horse has a hoof down, unless each that it had down could reach no farther, or had only a
 // fifth of a stride left to swing. One that's already in the air had none.
 spec fn Horse.keeps_footing(self, before: Horse, speed: Int) -> Bool {
@@ -43,15 +48,13 @@ proof fn hurries_enough(before: Horse, after: Horse, tempo: Int, motion: Motion)
 // Each held hoof has time to swing, and if the horse has to stay down and otherwise wouldn't, every
 // such hoof is held.
 spec fn Horse.waits_with(self, held: [Hoof], gait: Gait, speed: Int) -> Bool {
-  must_wait = rules.never_flies(gait)
-    and not (@has_shifted() and @is_in_step())
-    and every leg in @legs {
-      if leg.lift_beat() is some(lift) {
-        @beat >= lift or leg.is_at_full_reach(speed)
-      } else {
-        @beat < leg.rhythm.landing
-      }
+  must_wait = rules.never_flies(gait) and @is_shifting() and every leg in @legs {
+    if leg.lift_beat() is some(lift) {
+      @beat >= lift or leg.is_at_full_reach(speed)
+    } else {
+      @beat < leg.rhythm.landing
     }
+  }
 
   every hoof in Hoof.all {
     held.has(hoof) == (must_wait and @is_down(hoof) and @landing(hoof) - @beat > hurried_swing)
@@ -64,7 +67,5 @@ proof fn waits_enough(before: Horse, after: Horse, held: [Hoof], gait: Gait, spe
     before.legs[i].leads_to(after.legs[i], before.beat, speed, held.has(Hoof.all[i]))
   }
 
-  claim if rules.never_flies(gait) and not (before.has_shifted() and before.is_in_step()) {
-    after.keeps_footing(before, speed)
-  }
+  claim if rules.never_flies(gait) and before.is_shifting() { after.keeps_footing(before, speed) }
 }

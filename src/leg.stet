@@ -12,7 +12,8 @@ pub type Leg {
   pub readonly rhythm: Rhythm,
   track: Track,
   planted: Planted?,
-  stance: Int,  // the beats from the latest landing to its lift
+  stance: Int,                     // the beats from the latest landing to its lift
+  pub readonly is_off_beat: Bool,  // whether that landing began one of a shift's steps
   pub readonly time: Int,
   place: Int,  // the body's
 }
@@ -157,6 +158,7 @@ pub fn Leg.new(goal: Goal, reach: Size) -> Leg {
     track: Track(reach),
     planted: none,
     stance: goal.stance,
+    is_off_beat: false,
     time: -margin,
     place: 0,
   }
@@ -243,6 +245,7 @@ pub fn Leg.tick(edit self, beat: Int, speed: Int, motion: Motion, is_held: Bool)
     }
   } else if beat >= @rhythm.landing {
     landing = @rhythm.landing
+    @is_off_beat = @rhythm.steps_left > 0
     lift = @rhythm.step()
     @stance = lift - landing
     @planted = Planted { time: @time, place: @place, lift }

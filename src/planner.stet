@@ -150,9 +150,7 @@ pub fn plan(scene: Scene) -> Plan {
     }
 
     // So what the horse claims of a shift holds whenever the caption says "shifting to".
-    prove if speed > 0 {
-      (spell.settled is none) == not (horse.has_shifted() and horse.is_in_step())
-    }
+    prove if speed > 0 and spell.settled is none { horse.is_shifting() }
 
     horse.tick(scene.body, scene.gaits[selector.gait], speed, motion)
     proof {
