@@ -1,12 +1,7 @@
 # Notes
 
 ## Open questions
-- SPEC.md doesn't say how small a "small wobble" is. The scene says, with `wobble`, and the default
-  is 0.4 m/s from the top of a wobble to its bottom.
-- SPEC.md doesn't say what happens when a gait would keep a hoof down for longer than its leg can
-  reach. The horse takes quicker strides, and keeps the gait's shares of a stride.
-- SPEC.md gives no limits. The ranges in README.md are there because time is counted in whole
-  milliseconds, and because the drawing has to stay a horse.
+None.
 
 ## Rules that must always hold
 1. A planted hoof never slides.
@@ -28,6 +23,8 @@
 - A transition lines up the new gait wherever the legs have to shift least, and each leg takes the
   shorter way round. A leg's shift begins at its next landing. A transition only ends on the move,
   once its last landing is over.
+- If a gait would keep a hoof down for longer than its leg can reach, the horse takes quicker
+  strides, and keeps the gait's shares of a stride.
 - If even 18.75 strides a second aren't enough, a hoof lifts early and lands on its beat.
 - On moving off, the legs hurry only while their present strides are both too slow for the time that
   a hoof has left, and too long for its distance, or if even the quickest couldn't catch up later.
