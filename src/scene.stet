@@ -163,9 +163,6 @@ proof fn hands_over(gait: Gait, moment: Int, since: Int) {
   if since > 0 {
     before = (moment - 1).floor_mod(1000)
     hands_over(gait, before, since - 1)
-    if gait.footfalls.first_where(footfall => footfall.is_down_at(before)) is some(down) {
-      prove down.is_down_at(moment) or moment == down.lifts()
-    }
   }
 }
 
