@@ -98,7 +98,7 @@ Proved:
 - **The caption says "standing" exactly when the horse is stopped and square** on all four hooves.
 - **On moving off, a hoof that was down in the halt never lifts before its turn,** if 18.75 strides
   a second would get there within its reach. That's proved of each millisecond that the planner
-  steps through, by the legs' own rhythm. That they hurry no more than they need is only tested.
+  steps through, by the legs' own rhythm. How much they hurry is only tested.
 - **A moving horse that's shifting to a gait that always has a hoof down never leaves the ground,**
   unless each hoof that it had down is at one of the two limits. That too is proved of each
   millisecond that the planner steps through. That the landings keep their times, and that this goes
@@ -115,7 +115,8 @@ Only tested, on the example and on generated scenes, mostly by playing the finis
 - The SVG shows just the plan's footfalls and captions.
 - A hoof stays on one point of the ground that's drawn while the bar shows it down, and is lifted in
   between. The ground passes at the schedule's speed, and the horse stays in the middle.
-- A gait that moves straight off from standing has as many hooves down as it ever does.
+- Moving straight off into a gait, at up to three heights a second, leaves no fewer hooves down than
+  that gait does.
 - A hoof's light is on, and its row's block is at the playhead, exactly while that hoof is down.
 - Bones keep their lengths, each leg stays joined to the trunk, and no toe goes below the ground.
 - However far the ride goes, no movement is too long for Chromium to follow.
