@@ -49,21 +49,21 @@ thousandth of a stride.
 ## Moving off
 A hoof that stood square stays down until its turn to lift, and so does one that a brief halt caught
 on the ground. If its leg wouldn't reach that long, all four legs hurry together, in their order and
-with their shares of a stride, for as long as reach needs it. The hoof lifts early only if even 18.75
-strides a second, from the latest moving off, would be too slow.
+with their shares of a stride, for as long as reach needs it. The hoof lifts early only if even
+18.75 strides a second, from the latest moving off, would be too slow.
 
 ## Shifting to a gait that stays on the ground
-A gait always has a hoof down if its `lands` and `down` leave no moment without one. One hoof lifting
-just as another lands leaves no such moment. The example's walk and the pony's tölt are such gaits,
-and the trot isn't.
+A gait always has a hoof down if its `lands` and `down` leave no moment without one. One hoof
+lifting just as another lands leaves no such moment. The example's walk and the pony's tölt are such
+gaits, and the trot isn't.
 
 While a moving horse is shifting to one, at any speed, a lift that would leave no hoof on the ground
 waits until another hoof lands. Hooves that are due to lift together wait together. Each then swings
 quicker, and lands on its beat. That goes on until every leg has finished its last shifting step,
 about a stride after "shifting to" has gone. A horse that's already in the air just comes down.
 
-**There are two limits.** A hoof stops waiting when its leg can reach no farther, or when it has only
-a fifth of a stride left to swing. The horse may then leave the ground.
+**There are two limits.** A hoof stops waiting when its leg can reach no farther, or when it has
+only a fifth of a stride left to swing. The horse may then leave the ground.
 
 ## What's proved, and what's tested
 The proofs are about the finished plan: each hoof's landings, prints and lifts, and the captions.
