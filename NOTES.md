@@ -15,6 +15,14 @@ None.
 9. A hoof that stood square never lifts before its turn, unless the quickest strides are too slow.
 10. A horse that's shifting to a gait that always has a hoof down never leaves the ground, within
     README.md's two limits.
+11. A frame is the ride itself at its millisecond. Chart, sheet, still and animation agree on the
+    caption and on which hooves are down, whichever other frames are chosen.
+12. The chart lists each landing and lift that its rows span once, in order, even when a whole step
+    falls between two rows.
+13. From frame to frame, a planted hoof stays on one spot of the drawn ground, however far the ride
+    has gone.
+14. A sheet never cuts off part of the horse.
+15. A run that exits with 2 has written nothing, and no output ever replaces the scene.
 
 ## Other rules
 - The length of a stride comes from the horse's height and speed, so a pony steps faster.
@@ -38,4 +46,10 @@ None.
 - A speed is a whole number of mm/s, so a horse moves off only once its schedule reaches 1 mm/s.
 - The animation jumps back to its start when the schedule ends.
 - A field that the scene doesn't know is refused.
-- An `--out` that holds the scene, or an exact copy of it, is refused, however the scene was read.
+- An `--out` or a still's file that holds the scene, or an exact copy of it, is refused, however the
+  scene was read.
+- A hoof is down in the millisecond in which it lands, and up in the one in which it lifts.
+- A sheet's panels share one crop, which fits all of its frames, so the ground stays level along a
+  row. A sheet of fewer than six frames is only as wide as they are.
+- A caption that's too long for its panel is set smaller.
+- If a still can't be saved, those before it stay.
