@@ -72,6 +72,9 @@ pub data Scene {
 
 pub Scene is Json
 
+// In milliseconds.
+pub fn Scene.duration(self) -> Int { @speeds[@speeds.size - 1].time.units }
+
 // A browser doesn't show the spaces around a caption.
 fn reads_as_standing(name: Str) -> Bool { name.trim().equals_no_case_ascii("standing") }
 

@@ -1,5 +1,5 @@
-// What the plan shows during the schedule, without the margins before and after it. The stage and
-// the footfall bar both draw from this, so they agree.
+// What the plan shows during the schedule, without the margins before and after it. Every output
+// draws from this, so they agree.
 import ./planner { Plan }
 import ./rules
 import ./scene { Hoof, Scene }
@@ -20,6 +20,15 @@ pub fn stances(plan: Plan, hoof: Hoof) -> List<Span> {
   }
 
   plan.track(hoof).contacts.filter_map(contact => visible(plan, contact.landed, contact.lifted))
+}
+
+pub fn is_down(plan: Plan, hoof: Hoof, time: Int) -> Bool {
+  // This is what `stances` claims too, so a frame agrees with the animation.
+  claim result == plan.tracks[Int(hoof)].at(time, plan.motion).is_down
+
+  track = plan.track(hoof)
+  landings = track.landings_by(time)
+  landings > 0 and time < track.contacts[landings - 1].lifted
 }
 
 // The captions follow each other from 0 to this time, with no gap or overlap.
@@ -89,4 +98,13 @@ pub fn captions(scene: Scene, plan: Plan) -> List<Caption> {
   }
 
   found
+}
+
+// The captions are all of a ride's, and the time is before its end.
+pub fn caption_at(captions: [Caption], time: Int) -> read Caption {
+  claim if cover(captions, captions.last()?.span.end else 0) {
+    captions.has(result) and result.span.start <= time < result.span.end
+  }
+
+  captions[captions.partition_point(caption => caption.span.start <= time) - 1]
 }
