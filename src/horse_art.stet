@@ -167,11 +167,13 @@ fn tail(body: Body, plan: Plan, time: Int, vigor: F64) -> List<Point> {
   top + bottom.reversed()
 }
 
-pub fn draw(body: Body, plan: Plan, reel: Reel) -> Html {
+// The drawing's x counts from `origin`, which is a place on the ground.
+pub fn draw(body: Body, plan: Plan, reel: Reel, origin: Int) -> Html {
   carriages = reel.times.map(time => Carriage(body, plan, time))
   tails = List.filled_by(carriages.size, i => tail(body, plan, reel.times[i], carriages[i].vigor))
   middles = List.filled_by(carriages.size, i => {
-    drawn(vec2(heights(body, plan.motion.place(reel.times[i])), carriages[i].height))
+    middle = drawn(vec2(heights(body, plan.motion.place(reel.times[i])), carriages[i].height))
+    Point { ..middle, x: middle.x - origin }
   })
 
   parts: Html = """
@@ -180,8 +182,12 @@ pub fn draw(body: Body, plan: Plan, reel: Reel) -> Html {
     """
 
   torso = reel.moving(middles, reel.turning(carriages.map(carried => carried.pitch), parts))
-  far = [Hoof.left_hind, :left_fore].map(hoof => leg_art.draw(body, plan, hoof, reel, carriages))
-  near = [Hoof.right_hind, :right_fore].map(hoof => leg_art.draw(body, plan, hoof, reel, carriages))
+  far = [Hoof.left_hind, :left_fore].map(
+    hoof => leg_art.draw(body, plan, hoof, reel, carriages, origin)
+  )
+  near = [Hoof.right_hind, :right_fore].map(
+    hoof => leg_art.draw(body, plan, hoof, reel, carriages, origin)
+  )
   """
     <g stroke-width='12' stroke-linejoin='round'>
     <g fill='{far_coat}' stroke='{far_coat}'>{far}</g>

@@ -82,8 +82,26 @@ fn bandage(limb: Limb) -> List<Point> {
   outline([0.2, 0.72].map(share => on_bone(limb.fetlock, limb.lower, share, 0.016, 0.018)))
 }
 
-// `carriages` has one for each of the reel's frames.
-pub fn draw(body: Body, plan: Plan, hoof: Hoof, reel: Reel, carriages: [Carriage]) -> Html {
+// The ground lights up below the hoof while it's planted.
+fn light(plan: Plan, hoof: Hoof, reel: Reel) -> Html {
+  color = footfall_bar.color(hoof)
+  spot: Html = "<ellipse cx='-40' cy='4' rx='85' ry='17' fill='{color}' stroke='none'/>"
+  if reel.is_still() {
+    return if timeline.is_down(plan, hoof, reel.times[0]) { spot } else { "" }
+  }
+
+  svg.shown_during(timeline.stances(plan, hoof), plan.motion.duration, spot)
+}
+
+// `carriages` has one for each of the reel's frames. The drawing's x counts from `origin`.
+pub fn draw(
+  body: Body,
+  plan: Plan,
+  hoof: Hoof,
+  reel: Reel,
+  carriages: [Carriage],
+  origin: Int,
+) -> Html {
   limbs = List.filled_by(carriages.size, i => {
     Limb(body, hoof, plan.track(hoof), plan.motion, carriages[i], reel.times[i])
   })
@@ -95,10 +113,7 @@ pub fn draw(body: Body, plan: Plan, hoof: Hoof, reel: Reel, carriages: [Carriage
   parts: Html =
     "{leg}<g fill='{color}' stroke='{color}'>{wrap}</g><g fill='#2b2523' stroke='none'>{horn}</g>"
 
-  // The ground lights up below the hoof while it's planted.
-  spot: Html = "<ellipse cx='-40' cy='4' rx='85' ry='17' fill='{color}' stroke='none'/>"
-  footing = svg.shown_during(timeline.stances(plan, hoof), plan.motion.duration, spot)
-  toes = limbs.map(limb => limb.toe)
-  whole: Html = "{footing}{parts}"
+  toes = limbs.map(limb => Point { ..limb.toe, x: limb.toe.x - origin })
+  whole: Html = "{light(plan, hoof, reel)}{parts}"
   "<g class='{hoof.name} leg'>{reel.moving(toes, whole)}</g>\n"
 }

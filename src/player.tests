@@ -39,6 +39,10 @@ fn Frames.new(tag: Str, duration: Int) -> Frames {
   Frames { times, values }
 }
 
+fn Frames.fixed(value: List<F64>, duration: Int) -> Frames {
+  Frames { times: [0, duration], values: [value, value] }
+}
+
 fn Frames.at(self, time: Int) -> List<F64> {
   i = @times.partition_point(start => start <= time) - 1
   if @times[i] == time { return @values[i] }
@@ -66,9 +70,7 @@ fn still_moves(tag: Str, duration: Int) -> List<Move> {
 
   if not tag.contains(" transform='") { return [] }
   attribute(tag, "transform").trim_suffix(")").split(')').map(step => {
-    value = numbers(after(step, "("))
-    frames = Frames { times: [0, duration], values: [value, value] }
-    Move { kind: step.cut('(').0.trim(), frames }
+    Move { kind: step.cut('(').0.trim(), frames: Frames.fixed(numbers(after(step, "(")), duration) }
   })
 }
 
@@ -84,8 +86,15 @@ data Element {
 // An element is named by its place in the file.
 pub type Player { pub readonly duration: Int, elements: List<Element> }
 
+// A motionless picture is the same at any time.
 pub fn Player.new(picture: Str) -> Player {
-  duration = whole(attribute(picture, "dur").trim_suffix("ms"), 1)
+  is_still = not picture.contains("<animate")
+  duration = if is_still {
+    3_600_000
+  } else {
+    whole(attribute(picture, "dur").trim_suffix("ms"), 1)
+  }
+
   var elements = List<Element>(), open = List<Int>()
   for source in picture.split('<').list()[1..] {
     if source.starts_with("/") {
@@ -155,6 +164,8 @@ pub fn Player.showings(self, element: Int) -> List<(Int, Int)> {
   found
 }
 
+pub fn Player.text(self, element: Int) -> Text { after(@elements[element].source, ">") }
+
 pub fn Player.measure(self, element: Int, name: Str) -> F64 {
   length(attribute(@elements[element].source, name))
 }
@@ -189,7 +200,8 @@ pub fn Player.path_corners(self, path: Int, time: Int) -> (Position, Position) {
 
 // A polygon's corners on the screen.
 pub fn Player.outline(self, polygon: Int, time: Int) -> List<Position> {
-  points = @elements[polygon].points else panic("the polygon has no frames")
+  element = @elements[polygon]
+  points = element.points else Frames.fixed(numbers(attribute(element.source, "points")), @duration)
   points.at(time).chunks(2).map(pair => @on_screen(polygon, vec2(pair[0], pair[1]), time))
 }
 

@@ -5,6 +5,11 @@ import markup
 // No picture shows more than this on either side of the horse.
 const half_view = 3000
 
+// Each layer repeats after this far.
+pub const hills_period = 6000
+pub const fence_period = 1100
+pub const ground_period = 2300
+
 // A strip begins below its pattern's top edge, where the next tile's colors would bleed in. It's a
 // path, since a browser would cut a long ride's rectangle short.
 fn strip(length: Int, top: Int, height: Int) -> Html {
@@ -14,7 +19,7 @@ fn strip(length: Int, top: Int, height: Int) -> Html {
 // Each of these is long enough for a camera that moves on by `length`.
 pub fn hills(length: Int) -> Html {
   """
-    <pattern id='hills' patternUnits='userSpaceOnUse' y='-1000' width='6000' height='1000'>
+    <pattern id='hills' patternUnits='userSpaceOnUse' y='-1000' width='{hills_period}' height='1000'>
     <path fill='#c5dbdc' d='M0 420C500 420 700 200 1300 200S2100 450 2800 450 3600 290 4300 290
       5400 420 6000 420V1000H0Z'/>
     <path fill='#bdd6b4' d='M0 560C700 560 1100 660 1900 660S2900 500 3600 500 4400 630 5000 630
@@ -26,7 +31,7 @@ pub fn hills(length: Int) -> Html {
 
 pub fn fence(length: Int) -> Html {
   """
-    <pattern id='fence' patternUnits='userSpaceOnUse' y='-500' width='1100' height='500'>
+    <pattern id='fence' patternUnits='userSpaceOnUse' y='-500' width='{fence_period}' height='500'>
     <path fill='#cde0ae' d='M0 290H1100V500H0Z'/>
     <path fill='#f6f4ea' d='M0 60H1100V84H0ZM0 170H1100V194H0ZM530 20H566V330H530Z'/>
     </pattern>
@@ -37,7 +42,7 @@ pub fn fence(length: Int) -> Html {
 // The pebbles are spaced unevenly, so that they don't seem to run backward at a gallop.
 pub fn ground(length: Int) -> Html {
   """
-    <pattern id='ground' patternUnits='userSpaceOnUse' y='-80' width='2300' height='320'>
+    <pattern id='ground' patternUnits='userSpaceOnUse' y='-80' width='{ground_period}' height='320'>
     <path fill='#e6d3a8' d='M0 0H2300V320H0Z'/>
     <path stroke='#c2a874' stroke-width='12' stroke-linecap='round' d='M60 96h30m170 60h14m120-118h22
       m90 62h44m210 74h18m70-82h12m160-52h36m130 96h50m150-40h16m190 78h28m60-134h14m140 58h40

@@ -2,6 +2,7 @@
 import markup
 import vectors { vec2 }
 import ./carriage { heights }
+import ./film { Frame }
 import ./footfall_bar { width }
 import ./frames
 import ./horse_art
@@ -21,35 +22,58 @@ fn pan(body: Body, plan: Plan, reel: Reel, slowness: Int) -> List<Point> {
   reel.times.map(time => drawn(vec2(-heights(body, plan.motion.place(time) / slowness), 0.0)))
 }
 
-// `layer` is given the distance that the camera covers.
-fn panned(body: Body, plan: Plan, reel: Reel, slowness: Int, layer: fn(Int) -> Html) -> Html {
+// `layer` is given the place that its x counts from, and the distance that the camera covers from
+// there. A still leaves out the whole periods that have gone by, since a renderer would round a far
+// hoof and its ground differently.
+fn panned(
+  body: Body,
+  plan: Plan,
+  reel: Reel,
+  slowness: Int,
+  period: Int,
+  layer: fn(Int, Int) -> Html,
+) -> Html {
   camera = pan(body, plan, reel, slowness)
-  reel.moving(camera, layer(-camera[camera.size - 1].x))
+  covered = -camera[camera.size - 1].x
+  origin = if reel.is_still() { covered - covered % period } else { 0 }
+  reel.moving(camera.map(at => Point { ..at, x: at.x + origin }), layer(origin, covered - origin))
 }
+
+fn caption_line(text: Str) -> Html { "<text x='24' y='44'>{text}</text>" }
 
 fn captions(scene: Scene, plan: Plan) -> List<Html> {
   var lines = List<Html>()
   for text, alike in timeline.captions(scene, plan).group_by(caption => caption.text) {
-    line: Html = "<text x='24' y='44'>{text}</text>"
+    line = caption_line(text)
     lines.push(svg.shown_during(alike.map(caption => caption.span), plan.motion.duration, line))
   }
 
   lines
 }
 
-pub fn draw(scene: Scene, plan: Plan) -> Html {
-  body = scene.body
-  reel = Reel(frames.key_times(plan))
-  hills = panned(body, plan, reel, 12, scenery.hills)
-  fence = panned(body, plan, reel, 2, scenery.fence)
+fn field(body: Body, plan: Plan, reel: Reel, labels: [Html]) -> Html {
+  hills = panned(body, plan, reel, 12, scenery.hills_period, (_, length) => scenery.hills(length))
+  fence = panned(body, plan, reel, 2, scenery.fence_period, (_, length) => scenery.fence(length))
 
   // The horse and the ground share one movement, so the camera can't slide a hoof either.
-  horse = horse_art.draw(body, plan, reel)
-  foreground = panned(body, plan, reel, 1, length => "{scenery.ground(length)}{horse}")
+  foreground = panned(body, plan, reel, 1, scenery.ground_period, (origin, length) => {
+    "{scenery.ground(length)}{horse_art.draw(body, plan, reel, origin)}"
+  })
+
   zoom = (F64(ground - 30) / horse_art.standing_height(body) / 1000).to_fixed(4)
   """
     <rect width='{width}' height='{height}' fill='#e3f0f7'/>
     <g transform='translate({width / 2} {ground}) scale({zoom})'>{hills}{fence}{foreground}</g>
-    <g font-size='24' fill='#33435a'>{captions(scene, plan)}</g>
+    <g font-size='24' fill='#33435a'>{labels}</g>
     """
+}
+
+pub fn draw(scene: Scene, plan: Plan) -> Html {
+  field(scene.body, plan, Reel(frames.key_times(plan)), captions(scene, plan))
+}
+
+// The number goes below the caption, which may be of any length.
+pub fn still(body: Body, plan: Plan, frame: Frame, caption: Str) -> Html {
+  number: Html = "<text x='24' y='72' font-size='18'>{frame.number}</text>"
+  field(body, plan, Reel.still(frame.time), [caption_line(caption), number])
 }

@@ -19,11 +19,17 @@ pub fn Reel.new(take times: List<Int>) -> Reel {
   Reel { times, duration, key_times }
 }
 
+// A reel of one frame draws the same shapes, but nothing moves.
+pub fn Reel.still(time: Int) -> Reel { Reel { times: [time], duration: 0, key_times: "" } }
+
+pub fn Reel.is_still(self) -> Bool { @times.size == 1 }
+
 // Html refuses any data in an animation's attributes, since they could set a link. This module only
 // passes numbers and its own literals.
 fn Reel.animation(self, element: Str, values: [Text]) -> Html {
   require values.size == @times.size
 
+  if @is_still() { return "" }
   timing = "dur='{@duration}ms' repeatCount='indefinite' keyTimes='{@key_times}'"
   markup.any_html("<{element} {timing} values='{values.join(";")}'/>")
 }
