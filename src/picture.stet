@@ -1,6 +1,6 @@
 // The whole SVG file.
 import markup
-import ./footfall_bar { width }
+import ./footfall_bar { Bar, width }
 import ./planner
 import ./scene { Scene }
 import ./stage
@@ -14,7 +14,7 @@ pub fn draw(scene: Scene) -> Text {
     <clipPath id='frame'><rect width='{width}' height='{height}'/></clipPath>
     <g clip-path='url(#frame)'>
     {stage.draw(scene, plan)}
-    <g transform='translate(0 {stage.height})'>{footfall_bar.draw(scene, plan)}</g>
+    <g transform='translate(0 {stage.height})'>{Bar(scene, plan).draw()}</g>
     </g>
     </svg>
     """
