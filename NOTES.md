@@ -53,3 +53,5 @@ None.
   row. A sheet of fewer than six frames is only as wide as they are.
 - A caption that's too long for its panel is set smaller.
 - If a still can't be saved, those before it stay.
+- A still is never saved through a symbolic link of its name. That exits with 3, or with 2 if the
+  link leads to the SCENE file, or to a copy of it in the folder.

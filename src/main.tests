@@ -1,7 +1,9 @@
 // These tests run the real main on a simulated machine.
 import json
-import server/scenarios { CommandResult, read_file, run_command }
+import server/scenarios { CommandResult, read_file, run_command, write_file }
+import ./player { Player }
 import ./samples { ride_json }
+import ./scene { Hoof }
 
 const short_ride = `
   {
@@ -97,6 +99,7 @@ test "options that don't fit exit with 2, and write nothing" with scenarios {
     "--chart --frames 5-4",
     "--chart --every 0",
     "--chart --every 1.5",
+    "--stills shots",
   )
 
   with_tool(() => {
@@ -105,11 +108,14 @@ test "options that don't fit exit with 2, and write nothing" with scenarios {
   })
 }
 
+fn moving_off() -> Text {
+  json.encode(samples.ride_at([(0, 0), (1, 0), (1.5, 1.4), (2, 1.4)]))
+}
+
 test "a frame past the end is refused with the last frame's number" with scenarios {
-  scene = json.encode(samples.ride_at([(0, 0), (1, 0), (1.5, 1.4), (2, 1.4)]))
   frames = each("40-49", "49", "50-60", "40-49 --every 5")
   with_tool(() => {
-    expect run_command("- --chart --frames {frames}", input: scene)
+    expect run_command("- --chart --frames {frames}", input: moving_off())
       == refused("--frames goes past the ride's end, and its last frame is 48")
   })
 }
@@ -120,5 +126,63 @@ test "a chart can't overwrite the scene, and exits with 3 if it can't be saved" 
       == refused("--out would overwrite the scene")
     expect read_file("ride.json") == short_ride
     expect run_command("ride.json --chart -o x/ride.csv").exit_code == 3
+  })
+}
+
+fn saved_still(name: Str) -> Player { Player(read_file(name) else panic("{name} wasn't saved")) }
+
+fn labels(still: Player) -> List<Text> {
+  still.all("font-size='24'", "text").map(label => still.text(label))
+}
+
+fn lit_hooves(still: Player) -> List<Hoof> {
+  Hoof.all.filter(hoof => not still.all("class='{hoof.name} leg'", "ellipse").is_empty())
+}
+
+test "stills are saved by number in a new folder, and nothing is printed" with scenarios {
+  with_tool(() => {
+    expect run_command("- --stills new/shots --frames 25-26", input: moving_off())
+      == CommandResult {}
+    expect read_file("new/shots/000024.svg") is none and read_file("new/shots/000027.svg") is none
+
+    standing = saved_still("new/shots/000025.svg")
+    expect labels(standing) == ["standing", "25"] and lit_hooves(standing) == Hoof.all[..]
+    walking = saved_still("new/shots/000026.svg")
+    expect labels(walking) == ["walk", "26"] and lit_hooves(walking) == Hoof.all[1..]
+  })
+}
+
+test "stills replace files of their names, and leave the others alone" with scenarios {
+  with_tool(() => {
+    for name in ["000001.svg", "000002.svg", "notes.txt"] { write_file("shots/{name}", "old") }
+    expect run_command("ride.json --stills shots --frames 1-3 --every 2") == CommandResult {}
+    expect labels(saved_still("shots/000001.svg")) == ["amble", "1"]
+    expect read_file("shots/000002.svg") == "old" and read_file("shots/notes.txt") == "old"
+  })
+}
+
+test "no still is saved if one would overwrite the scene" with scenarios {
+  with_tool(() => {
+    write_file("shots/000002.svg", moving_off())
+    expect run_command(
+      "{each("shots/000002.svg", "-")} --stills shots --frames 1-3",
+      input: moving_off(),
+    ) == refused("--stills would overwrite the scene, in 000002.svg")
+    expect read_file("shots/000001.svg") is none and read_file("shots/000002.svg") == moving_off()
+
+    expect run_command("shots/000002.svg --stills shots --frames 1-3 --every 2") == CommandResult {}
+  })
+}
+
+test "stills are refused with a chart or past 10,000, and exit with 3 if unsaved" with scenarios {
+  with_tool(() => {
+    expect run_command("ride.json --stills shots --chart").exit_code == 2
+    long_ride = json.encode(samples.ride_at([(0, 0), (100.001, 0)]))
+    expect run_command("- --stills shots --fps 100", input: long_ride)
+      == refused("--stills takes 10000 frames at most, and 10001 are chosen")
+    expect read_file("shots/000001.svg") is none
+
+    expect run_command("ride.json --stills ride.json").exit_code == 3
+    expect read_file("ride.json") == short_ride
   })
 }

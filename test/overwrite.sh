@@ -26,6 +26,19 @@ for out in scene.json ./scene.json soft.json hard.json; do
   done
 done
 
+# The same goes for a still, and then no other is saved either.
+for make in 'cp scene.json' 'ln scene.json' 'ln -s ../scene.json'; do
+  mkdir shots
+  $make shots/000002.svg
+  status=0
+  "$PROGRAM" scene.json --stills shots --frames 1-3 2> error.txt || status=$?
+  test "$status" = 2
+  grep -q 'would overwrite' error.txt
+  cmp "$original" shots/000002.svg
+  test "$(ls -A shots)" = 000002.svg
+  rm -r shots
+done
+
 # Any other file is replaced, even one of the scene's size.
 tr 1 2 < "$original" > other.svg
 "$PROGRAM" - --out other.svg < scene.json
