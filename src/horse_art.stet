@@ -3,10 +3,10 @@ import markup
 import vectors { vec2 }
 import ./carriage { Carriage, Vector, heading, heights, max_sink, pivot_height }
 import ./leg_art
-import ./limb { drawn }
+import ./limb { Limb, drawn }
 import ./planner { Plan }
 import ./scene { Body, Hoof }
-import ./svg { Point, Reel }
+import ./svg { Point, Reel, blob, control_points }
 
 const coat = "#9a5a32"
 const far_coat = "#673a20"
@@ -19,13 +19,13 @@ pub fn standing_height(body: Body) -> F64 {
   max(pivot_height + F64(body.neck) * resting_neck_angle.sin() + 0.45 * F64(body.head), 1.2)
 }
 
-// A smooth shape through the points, stretched by `x` and `y`.
-fn shape(points: [(F64, F64)], x: F64, y: F64) -> Html {
-  svg.blob(points.map(point => drawn(vec2(point.0 * x, point.1 * y))))
+// The points that a smooth shape goes through, stretched by `x` and `y`.
+fn shape(points: [(F64, F64)], x: F64, y: F64) -> List<Point> {
+  points.map(point => drawn(vec2(point.0 * x, point.1 * y)))
 }
 
 // The origin is halfway between the legs' pivots.
-fn trunk(body: Body) -> Html {
+fn trunk(body: Body) -> List<Point> {
   withers = 1 - pivot_height
   belly = withers - F64(body.depth)
   outline = [
@@ -52,7 +52,7 @@ fn trunk(body: Body) -> Html {
 }
 
 // The neck runs along x, from inside the shoulder to the poll.
-fn neck(body: Body) -> Html {
+fn neck(body: Body) -> List<Point> {
   outline = [
     (-0.1, 0.0),
     (-0.02, 0.16),
@@ -70,7 +70,7 @@ fn neck(body: Body) -> Html {
   shape(outline, F64(body.neck), 1)
 }
 
-fn mane(body: Body) -> Html {
+fn mane(body: Body) -> List<Point> {
   outline = [
     (0.06, 0.165),
     (0.1, 0.2),
@@ -92,8 +92,16 @@ fn mane(body: Body) -> Html {
   shape(outline, F64(body.neck), 1)
 }
 
+data Head {
+  skull: List<Point>,
+  far_ear: List<Point>,
+  near_ear: List<Point>,
+  blaze: List<Point>,
+  dark: List<List<Point>>,
+}
+
 // The head runs along x, from the poll to the muzzle.
-fn head(body: Body) -> Html {
+fn Head.new(body: Body) -> Head {
   size = F64(body.head)
   skull = [
     (-0.08, 0.02),
@@ -118,12 +126,25 @@ fn head(body: Body) -> Html {
   eye = [(0.26, 0.03), (0.31, 0.055), (0.36, 0.02), (0.31, -0.005)]
   nostril = [(0.85, -0.01), (0.91, 0.0), (0.93, -0.05), (0.88, -0.05)]
   mouth = [(0.78, -0.125), (0.88, -0.125), (0.96, -0.135), (0.88, -0.14)]
-  dark = [forelock, eye, nostril, mouth].map(part => shape(part, size, size))
+  Head {
+    skull: shape(skull, size, size),
+    far_ear: shape(far_ear, size, size),
+    near_ear: shape(near_ear, size, size),
+    blaze: shape(blaze, size, size),
+    dark: [forelock, eye, nostril, mouth].map(part => shape(part, size, size)),
+  }
+}
+
+fn Head.draw(self) -> Html {
   """
-    <g fill='{far_coat}'>{shape(far_ear, size, size)}</g>{shape(skull, size, size)}
-    <g fill='#f4ece0'>{shape(blaze, size, size)}</g><g fill='{hair}'>{dark}</g>
-    {shape(near_ear, size, size)}
+    <g fill='{far_coat}'>{blob(@far_ear)}</g>{blob(@skull)}
+    <g fill='#f4ece0'>{blob(@blaze)}</g><g fill='{hair}'>{@dark.map(part => blob(part))}</g>
+    {blob(@near_ear)}
     """
+}
+
+fn Head.hull(self) -> List<Point> {
+  ([@skull, @far_ear, @near_ear, @blaze] + @dark).flat_map(part => control_points(part))
 }
 
 // The neck stretches out with speed, and nods as the forelegs take the weight.
@@ -142,12 +163,17 @@ fn placed(at: Vector, content: Html) -> Html {
   "<g transform='translate({point.x} {point.y})'>{content}</g>"
 }
 
+// Where the neck turns on the trunk, and the head on the neck.
+fn neck_root(body: Body) -> Vector { vec2(0.35 * F64(body.length), 0.01) }
+
+fn poll(body: Body) -> Vector { vec2(F64(body.neck) - 0.015, 0.005) }
+
 fn forehand(body: Body, reel: Reel, carriages: [Carriage]) -> Html {
-  nodding = reel.turning(carriages.map(carried => head_angle(body, carried)), head(body))
-  poll = placed(vec2(F64(body.neck) - 0.015, 0.005), nodding)
-  parts: Html = "{neck(body)}<g fill='{hair}'>{mane(body)}</g>{poll}"
+  nodding = reel.turning(carriages.map(carried => head_angle(body, carried)), Head(body).draw())
+  head = placed(poll(body), nodding)
+  parts: Html = "{blob(neck(body))}<g fill='{hair}'>{blob(mane(body))}</g>{head}"
   angles = carriages.map(carried => neck_angle(body, carried))
-  placed(vec2(0.35 * F64(body.length), 0.01), reel.turning(angles, parts))
+  placed(neck_root(body), reel.turning(angles, parts))
 }
 
 // The tail streams out with speed. Each link follows the hips a moment later than the one before,
@@ -178,7 +204,7 @@ pub fn draw(body: Body, plan: Plan, reel: Reel, origin: Int) -> Html {
 
   parts: Html = """
     <g fill='{hair}' stroke='{hair}'>{reel.polygon(tails)}</g>
-    <g stroke='none'>{trunk(body)}{forehand(body, reel, carriages)}</g>
+    <g stroke='none'>{blob(trunk(body))}{forehand(body, reel, carriages)}</g>
     """
 
   torso = reel.moving(middles, reel.turning(carriages.map(carried => carried.pitch), parts))
@@ -194,4 +220,29 @@ pub fn draw(body: Body, plan: Plan, reel: Reel, origin: Int) -> Html {
     <g fill='{coat}' stroke='{coat}'>{torso}{near}</g>
     </g>
     """
+}
+
+// The points of a part, once it's turned by `angle` and put `at` a place in the part that holds it.
+fn attached(points: [Point], angle: F64, at: Vector) -> List<Point> {
+  points.map(
+    point => drawn((vec2(F64(point.x), F64(-point.y)) / 1000.0).rotate(heading(angle)) + at)
+  )
+}
+
+// Points whose hull holds the whole horse at this time, but for its strokes and a few units of
+// rounding. They're measured from the ground below its middle.
+pub fn hull(body: Body, plan: Plan, time: Int) -> List<Point> {
+  carried = Carriage(body, plan, time)
+  head = attached(Head(body).hull(), head_angle(body, carried), poll(body))
+  crest = control_points(neck(body)) + control_points(mane(body))
+  front = attached(crest + head, neck_angle(body, carried), neck_root(body))
+  torso = control_points(trunk(body)) + front + tail(body, plan, time, carried.vigor)
+
+  middle = drawn(vec2(heights(body, plan.motion.place(time)), 0.0))
+  legs = Hoof.all.flat_map(hoof => {
+    leg_art.hull(body, hoof, Limb(body, hoof, plan.track(hoof), plan.motion, carried, time))
+  })
+
+  attached(torso, carried.pitch, vec2(0.0, carried.height))
+    + legs.map(point => Point { ..point, x: point.x - middle.x })
 }

@@ -10,6 +10,9 @@ import ./scene { Body, Hoof }
 import ./svg { Point, Reel }
 import ./timeline
 
+// Neither the hoof nor its light goes any farther from the toe, in the drawing.
+pub const hoof_radius = 125
+
 // A cut across the leg, from its front edge to its back edge.
 data Section { front: Vector, back: Vector }
 
@@ -80,6 +83,15 @@ fn flesh(body: Body, hoof: Hoof, limb: Limb) -> List<Point> {
 // A bandage on the cannon, in the color of the hoof's row in the footfall bar.
 fn bandage(limb: Limb) -> List<Point> {
   outline([0.2, 0.72].map(share => on_bone(limb.fetlock, limb.lower, share, 0.016, 0.018)))
+}
+
+// Points in the drawing whose hull holds the leg, its hoof and its light.
+pub fn hull(body: Body, hoof: Hoof, limb: Limb) -> List<Point> {
+  ends = [-hoof_radius, hoof_radius]
+  foot = ends.flat_map(x => ends.map(y => Point { x, y }))
+  (flesh(body, hoof, limb) + bandage(limb) + foot).map(point => {
+    Point { x: limb.toe.x + point.x, y: limb.toe.y + point.y }
+  })
 }
 
 // The ground lights up below the hoof while it's planted.

@@ -205,6 +205,46 @@ pub fn Player.outline(self, polygon: Int, time: Int) -> List<Position> {
   points.at(time).chunks(2).map(pair => @on_screen(polygon, vec2(pair[0], pair[1]), time))
 }
 
+// Points along a path on the screen. It's either all Bézier curves or all straight lines.
+fn Player.trace(self, path: Int, time: Int) -> List<Position> {
+  steps = attribute(@elements[path].source, "d").replace("H", "L").replace("-", " -")
+  var values = numbers(steps.split_in(ascii_set("MLCZ")).list().join(" "))
+  if steps.contains("L") { values.insert(3, values[1]) }  // The hoof's sole is level.
+  points = values.chunks(2).map(pair => @on_screen(path, vec2(pair[0], pair[1]), time))
+  if steps.contains("L") { return points }
+
+  var traced = List<Position>()
+  for i in 0..points.size - 1 by 3 {
+    for eighth in 0..8 {
+      (a, b, c, d, t) = (points[i], points[i + 1], points[i + 2], points[i + 3], F64(eighth) / 8)
+      traced.push(a.mix(b, t).mix(b.mix(c, t), t).mix(b.mix(c, t).mix(c.mix(d, t), t), t))
+    }
+  }
+
+  traced
+}
+
+// The top left and bottom right corners on the screen of all the shapes in a group, without their
+// strokes.
+pub fn Player.bounds(self, group: Str, time: Int) -> (Position, Position) {
+  lights = @all(group, "ellipse").flat_map(light => {
+    middle = vec2(@measure(light, "cx"), @measure(light, "cy"))
+    radii = vec2(@measure(light, "rx"), @measure(light, "ry"))
+    [@on_screen(light, middle - radii, time), @on_screen(light, middle + radii, time)]
+  })
+
+  points = lights
+    + @all(group, "polygon").flat_map(polygon => @outline(polygon, time))
+    + @all(group, "path d=").flat_map(path => @trace(path, time))
+  var low = points[0], high = points[0]
+  for point in points {
+    low = low.min(point)
+    high = high.max(point)
+  }
+
+  (low, high)
+}
+
 test "a point goes through each group's transform, on straight lines between frames" {
   player = Player(
     "<svg><g transform='translate(100) scale(2)'><g transform='translate(7,7)'>"

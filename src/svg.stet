@@ -86,16 +86,27 @@ pub fn shown_during(spans: [Span], duration: Int, content: Html) -> Html {
   "<g opacity='{values[0]}'>{animation}{content}</g>"
 }
 
-// A still shape whose outline curves smoothly through the points, as a Catmull-Rom spline.
-pub fn blob(points: [Point]) -> Html {
-  var path = "M{points[0].pair()}"
+// A Catmull-Rom spline through the points, as two handles and an end for each Bézier curve. The
+// curves never leave the hull of these.
+pub fn control_points(points: [Point]) -> List<Point> {
+  var controls = List<Point>()
   for i, from in points {
     before = points[(i - 1).floor_mod(points.size)]
     to = points[(i + 1) % points.size]
     after = points[(i + 2) % points.size]
     out = Point { x: from.x + (to.x - before.x) / 6, y: from.y + (to.y - before.y) / 6 }
     back = Point { x: to.x - (after.x - from.x) / 6, y: to.y - (after.y - from.y) / 6 }
-    path.add("C{out.pair()} {back.pair()} {to.pair()}")
+    controls.extend([out, back, to])
+  }
+
+  controls
+}
+
+// A still shape whose outline curves smoothly through the points.
+pub fn blob(points: [Point]) -> Html {
+  var path = "M{points[0].pair()}"
+  for curve in control_points(points).chunks(3) {
+    path.add("C{curve.map(point => point.pair()).join(" ")}")
   }
 
   "<path d='{path}Z'/>"
