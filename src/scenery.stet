@@ -39,8 +39,13 @@ pub fn fence(length: Int) -> Html {
     """
 }
 
+pub fn ground(length: Int) -> Html { "{ground_pattern()}\n{ground_strip(length)}" }
+
+// A file needs the pattern once, however many strips it has.
+pub fn ground_strip(length: Int) -> Html { "<g fill='url(#ground)'>{strip(length, -70, 300)}</g>" }
+
 // The pebbles are spaced unevenly, so that they don't seem to run backward at a gallop.
-pub fn ground(length: Int) -> Html {
+pub fn ground_pattern() -> Html {
   """
     <pattern id='ground' patternUnits='userSpaceOnUse' y='-80' width='{ground_period}' height='320'>
     <path fill='#e6d3a8' d='M0 0H2300V320H0Z'/>
@@ -48,6 +53,5 @@ pub fn ground(length: Int) -> Html {
       m90 62h44m210 74h18m70-82h12m160-52h36m130 96h50m150-40h16m190 78h28m60-134h14m140 58h40
       m170 46h16m110-54h22'/>
     </pattern>
-    <g fill='url(#ground)'>{strip(length, -70, 300)}</g>
     """
 }

@@ -16,6 +16,9 @@ import ./timeline
 pub const height = 420
 const ground = 380
 
+pub const sky = "#e3f0f7"
+pub const ink = "#33435a"
+
 // How far the camera has moved on at each frame, for a layer that passes `slowness` times slower
 // than the ground.
 fn pan(body: Body, plan: Plan, reel: Reel, slowness: Int) -> List<Point> {
@@ -51,20 +54,22 @@ fn captions(scene: Scene, plan: Plan) -> List<Html> {
   lines
 }
 
+// The horse and the ground share one movement, so the camera can't slide a hoof either.
+pub fn foreground(body: Body, plan: Plan, reel: Reel, pebbles: fn(Int) -> Html) -> Html {
+  panned(body, plan, reel, 1, scenery.ground_period, (origin, length) => {
+    "{pebbles(length)}{horse_art.draw(body, plan, reel, origin)}"
+  })
+}
+
 fn field(body: Body, plan: Plan, reel: Reel, labels: [Html]) -> Html {
   hills = panned(body, plan, reel, 12, scenery.hills_period, (_, length) => scenery.hills(length))
   fence = panned(body, plan, reel, 2, scenery.fence_period, (_, length) => scenery.fence(length))
-
-  // The horse and the ground share one movement, so the camera can't slide a hoof either.
-  foreground = panned(body, plan, reel, 1, scenery.ground_period, (origin, length) => {
-    "{scenery.ground(length)}{horse_art.draw(body, plan, reel, origin)}"
-  })
-
+  near = foreground(body, plan, reel, scenery.ground)
   zoom = (F64(ground - 30) / horse_art.standing_height(body) / 1000).to_fixed(4)
   """
-    <rect width='{width}' height='{height}' fill='#e3f0f7'/>
-    <g transform='translate({width / 2} {ground}) scale({zoom})'>{hills}{fence}{foreground}</g>
-    <g font-size='24' fill='#33435a'>{labels}</g>
+    <rect width='{width}' height='{height}' fill='{sky}'/>
+    <g transform='translate({width / 2} {ground}) scale({zoom})'>{hills}{fence}{near}</g>
+    <g font-size='24' fill='{ink}'>{labels}</g>
     """
 }
 
