@@ -4,7 +4,9 @@ import ./chart
 import ./film { Choice, Frame }
 import ./picture
 import ./scene { Scene }
+import ./sheet
 
+const max_panels = 120
 const max_stills = 10_000
 
 // Animates a horse that changes gait as its speed changes, as an SVG file or frame by frame.
@@ -12,15 +14,17 @@ data Options {
   scene: cli.FileOrDash,  // the body, gaits and speeds in JSON, or - for standard input
   out: cli.File?,         // save the output here, and don't print it
   chart: Bool,            // print CSV, with a row for each frame
+  sheet: Bool,            // print one SVG, with a panel for each frame
   stills: cli.File?,      // save an SVG of each frame in this folder
   fps: film.Rate?,        // frames a second, from 1 to 120 (default 24)
   frames: film.Range?,    // the first and last frames, or just one (default all)
   step: film.Step?,       // take one frame in K (default 1)
 }
-  where not chart or stills is none, "only one of --chart and --stills can be given",
+  where [chart, sheet, stills is not none].count(given => given) <= 1,
+    "only one of --chart, --sheet and --stills can be given",
     out is none or stills is none, "--out can't be given with --stills",
-    chart or stills is not none or (fps is none and frames is none and step is none),
-    "--fps, --frames and --every need --chart or --stills"
+    chart or sheet or stills is not none or (fps is none and frames is none and step is none),
+    "--fps, --frames and --every need --chart, --sheet or --stills"
 
 Options is cli.Cli {
   scene as "SCENE",
@@ -33,11 +37,19 @@ Options is cli.Cli {
 
 fn refusal(message: LogLine) -> cli.Error { cli.invalid("horse", message) }
 
-fn Options.chosen_frames(self, scene: Scene) -> List<Frame> {
+fn Options.chosen_frames(self, scene: Scene, limit: Int? = none) -> List<Frame> {
   choice = Choice { rate: @fps else 24, range: @frames, step: @step else 1 }
-  choice.frames(scene.duration()) catch e {
+  frames = choice.frames(scene.duration()) catch e {
     fail refusal("--frames goes past the ride's end, and its last frame is {e.last}")
   }
+
+  if limit is some(most) and frames.size > most {
+    fail refusal(
+      "{frames.size} frames are too many, so choose at most {most} with --frames or --every"
+    )
+  }
+
+  frames
 }
 
 // This goes by what the file holds, since a pipe doesn't say which file its scene came from.
@@ -51,10 +63,6 @@ fn holds_scene(file: Path, text: [u8]) -> Bool {
 fn still_name(frame: Frame) -> Text { "{frame.number.zero_pad(6)}.svg" }
 
 fn save_stills(folder: Path, scene: Scene, frames: [Frame], text: [u8]) {
-  if frames.size > max_stills {
-    fail refusal("--stills takes {max_stills} frames at most, and {frames.size} are chosen")
-  }
-
   // A link is followed only to look for the scene, which is as far as the limits let it lead.
   for name in frames.map(still_name) {
     file: Path = "{folder}/{name}"
@@ -73,15 +81,21 @@ fn save_stills(folder: Path, scene: Scene, frames: [Frame], text: [u8]) {
 // `text` is what the scene was read from.
 fn write(options: Options, scene: Scene, text: [u8]) {
   if options.stills is some(folder) {
-    return save_stills(folder.path(), scene, options.chosen_frames(scene), text)
+    return save_stills(folder.path(), scene, options.chosen_frames(scene, max_stills), text)
   }
 
-  frames = if options.chart { options.chosen_frames(scene) } else { [] }
   if options.out is some(file) and holds_scene(file.path(), text) {
     fail refusal("--out would overwrite the scene")
   }
 
-  output = if options.chart { chart.write(scene, frames) } else { picture.draw(scene) }
+  output = if options.chart {
+    chart.write(scene, options.chosen_frames(scene))
+  } else if options.sheet {
+    sheet.draw(scene, options.chosen_frames(scene, max_panels))
+  } else {
+    picture.draw(scene)
+  }
+
   io.save_or_print(options.out?.path(), add => add(output))
 }
 

@@ -100,6 +100,8 @@ test "options that don't fit exit with 2, and write nothing" with scenarios {
     "--chart --every 0",
     "--chart --every 1.5",
     "--stills shots",
+    "--chart --sheet",
+    "--sheet --frames 25",
   )
 
   with_tool(() => {
@@ -174,15 +176,39 @@ test "no still is saved if one would overwrite the scene" with scenarios {
   })
 }
 
-test "stills are refused with a chart or past 10,000, and exit with 3 if unsaved" with scenarios {
+test "stills that are refused exit with 2, and unsaved ones with 3" with scenarios {
   with_tool(() => {
     expect run_command("ride.json --stills shots --chart").exit_code == 2
+    expect run_command("ride.json --stills shots --sheet").exit_code == 2
     long_ride = json.encode(samples.ride_at([(0, 0), (100.001, 0)]))
     expect run_command("- --stills shots --fps 100", input: long_ride)
-      == refused("--stills takes 10000 frames at most, and 10001 are chosen")
+      == refused("10001 frames are too many, so choose at most 10000 with --frames or --every")
     expect read_file("shots/000001.svg") is none
 
     expect run_command("ride.json --stills ride.json").exit_code == 3
     expect read_file("ride.json") == short_ride
+  })
+}
+
+test "a sheet is printed or saved, but not over the scene" with scenarios {
+  galloping = json.encode(samples.ride_at([(0, 12), (1, 12)]))
+  with_tool(() => {
+    printed = run_command("- --sheet --frames 1-14", input: galloping)
+    expect printed.exit_code == 0 and printed.stdout.count(" panel'") == 14
+    expect run_command("- --sheet --frames 1-14 --out sheet.svg", input: galloping)
+      == CommandResult {}
+    expect read_file("sheet.svg") == printed.stdout
+    expect run_command("ride.json --sheet -o ride.json")
+      == refused("--out would overwrite the scene")
+  })
+}
+
+test "a sheet takes 120 frames, counting only those that are chosen" with scenarios {
+  with_tool(() => {
+    expect run_command("- --sheet --fps 120 --every 2", input: moving_off()).stdout.count(" panel'")
+      == 120
+    expect run_command("- --sheet --fps 120 --frames 1-121 -o sheet.svg", input: moving_off())
+      == refused("121 frames are too many, so choose at most 120 with --frames or --every")
+    expect read_file("sheet.svg") is none
   })
 }
