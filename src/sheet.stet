@@ -2,6 +2,7 @@
 import markup
 import ./film { Frame }
 import ./horse_art
+import ./leg_art
 import ./planner { Plan }
 import ./scene { Body, Scene }
 import ./scenery
@@ -23,10 +24,11 @@ const font_size = 14
 const border = 30
 
 // What every panel shows of the drawing, measured from the ground below the horse's middle.
-data Crop { left: Int = 0, top: Int = 0, right: Int = 0, bottom: Int = 0 }
+data Crop { left: Int, top: Int, right: Int, bottom: Int }
 
 fn Crop.around(body: Body, plan: Plan, frames: [Frame]) -> Crop {
-  var crop = Crop {}
+  // There's as much ground even if every hoof is in the air.
+  var crop = Crop { left: 0, top: 0, right: 0, bottom: leg_art.hoof_radius + border }
   for point in frames.flat_map(frame => horse_art.hull(body, plan, frame.time)) {
     crop = Crop {
       left: min(crop.left, point.x - border),

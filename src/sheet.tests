@@ -36,7 +36,8 @@ test "fourteen frames of a gallop go in rows of 6, 6 and 2" {
   expect corners.group_by(it => "{it.y}").values().map(row => row.size) == [6, 6, 2]
 }
 
-// The horse and its strokes are inside every panel, and come close to each side in one of them.
+// The horse, its strokes and the line that it stands on are inside every panel, and come close to
+// each side in one of them.
 fn check_crop(scene: Scene) {
   frames =
     Choice { rate: 120, range: none, step: scene.duration() / 150 + 1 }.frames(scene.duration())
@@ -59,8 +60,9 @@ fn check_crop(scene: Scene) {
     expect left.x <= start.x and right.x >= end.x and right.y >= start.y + size.y
 
     (low, high) = panel.bounds("stroke-linejoin", 0)
+    lowest = vec2(high.x, max(high.y, panel.on_screen(pebbles, origin, 0).y))
     before = before.min((low - start) / zoom)
-    beyond = beyond.min((start + size - high) / zoom)
+    beyond = beyond.min((start + size - lowest) / zoom)
   }
 
   expect zooms.size == 1
@@ -71,6 +73,15 @@ test "the example is cropped close, and never cut off" { check_crop(samples.ride
 
 test "any horse in any gait is cropped close, and never cut off" (sketch: Sketch) {
   check_crop(sketch.scene())
+}
+
+test "a panel has pebbles below a horse that's in the air" {
+  scene = ride_at([(0, 12), (1, 12)])
+  for time in 0..1000 by 10 {
+    expect Crop.around(scene.body, planner.plan(scene), [
+      Frame { number: 1, time, since: 0 },
+    ]).bottom == 155
+  }
 }
 
 test "a long caption is set smaller, and a name can't add markup" {
