@@ -1,5 +1,8 @@
+import csv
 import vectors { vec2 }
-import ./film { Choice, Range }
+import ./chart
+import ./film { Choice, Range, Rate }
+import ./picture
 import ./player { Player, Position, attribute }
 import ./samples { Sketch, ride_at }
 import ./scene { Hoof }
@@ -90,4 +93,69 @@ test "a long caption is set smaller, and a name can't add markup" {
   name = "<b>&"
   pronking = Scene { ..ride_at([(0, 2), (1, 2)]), gaits: [scene.Gait { ..samples.pronk(), name }] }
   expect draw(pronking, [Frame { number: 1, time: 0, since: 0 }]).contains(">&lt;b&gt;&amp;</text>")
+}
+
+fn is_showing(animation: Player, element: Int, time: Int) -> Bool {
+  animation.showings(element).any(((start, end)) => start <= time < end)
+}
+
+// The hooves whose row of the bar has a block at the playhead.
+fn hooves_on_bar(still: Player) -> List<Hoof> {
+  Hoof.all.filter(hoof => {
+    still.all("class='{hoof.name} row'", "rect").any(block => {
+      (start, end) = still.corners(block, 0)
+      start.x < 480.1 < end.x
+    })
+  })
+}
+
+// Where a hoof is among the pebbles, which repeat every 2,300 units.
+fn spot(picture: Player, hoof: Hoof) -> Int {
+  pebbles = picture.first("url(#ground)", "path")
+  start = picture.on_screen(pebbles, origin, 0).x
+  unit = picture.on_screen(pebbles, vec2(1.0, 0.0), 0).x - start
+  toe = picture.on_screen(picture.first("class='{hoof.name} leg'", "path d='M0 0H"), origin, 0)
+  (((toe.x - start) / unit).round().to_int() else panic("it's finite")).floor_mod(2300)
+}
+
+fn check_agreement(scene: Scene, frames: [Frame]) {
+  animation = Player(picture.draw(scene))
+  rows = csv.rows(chart.write(scene, frames), ',')
+  shown = panels(draw(scene, frames))
+  var stills = List<Player>()
+  picture.draw_stills(scene, frames, (_, still) => stills.push(Player(still)))
+
+  for i, frame in frames {
+    lines = animation.all("font-size='24'", "text")
+    [line] =
+      lines.filter(it => is_showing(animation, it, frame.time)) else panic("there's one caption")
+    caption = animation.text(line)
+    expect rows[i + 1][4] == caption and labels(shown[i])[1] == caption
+    expect stills[i].text(stills[i].first("font-size='24'", "text")) == caption
+
+    down = Hoof.all.filter(hoof => {
+      is_showing(animation, animation.first("class='{hoof.name} leg'", "ellipse"), frame.time)
+    })
+
+    expect Hoof.all.filter(hoof => rows[i + 1][5 + Int(hoof)] == "down") == down
+    expect lit_hooves(shown[i]) == down and lit_hooves(stills[i]) == down
+    expect hooves_on_bar(stills[i]) == down
+    for hoof in down { expect spot(shown[i], hoof) == spot(stills[i], hoof) }
+  }
+}
+
+test "chart, sheet, still and animation agree on any frame" (sketch: Sketch, rate: Rate) {
+  scene = sketch.scenes()[each(0, 1)]
+  step = Choice { rate, range: none, step: 1 }.frames(scene.duration()).size / 12 + 1
+  check_agreement(scene, Choice { rate, range: none, step }.frames(scene.duration()))
+}
+
+test "they agree in the very millisecond of a landing, a lift or a new caption, and the one before" {
+  scene = ride_at([(0, 0), (0.5, 0), (1, 3.5), (2, 3.5), (2.5, 0), (5, 0)])
+  plan = planner.plan(scene)
+  contacts = plan.tracks.flat_map(track => track.contacts)
+  changes = contacts.flat_map(contact => [contact.landed, contact.lifted])
+    + timeline.captions(scene, plan).map(caption => caption.span.start)
+  times = changes.flat_map(time => [time - 1, time]).filter(time => 0 <= time < 5000)
+  check_agreement(scene, times.map(time => Frame { number: time + 1, time, since: time }))
 }
