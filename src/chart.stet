@@ -17,12 +17,35 @@ spec fn happens(plan: Plan, event: Event) -> Bool {
 // By time, then landings before lifts, and then by column.
 spec fn rank(event: Event) -> Int { event.time * 8 + Int(event.action) * 4 + Int(event.hoof) }
 
+spec fn is_down(plan: Plan, hoof: Hoof, time: Int) -> Bool {
+  plan.tracks[Int(hoof)].at(time, plan.motion).is_down
+}
+
+// A stance or a swing lasts at least a millisecond, so every landing and lift shows as a change
+// from one to the next.
+proof fn shows_as_change(plan: Plan, event: Event) {
+  claim happens(plan, event)
+    == (is_down(plan, event.hoof, event.time) == (event.action == :lands)
+      and is_down(plan, event.hoof, event.time - 1) == (event.action == :lifts))
+}
+
 fn hooves_down(plan: Plan, time: Int) -> [Bool; 4] {
+  claim every hoof in Hoof.all { result[Int(hoof)] == is_down(plan, hoof, time) }
+
   arrays.map(Hoof.all, hoof => timeline.is_down(plan, hoof, time))
 }
 
-// A stance or a swing lasts at least a millisecond, so looking at each one misses no step.
+// It has just the landings and lifts that rank from `first` to just before `next`, each once and in
+// order.
+spec fn lists(plan: Plan, events: [Event], first: Int, next: Int) -> Bool {
+  (every i in 1..events.size { rank(events[i - 1]) < rank(events[i]) }) and every event: Event {
+    events.has(event) == (first <= rank(event) < next and happens(plan, event))
+  }
+}
+
 fn events(plan: Plan, since: Int, until: Int) -> List<Event> {
+  require since <= until
+
   // It has just the landings and lifts after `since` and up to `until`, each once and in order.
   claim every event: Event {
     result.has(event) == (since < event.time <= until and happens(plan, event))
@@ -32,11 +55,20 @@ fn events(plan: Plan, since: Int, until: Int) -> List<Event> {
 
   var found = List<Event>(), before = hooves_down(plan, since)
   for time in since + 1..until + 1 {
+    invariant every hoof in Hoof.all { before[Int(hoof)] == is_down(plan, hoof, time - 1) }
+    invariant lists(plan, found, (since + 1) * 8, time * 8)
+
     down = hooves_down(plan, time)
-    for action in Action.all {
-      for hoof in Hoof.all {
-        if down[Int(hoof)] != before[Int(hoof)] and down[Int(hoof)] == (action == :lands) {
-          found.push(Event { time, action, hoof })
+    for i, action in Action.all {
+      invariant lists(plan, found, (since + 1) * 8, time * 8 + i * 4)
+
+      for column, hoof in Hoof.all {
+        invariant lists(plan, found, (since + 1) * 8, time * 8 + i * 4 + column)
+
+        event = Event { time, action, hoof }
+        proof shows_as_change(plan, event)
+        if down[column] != before[column] and down[column] == (action == :lands) {
+          found.push(event)
         }
       }
     }
@@ -60,7 +92,7 @@ fn row(plan: Plan, captions: [Caption], frame: Frame) -> Text {
   micrometers = plan.motion.place(time) - plan.motion.place(0)
   measures = [time, micrometers / 1000, plan.motion.speed(time)].map(thousandths).join(",")
   caption = cell(timeline.caption_at(captions, time).text)
-  hooves = hooves_down(plan, time).map(is_down => if is_down { "down" } else { "up" }).join(",")
+  hooves = hooves_down(plan, time).map(down => if down { "down" } else { "up" }).join(",")
   steps = events(plan, frame.since, time).map(event => "{event.hoof.name} {event.action.name}")
   "{frame.number},{measures},{caption},{hooves},{steps.join("; ")}\n"
 }

@@ -100,8 +100,9 @@ pub fn captions(scene: Scene, plan: Plan) -> List<Caption> {
   found
 }
 
-// The captions are all of a ride's, and the time is before its end.
+// The captions are all of a ride's.
 pub fn caption_at(captions: [Caption], time: Int) -> read Caption {
+  require 0 <= time < (captions.last()?.span.end else 0)
   claim if cover(captions, captions.last()?.span.end else 0) {
     captions.has(result) and result.span.start <= time < result.span.end
   }
