@@ -60,8 +60,6 @@ fn events(plan: Plan, since: Int, until: Int) -> List<Event> {
 
     down = hooves_down(plan, time)
     for i, action in Action.all {
-      invariant lists(plan, found, (since + 1) * 8, time * 8 + i * 4)
-
       for column, hoof in Hoof.all {
         invariant lists(plan, found, (since + 1) * 8, time * 8 + i * 4 + column)
 
