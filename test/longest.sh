@@ -16,3 +16,10 @@ PY
 grep -q "dur='3600000ms'" long.svg
 test "$(tail -n 1 long.svg)" = "</svg>"
 python3 "$(dirname "$0")/browser_limit.py" long.svg
+
+# The most rows and the most panels.
+"$PROGRAM" scene.json --chart --fps 120 --out long.csv
+test "$(wc -l < long.csv)" -eq 432001
+tail -n 1 long.csv | grep -q '^432000,3599\.991,'
+"$PROGRAM" scene.json --sheet --every 720 --out sheet.svg
+test "$(grep -o " panel'" sheet.svg | wc -l)" -eq 120
