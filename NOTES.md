@@ -55,3 +55,4 @@ None.
 - If a still can't be saved, those before it stay.
 - A still is never saved through a symbolic link of its name. That exits with 3, or with 2 if the
   link leads to the SCENE file, or to a copy of it in the folder.
+- A SCENE that's a symbolic link in the stills' folder can't be read if it leads out of that folder.

@@ -2,7 +2,8 @@
 
 Animates a reference horse that changes gait as its speed changes. You give its proportions, its
 gaits and a speed schedule. It picks the gaits, shifts each leg's rhythm over a few strides, pitches
-the body over the supporting legs, and writes a looping SVG with a scrolling bar of footfalls.
+the body over the supporting legs, and writes a looping SVG with a scrolling bar of footfalls. It
+can also give you the ride frame by frame.
 
     stet release -o out/horse
     out/horse examples/ride.json --out out/ride.svg    # from a halt to a gallop, and back
@@ -11,6 +12,43 @@ the body over the supporting legs, and writes a looping SVG with a scrolling bar
 Open the SVG in a browser. It takes about 4 MB for each minute of an ordinary ride. The command exits
 with 1 for a mistake in the scene, 2 for a wrong option or a file that it can't read, and 3 if it
 can't write.
+
+## Frame by frame
+    out/horse examples/ride.json --chart --every 2 > out/ride.csv              # to time from
+    out/horse examples/ride.json --sheet --frames 553-570 --out out/sheet.svg  # to pin up
+    out/horse examples/ride.json --stills out/shots --fps 12                   # to trace
+
+Choose one of the three outputs. These options choose its frames, and never restart the ride:
+
+| Option | Meaning | Default |
+|-|-|-|
+| `--fps N` | frames a second, from 1 to 120, with up to three decimals | 24 |
+| `--frames A-B` | the first and last frames, or just `A` | all |
+| `--every K` | take A, A + K and so on, up to B. Frames keep their numbers | 1 |
+
+Frames count from 1, and frame n shows the millisecond in which (n − 1) / N seconds falls. The ride
+has every frame that comes before its end.
+
+**`--chart`** prints CSV, with a row for each frame:
+
+    frame,time,distance,speed,caption,left_hind,left_fore,right_hind,right_fore,events
+    36,1.458,0.292,1.282,walk,down,up,down,down,left_hind lands
+
+Time, distance since 0 s and speed are in seconds, meters and m/s, rounded down. The events are the
+landings and lifts after the frame K earlier, or after 0 s if there's none, up to and including this
+one. They're in time order. Within a millisecond, landings come first, and then the columns' order
+decides.
+
+**`--sheet`** prints one motionless SVG of up to 120 panels, six to a row. Each has the horse, the
+ground, the hoof lights, the frame's number and its caption. All have one scale, and are cropped
+close.
+
+**`--stills FOLDER`** saves up to 10,000 motionless SVGs, with names like `000025.svg`. Each is the
+animation's whole picture with the frame's number, in about 10 KB however long the ride is. It makes
+the folder if need be, replaces files of those names, and leaves the others alone.
+
+`--out` saves a chart or a sheet. The command exits with 2, and writes nothing, if a frame is past
+the ride's end, if there are too many, or if a file to be written holds the scene.
 
 ## A scene
 A scene is JSON, and [examples/ride.json](examples/ride.json) has every field. Numbers have up to
@@ -67,8 +105,8 @@ only a fifth of a stride left to swing. The horse may then leave the ground.
 
 ## What's proved, and what's tested
 The proofs are about the finished plan: each hoof's landings, prints and lifts, and the captions.
-They cover every scene, but say nothing about a run that panics. They stop before the SVG is
-written, and they take the speed at each millisecond as given.
+They cover every scene, but say nothing about a run that panics. They stop before the SVG or the CSV
+is written, and they take the speed at each millisecond as given.
 
 Proved:
 - **A planted hoof never slides.** From a landing to its lift, every pose has the toe on the same
@@ -105,6 +143,14 @@ Proved:
   on for long enough after "shifting to" has gone, are only tested.
 - **A hoof is planned within its leg's reach** of the places noted for the body as it lands and as
   it lifts. That the body really is at those places is only tested.
+- **The frames are just those that the rate, the range and the step choose,** each at its
+  millisecond. A range is refused exactly when it goes past the ride's end. Reading the options, and
+  the limits on panels and stills, are only tested.
+- **A frame has the plan's hooves and caption for its millisecond,** as they're looked up. Putting
+  them in a row, a panel or a still is only tested.
+- **The chart loses no footfall.** Each frame's span begins where the one before ended, and the
+  events found for a span are just its landings and lifts, each once and in order. Writing them in
+  the frame's row is only tested.
 
 Checked at run time, and tested:
 - In every pose, the bones can span the leg's reach.
@@ -120,7 +166,12 @@ Only tested, on the example and on generated scenes, mostly by playing the finis
 - A hoof's light is on, and its row's block is at the playhead, exactly while that hoof is down.
 - Bones keep their lengths, each leg stays joined to the trunk, and no toe goes below the ground.
 - However far the ride goes, no movement is too long for Chromium to follow.
+- Chart, sheet, still and animation agree on the caption and on which hooves are down.
+- A still has the animation's pose and scenery, and the blocks and labels that its bar has in view.
+- From still to still, a planted hoof stays on one spot of the ground, even after an hour's gallop.
+  A panel has it on the same spot.
+- A sheet is cropped close, and cuts off no part of the horse.
 
 Only tested, on the example's gaits: the settled timing of each hoof, that a horse moves off from
 standing where its order left off, and straight into the gait if its legs are in rhythm, the choice
-of the gentlest transition, and the pitch of the body.
+of the gentlest transition, the pitch of the body, and a chart's distances and speeds.
