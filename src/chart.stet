@@ -1,5 +1,4 @@
 // The ride as CSV, with a row for each frame.
-import arrays
 import ./film { Frame }
 import ./planner { Plan }
 import ./scene { Hoof, Number, Scene }
@@ -29,10 +28,11 @@ proof fn shows_as_change(plan: Plan, event: Event) {
       and is_down(plan, event.hoof, event.time - 1) == (event.action == :lifts))
 }
 
-fn hooves_down(plan: Plan, time: Int) -> [Bool; 4] {
+fn hooves_down(plan: Plan, time: Int) -> List<Bool> {
+  claim result.size == 4
   claim every hoof in Hoof.all { result[Int(hoof)] == is_down(plan, hoof, time) }
 
-  arrays.map(Hoof.all, hoof => timeline.is_down(plan, hoof, time))
+  Hoof.all.map(hoof => timeline.is_down(plan, hoof, time))
 }
 
 // It has just the landings and lifts that rank from `first` to just before `next`, each once and in
@@ -55,6 +55,7 @@ fn events(plan: Plan, since: Int, until: Int) -> List<Event> {
 
   var found = List<Event>(), before = hooves_down(plan, since)
   for time in since + 1..until + 1 {
+    invariant before.size == 4
     invariant every hoof in Hoof.all { before[Int(hoof)] == is_down(plan, hoof, time - 1) }
     invariant lists(plan, found, (since + 1) * 8, time * 8)
 
