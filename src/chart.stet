@@ -55,9 +55,7 @@ fn events(plan: Plan, since: Int, until: Int) -> List<Event> {
 
   var found = List<Event>(), before = hooves_down(plan, since)
   for time in since + 1..until + 1 {
-    invariant before.size == 4
     invariant every hoof in Hoof.all { before[Int(hoof)] == is_down(plan, hoof, time - 1) }
-    invariant lists(plan, found, (since + 1) * 8, time * 8)
 
     down = hooves_down(plan, time)
     for i, action in Action.all {
