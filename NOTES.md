@@ -1,7 +1,9 @@
 # Notes
 
 ## Open questions
-None.
+- What should happen when a cycle's `down` lasts longer than the leg can reach? The ticket asks for
+  both the stride's time and its shares, and rule 2 can't allow both. For now the hoof lifts early
+  and lands on its beat, so rules 2 and 16 hold, and a walk that's too fast may leave the ground.
 
 ## Rules that must always hold
 1. A planted hoof never slides.
@@ -23,17 +25,25 @@ None.
     has gone.
 14. A sheet never cuts off part of the horse.
 15. A run that exits with 2 has written nothing, and no output ever replaces the scene.
+16. While a cycle applies, each hoof lands once a cycle, however the speed changes. Its landings
+    never drift by more than a millisecond, even in an hour.
+17. Cycles change nothing in a scene where no gait has one.
 
 ## Other rules
-- The length of a stride comes from the horse's height and speed, so a pony steps faster.
+- Unless a cycle applies, the length of a stride comes from the horse's height and speed, so a pony
+  steps faster.
 - The horse starts already settled, in the fastest gait whose `from_speed` its first speed reaches.
 - A jump in speed may skip gaits, and a new transition may interrupt one that's under way.
 - A transition lines up the new gait wherever the legs have to shift least, and each leg takes the
   shorter way round. A leg's shift begins at its next landing. A transition only ends on the move,
   once its last landing is over.
 - If a gait would keep a hoof down for longer than its leg can reach, the horse takes quicker
-  strides, and keeps the gait's shares of a stride.
+  strides, and keeps the gait's shares of a stride. That's unless a cycle applies.
 - If even 18.75 strides a second aren't enough, a hoof lifts early and lands on its beat.
+- After a halt, a cycle takes over as soon as every hoof that was down in the halt has lifted. Until
+  then, and while shifting, the pace is what it would be with no cycle.
+- In a cycle too, a lift may wait for the last steps of a shift, since rule 10 comes first.
+- A cycle's `frames` is written without a point, and a `cycle` can't be null.
 - On moving off, the legs hurry only while their present strides are both too slow for the time that
   a hoof has left, and too long for its distance, or if even the quickest couldn't catch up later.
   So a start that lurches fast and slow may gain a few milliseconds that it turns out not to need.
