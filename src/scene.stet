@@ -1,5 +1,6 @@
 // What the animator gives: a body, its gaits and a speed schedule.
 import json { Json }
+import ./film { Rate }
 import ./rules
 
 // A thousandth is a millimeter, a millisecond or a millimeter a second, so that `.units` gives the
@@ -47,7 +48,16 @@ pub type Footfalls = List<Footfall>
   where has_each_hoof_once(it), "must list each of the four hooves once",
     is_in_landing_order(it), "must be listed in the order that they land"
 
-pub data Gait { name: Name, from_speed: Speed, footfalls: Footfalls }
+// The most that can come to 2 seconds, at the highest rate.
+pub type Frames = Int where 1 <= it <= 240
+
+// A stride takes `frames` / `fps` seconds, at any speed.
+pub data Cycle { frames: Frames, fps: Rate = 24 }
+  where frames * 500 <= fps.units <= frames * 5000, "frames / fps must come to 0.2 to 2 seconds"
+
+pub data Gait { name: Name, from_speed: Speed, footfalls: Footfalls, cycle: Cycle? = none }
+
+pub Gait is Json { null_is_none = false }
 
 pub type Gaits = List<Gait>
   where it.size > 0 and it[0].from_speed == 0, "must begin with a gait whose from_speed is 0",

@@ -59,3 +59,46 @@ test "a gait always has a hoof down even if one lifts just as another lands" {
 
   expect ride().gaits.map(gait => gait.always_has_hoof_down()) == [true, false, false, false]
 }
+
+fn cycle_refusal(cycle: Str) -> Text { refusal(`"trot",`, `"trot", "cycle": ` + cycle + ",") }
+
+test "a gait may have a cycle, at 24 frames a second unless it says otherwise" {
+  gaits = parse(ride_json.replace(`"trot",`, `"trot", "cycle": { "frames": 16 },`)).gaits
+  expect gaits.map(gait => gait.cycle) == [none, Cycle { frames: 16, fps: 24 }, none, none]
+}
+
+test "a cycle may come to just 0.2 or 2 seconds" {
+  cycle = each(
+    `{ "frames": 1, "fps": 5 }`,
+    `{ "frames": 24, "fps": 120 }`,
+    `{ "frames": 2, "fps": 1 }`,
+    `{ "frames": 240, "fps": 120 }`,
+  )
+
+  expect cycle_refusal(cycle) == "accepted"
+}
+
+test "a cycle may be no shorter or longer" {
+  cycle = each(`{ "frames": 1, "fps": 5.001 }`, `{ "frames": 3, "fps": 1.499 }`, `{ "frames": 49 }`)
+  expect cycle_refusal(cycle) == `"gaits[1].cycle": frames / fps must come to 0.2 to 2 seconds`
+}
+
+test "any other mistake in a cycle names it" {
+  cycle = each(
+    `{ "frames": 15.5 }`,
+    `{ "frames": 0 }`,
+    `{ "frames": -16 }`,
+    `{ "frames": 9223372036854775807 }`,
+    `{ "frames": 99999999999999999999 }`,
+    `{ "frames": 1, "fps": 0.999 }`,
+    `{ "frames": 60, "fps": 120.001 }`,
+    `{ "frames": 16, "fps": 23.9761 }`,
+    `{ "frames": 16, "fps": null }`,
+    `{ "frames": 16, "rate": 24 }`,
+    `{ "fps": 24 }`,
+    "16",
+    "null",
+  )
+
+  expect cycle_refusal(cycle).starts_with(`"gaits[1].cycle`)
+}
