@@ -232,7 +232,11 @@ fn Horse.hurried_tempo(self, motion: Motion) -> Int {
   tempo
 }
 
-// Every leg follows the quickest tempo that any of them needs, so they keep the gait's pattern.
+// A hoof that a halt has fixed may need the legs to hurry, so a cycle waits until it has lifted.
+fn Horse.can_keep_cycle(self) -> Bool { @is_settled() and not @legs.any(leg => leg.is_fixed()) }
+
+// Every leg follows the quickest tempo that any of them needs, so they keep the gait's pattern. But
+// a cycle sets the tempo alone, and a hoof that runs out of reach lifts early.
 pub fn Horse.tick(edit self, body: Body, gait: Gait, speed: Int, motion: Motion) {
   proved require @follows(motion) and @time() < motion.duration + margin
   proved require speed == motion.speed_at(@time())
@@ -329,6 +333,12 @@ pub fn Horse.tick(edit self, body: Body, gait: Gait, speed: Int, motion: Motion)
 
     leg.tick(@beat, speed, motion, is_held: held.has(Hoof.all[i]))
     tempo = max(tempo, leg.slowest_tempo(speed))
+  }
+
+  // This is asked after the legs have stepped, so that even a landing in the first settled
+  // millisecond is a whole cycle before the next.
+  if gait.cycle is some(cycle) and speed > 0 and @can_keep_cycle() {
+    tempo = rhythm.cycle_tempo(cycle, @legs[0].time)
   }
 
   @beat += min(tempo, max_tempo)

@@ -74,9 +74,6 @@ pub spec fn Leg.is_at_full_reach(self, speed: Int) -> Bool {
   }
 }
 
-// Whether a halt has fixed where the hoof stands, as it has for one that stood square.
-pub spec fn Leg.is_fixed(self) -> Bool { @planted is some(since) and since.print is not none }
-
 // Whether the leg can reach its fixed print until its turn to lift, if the clock goes on from
 // `beat` at 18.75 strides a second, which is 18,750 beats in a millisecond.
 pub spec fn Leg.can_await_turn(self, beat: Int, motion: Motion) -> Bool {
@@ -173,6 +170,9 @@ pub fn Leg.is_down(self) -> Bool { @planted is not none }
 
 // Whether the hoof has landed in this halt, which puts it straight below its leg.
 pub fn Leg.is_square(self) -> Bool { @planted is some(since) and since.place == @place }
+
+// Whether a halt has fixed where the hoof stands, as it has for one that stood square.
+pub fn Leg.is_fixed(self) -> Bool { @planted is some(since) and since.print is not none }
 
 fn Leg.would_slide(self, since: Planted, speed: Int) -> Bool {
   farthest_print = since.print else (since.place + @track.reach)

@@ -5,7 +5,7 @@ import ./samples { Sketch, ride }
 import ./scenery
 import ./svg { Point, Reel }
 import ./timeline
-import ./scene { Footfall, Gait, Hoof, Number, Seconds, Speed }
+import ./scene { Cycle, Footfall, Gait, Hoof, Number, Seconds, Speed }
 
 // The times from which and until which the footfall bar shows the hoof as down.
 fn blocks(picture: Str, hoof: Hoof) -> List<(Int, Int)> {
@@ -429,4 +429,32 @@ test "the last steps of a shift don't leave the ground either, once the caption 
   picture = draw(Scene { ..slowing, gaits })
   (settled, name) = captions(picture)[2]
   expect name == "walk" and fewest_down(picture, settled, 12_000) == 1
+}
+
+test "between a start and a stop, a trot with a cycle of 15 frames lands each hoof every 625 ms" {
+  there_and_back = samples.ride_at([
+    (0, 0),
+    (1, 0),
+    (3, 1.5),
+    (5, 1.5),
+    (7, 3),
+    (12, 3.8),
+    (15, 1.2),
+    (19, 1.2),
+    (21, 0),
+    (24, 0),
+  ])
+
+  scene = samples.with_cycle(there_and_back, "trot", Cycle { frames: 15 })
+  picture = draw(scene)
+  shown = captions(picture)
+  expect shown.map(((_, text)) => text).join(", ")
+    == "standing, walk, shifting to trot, trot, shifting to walk, walk, standing"
+  for hoof in Hoof.all {
+    down = blocks(picture, hoof).filter(((landed, _)) => shown[3].0 <= landed < shown[4].0)
+    expect down.size >= 10
+    for i in 1..down.size { expect down[i].0 - down[i - 1].0 == 625 }
+  }
+
+  check_hooves(scene)
 }

@@ -1,6 +1,6 @@
-import ./samples { Sketch, ride, ride_at }
+import ./samples { Sketch, ride, ride_at, with_cycle }
 import ./track { Contact }
-import ./scene { Body, Footfall, Gait, Number, Speed }
+import ./scene { Body, Cycle, Footfall, Gait, Number, Speed }
 
 fn gait_names(scene: Scene) -> Text {
   plan(scene).spells.map(spell => scene.gaits[spell.gait].name).join(" ")
@@ -302,4 +302,32 @@ test "a hoof stops waiting with a fifth of a stride left to swing" {
 test "a hoof stops waiting when its leg can reach no farther" {
   (left, _) = takeoff_from_pronk(4)
   expect left.to - left.from == 1_200_000
+}
+
+test "a cycle that's too long for the speed lifts each hoof at full reach, and lands it on time" {
+  scene = with_cycle(ride_at([(0, 4), (9, 4)]), "trot", Cycle { frames: 48 })
+  contacts = plan(scene).track(each(Hoof.all)).contacts.filter(it => 0 <= it.landed < 8000)
+  expect contacts.size == 4
+  for i, contact in contacts {
+    expect contact.landed == contacts[0].landed + 2000 * i
+    expect contact.to - contact.from == 1_200_000
+  }
+}
+
+// The pronk's hurried strides are over thirty times as quick as the cycle's.
+test "a landing just as a gait settles is a whole cycle before the next" {
+  pronk = samples.pronk().footfalls.map(footfall => Footfall { ..footfall, down: 0.95 })
+  var ripple: List<Footfall> = pronk
+  ripple[3].lands = Number.units(each(1..40))
+  gaits: List<Gait> = [
+    Gait { name: "pronk", from_speed: 0, footfalls: pronk },
+    Gait { name: "ripple", from_speed: 32, footfalls: ripple, cycle: Cycle { frames: 48 } },
+  ]
+
+  planned = plan(Scene { ..ride_at([(0, 31.9), (0.1, 32), (7, 32)]), gaits })
+  settled = planned.spells[1].settled else panic("there's time to settle")
+  for hoof in Hoof.all {
+    times = landings(planned, hoof, settled - 1, 7000)
+    expect times[1] - times[0] == 2000
+  }
 }

@@ -2,7 +2,7 @@
 //
 // All four legs follow one clock, which counts beats and not time, so the planner can quicken the
 // stride without disturbing the order of the footfalls.
-import ./scene { Gait, Hoof, Strides }
+import ./scene { Cycle, Gait, Hoof, Strides }
 
 pub const stride = 1_000_000  // in beats
 
@@ -34,6 +34,17 @@ pub type Rhythm {
   claim if @steps_left == 0 { @shift == 0 and @stance == @goal.stance }
 
 fn beats(share: scene.Number) -> Int { share.units * (stride / 1000) }
+
+// The last beat that falls due in this millisecond, on a clock that keeps to the cycle and begins a
+// stride at 0 s. Each beat takes frames / fps microseconds.
+fn cycle_beat(cycle: Cycle, time: Int) -> Int {
+  ((time + 1) * cycle.fps.units - 1).floor_div(cycle.frames)
+}
+
+// The beats that fall due in this millisecond. They vary by one, so that rounding never adds up.
+pub fn cycle_tempo(cycle: Cycle, time: Int) -> Int {
+  cycle_beat(cycle, time) - cycle_beat(cycle, time - 1)
+}
 
 // `origin` is a beat on which one of the gait's strides begins.
 pub fn Goal.new(gait: Gait, hoof: Hoof, origin: Int) -> Goal {

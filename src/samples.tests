@@ -1,7 +1,7 @@
 // Scenes that the tests share.
 import random
 import ./scene {
-  Body, Down, Footfall, Gait, Hoof, Lands, Number, Scene, Seconds, Speed, Strides, Waypoint,
+  Body, Cycle, Down, Footfall, Gait, Hoof, Lands, Number, Scene, Seconds, Speed, Strides, Waypoint,
 }
 
 pub const ride_json: Str = embed "../examples/ride.json"
@@ -13,6 +13,12 @@ pub fn ride() -> Scene {
 // The example's horse and gaits, with another schedule of (seconds, m/s).
 pub fn ride_at(points: [(Seconds, Speed)]) -> Scene {
   Scene { ..ride(), speeds: points.map(((time, speed)) => Waypoint { time, speed }) }
+}
+
+// The same scene, with a cycle in the gait of this name.
+pub fn with_cycle(scene: Scene, name: Str, cycle: Cycle) -> Scene {
+  gaits = scene.gaits.map(gait => if gait.name == name { Gait { ..gait, cycle } } else { gait })
+  Scene { ..scene, gaits }
 }
 
 pub fn trot_to_a_stop() -> Scene { ride_at([(0, 3.5), (2, 3.5), (3, 0), (12, 0)]) }
