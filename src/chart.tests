@@ -1,6 +1,7 @@
 import csv
 import ./film { Choice, Range, Rate, Step }
-import ./samples { Sketch, ride_at }
+import ./samples { Sketch, ride_at, with_cycle }
+import ./scene { Cycle }
 
 // The rows, without the header or the last line break.
 fn rows(scene: Scene, rate: Rate = 24, range: Str = "", step: Step = 1) -> Text {
@@ -73,6 +74,101 @@ test "a trot stops, and the last frame is just before the end" {
     85,3.500,8.752,0.000,shifting to walk,down,up,up,down,left_hind lands; right_fore lands; left_fore lifts; right_hind lifts
     97,4.000,8.752,0.000,standing,down,down,down,down,left_fore lands; right_hind lands
     109,4.500,8.752,0.000,standing,down,down,down,down,
+    """
+}
+
+test "a trot with a cycle of 16 frames lands on frames 1 and 17" {
+  scene = with_cycle(ride_at([(0, 3), (3, 3)]), "trot", Cycle { frames: 16 })
+  expect rows(scene, range: "1-18") == """
+    1,0.000,0.000,3.000,trot,down,up,up,down,
+    2,0.041,0.123,3.000,trot,down,up,up,down,
+    3,0.083,0.249,3.000,trot,down,up,up,down,
+    4,0.125,0.375,3.000,trot,down,up,up,down,
+    5,0.166,0.498,3.000,trot,down,up,up,down,
+    6,0.208,0.624,3.000,trot,down,up,up,down,
+    7,0.250,0.750,3.000,trot,down,up,up,down,
+    8,0.291,0.873,3.000,trot,up,up,up,up,left_hind lifts; right_fore lifts
+    9,0.333,0.999,3.000,trot,up,down,down,up,left_fore lands; right_hind lands
+    10,0.375,1.125,3.000,trot,up,down,down,up,
+    11,0.416,1.248,3.000,trot,up,down,down,up,
+    12,0.458,1.374,3.000,trot,up,down,down,up,
+    13,0.500,1.500,3.000,trot,up,down,down,up,
+    14,0.541,1.623,3.000,trot,up,down,down,up,
+    15,0.583,1.749,3.000,trot,up,down,down,up,
+    16,0.625,1.875,3.000,trot,up,up,up,up,left_fore lifts; right_hind lifts
+    17,0.666,1.998,3.000,trot,down,up,up,down,left_hind lands; right_fore lands
+    18,0.708,2.124,3.000,trot,down,up,up,down,
+    """
+}
+
+test "a gallop's cycle is still on its frames after an hour" {
+  scene = with_cycle(ride_at([(0, 10), (3600, 10)]), "gallop", Cycle { frames: 11, fps: 24 })
+  expect rows(scene, range: "86384-86395") == """
+    86384,3599.291,35992.910,10.000,gallop,down,up,up,up,left_hind lands
+    86385,3599.333,35993.330,10.000,gallop,down,up,up,up,
+    86386,3599.375,35993.750,10.000,gallop,down,up,down,up,right_hind lands
+    86387,3599.416,35994.160,10.000,gallop,up,up,down,up,left_hind lifts
+    86388,3599.458,35994.580,10.000,gallop,up,down,up,up,left_fore lands; right_hind lifts
+    86389,3599.500,35995.000,10.000,gallop,up,down,up,up,
+    86390,3599.541,35995.410,10.000,gallop,up,up,up,down,right_fore lands; left_fore lifts
+    86391,3599.583,35995.830,10.000,gallop,up,up,up,down,
+    86392,3599.625,35996.250,10.000,gallop,up,up,up,up,right_fore lifts
+    86393,3599.666,35996.660,10.000,gallop,up,up,up,up,
+    86394,3599.708,35997.080,10.000,gallop,up,up,up,up,
+    86395,3599.750,35997.500,10.000,gallop,down,up,up,up,left_hind lands
+    """
+}
+
+test "a walk keeps its cycle as the speed changes, whatever rate the chart has" {
+  varying = ride_at([(0, 0.5), (2, 1.3), (4, 0.8)])
+  scene = with_cycle(varying, "walk", Cycle { frames: 30, fps: 25 })
+  expect rows(scene, rate: 4) == """
+    1,0.000,0.000,0.500,walk,down,up,down,down,
+    2,0.250,0.137,0.600,walk,down,up,up,down,right_hind lifts
+    3,0.500,0.299,0.700,walk,down,down,up,up,left_fore lands; right_fore lifts
+    4,0.750,0.487,0.800,walk,up,down,down,up,right_hind lands; left_hind lifts
+    5,1.000,0.699,0.900,walk,up,down,down,down,right_fore lands
+    6,1.250,0.936,1.000,walk,down,up,down,down,left_fore lifts; left_hind lands
+    7,1.500,1.199,1.100,walk,down,down,up,down,right_hind lifts; left_fore lands
+    8,1.750,1.486,1.200,walk,down,down,up,up,right_fore lifts
+    9,2.000,1.798,1.300,walk,up,down,down,up,right_hind lands; left_hind lifts
+    10,2.250,2.116,1.238,walk,up,up,down,down,right_fore lands; left_fore lifts
+    11,2.500,2.417,1.175,walk,down,up,down,down,left_hind lands
+    12,2.750,2.703,1.113,walk,down,down,up,down,right_hind lifts; left_fore lands
+    13,3.000,2.974,1.050,walk,down,down,down,up,right_fore lifts; right_hind lands
+    14,3.250,3.229,0.988,walk,up,down,down,up,left_hind lifts
+    15,3.500,3.468,0.925,walk,up,up,down,down,right_fore lands; left_fore lifts
+    16,3.750,3.691,0.863,walk,down,up,up,down,left_hind lands; right_hind lifts
+    """
+}
+
+test "a canter's cycle comes round at a rate that isn't whole" {
+  scene = with_cycle(ride_at([(0, 5), (8, 6.2)]), "canter", Cycle { frames: 16, fps: 29.97 })
+  expect rows(scene, rate: 29.97, range: "1-161", step: 16) == """
+    1,0.000,0.000,5.000,canter,down,up,up,up,
+    17,0.533,2.686,5.079,canter,down,up,up,up,left_fore lands; right_hind lands; left_hind lifts; right_fore lands; left_fore lifts; right_hind lifts; right_fore lifts; left_hind lands
+    33,1.067,5.419,5.160,canter,down,up,up,up,left_fore lands; right_hind lands; left_hind lifts; right_fore lands; left_fore lifts; right_hind lifts; right_fore lifts; left_hind lands
+    49,1.601,8.196,5.240,canter,down,up,up,up,left_fore lands; right_hind lands; left_hind lifts; right_fore lands; left_fore lifts; right_hind lifts; right_fore lifts; left_hind lands
+    65,2.135,11.015,5.320,canter,down,up,up,up,left_fore lands; right_hind lands; left_hind lifts; right_fore lands; left_fore lifts; right_hind lifts; right_fore lifts; left_hind lands
+    81,2.669,13.877,5.400,canter,down,up,up,up,left_fore lands; right_hind lands; left_hind lifts; right_fore lands; left_fore lifts; right_hind lifts; right_fore lifts; left_hind lands
+    97,3.203,16.782,5.480,canter,down,up,up,up,left_fore lands; right_hind lands; left_hind lifts; right_fore lands; left_fore lifts; right_hind lifts; right_fore lifts; left_hind lands
+    113,3.737,19.730,5.560,canter,down,up,up,up,left_fore lands; right_hind lands; left_hind lifts; right_fore lands; left_fore lifts; right_hind lifts; right_fore lifts; left_hind lands
+    129,4.270,22.715,5.640,canter,down,up,up,up,left_fore lands; right_hind lands; left_hind lifts; right_fore lands; left_fore lifts; right_hind lifts; right_fore lifts; left_hind lands
+    145,4.804,25.748,5.720,canter,down,up,up,up,left_fore lands; right_hind lands; left_hind lifts; right_fore lands; left_fore lifts; right_hind lifts; right_fore lifts; left_hind lands
+    161,5.338,28.824,5.800,canter,down,up,up,up,left_fore lands; right_hind lands; left_hind lifts; right_fore lands; left_fore lifts; right_hind lifts; right_fore lifts; left_hind lands
+    """
+}
+
+test "a walk has the longest cycle, beside a gallop with the shortest" {
+  slow = with_cycle(ride_at([(0, 0.4), (3, 0.4)]), "walk", Cycle { frames: 2, fps: 1 })
+  scene = with_cycle(slow, "gallop", Cycle { frames: 5, fps: 25 })
+  expect rows(scene, rate: 2) == """
+    1,0.000,0.000,0.400,walk,down,up,down,down,
+    2,0.500,0.200,0.400,walk,down,down,up,down,right_hind lifts; left_fore lands
+    3,1.000,0.400,0.400,walk,down,down,down,up,right_fore lifts; right_hind lands
+    4,1.500,0.600,0.400,walk,up,down,down,down,left_hind lifts; right_fore lands
+    5,2.000,0.800,0.400,walk,down,up,down,down,left_fore lifts; left_hind lands
+    6,2.500,1.000,0.400,walk,down,down,up,down,right_hind lifts; left_fore lands
     """
 }
 

@@ -74,7 +74,7 @@ pub spec fn Horse.keeps_past(self, earlier: Horse, motion: Motion) -> Bool {
   }
 }
 
-pub fn Horse.new(body: Body, gait: Gait) -> Horse {
+pub fn Horse.new(body: Body, gait: Gait, speed: Int) -> Horse {
   claim result.time() == -margin and every motion: Motion { result.follows(motion) }
   claim result.aims_at(gait)
     and result.is_on_time()
@@ -84,7 +84,12 @@ pub fn Horse.new(body: Body, gait: Gait) -> Horse {
   claim every motion: Motion { rules.may_lose_order(gait, result.at(-margin - 1, motion)) }
 
   legs = Hoof.all.map(hoof => Leg(Goal(gait, hoof, 0), body.height.units * reach))
-  Horse { legs, beat: 0 }
+  if gait.cycle is some(cycle) and speed > 0 {
+    // The first stride waits for the cycle to come round, so that a later one begins at 0 s.
+    Horse { legs, beat: rhythm.cycle_beat(cycle, -margin).floor_mod(stride) - stride }
+  } else {
+    Horse { legs, beat: 0 }
+  }
 }
 
 fn Horse.leg(self, hoof: Hoof) -> read Leg { @legs[Int(hoof)] }

@@ -43,6 +43,14 @@ test "a bad scene exits with 1, and writes nothing" with scenarios {
   })
 }
 
+test "a cycle that's too long, or isn't whole frames, exits with 1 and is named" with scenarios {
+  scene = ride_json.replace(`"walk",`, `"walk", "cycle": { "frames": ` + each("49", "15.5") + " },")
+  with_tool(() => {
+    run = run_command("- --chart", input: scene)
+    expect run.exit_code == 1 and run.stdout == "" and run.stderr.contains("cycle")
+  })
+}
+
 test "files that can't be used are reported, and the scene is never overwritten" with scenarios {
   with_tool(() => {
     expect run_command("x")

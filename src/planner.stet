@@ -99,7 +99,7 @@ pub fn plan(scene: Scene) -> Plan {
   motion = Motion(scene.speeds)
   var last_speed = motion.speed(-margin)
   var selector = Selector(scene, last_speed)
-  var horse = Horse(scene.body, scene.gaits[selector.gait])
+  var horse = Horse(scene.body, scene.gaits[selector.gait], last_speed)
   var spells = List<Spell>()
   var spell = Spell {
     gait: selector.gait,

@@ -37,7 +37,7 @@ fn beats(share: scene.Number) -> Int { share.units * (stride / 1000) }
 
 // The last beat that falls due in this millisecond, on a clock that keeps to the cycle and begins a
 // stride at 0 s. Each beat takes frames / fps microseconds.
-fn cycle_beat(cycle: Cycle, time: Int) -> Int {
+pub fn cycle_beat(cycle: Cycle, time: Int) -> Int {
   ((time + 1) * cycle.fps.units - 1).floor_div(cycle.frames)
 }
 
