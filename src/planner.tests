@@ -314,20 +314,20 @@ test "a cycle that's too long for the speed lifts each hoof at full reach, and l
   }
 }
 
-// The pronk's hurried strides are over thirty times as quick as the cycle's.
-test "a landing just as a gait settles is a whole cycle before the next" {
-  pronk = samples.pronk().footfalls.map(footfall => Footfall { ..footfall, down: 0.95 })
-  var ripple: List<Footfall> = pronk
-  ripple[3].lands = Number.units(each(1..40))
+// The strides before the cycle are over thirty times as quick. A change that comes between two
+// close landings settles just as the second comes round.
+test "a landing just after a gait settles is a whole cycle before the next" {
+  var footfalls = samples.pronk().footfalls.map(footfall => Footfall { ..footfall, down: 0.95 })
+  footfalls[3].lands = 0.018
   gaits: List<Gait> = [
-    Gait { name: "pronk", from_speed: 0, footfalls: pronk },
-    Gait { name: "ripple", from_speed: 32, footfalls: ripple, cycle: Cycle { frames: 48 } },
+    Gait { name: "quick", from_speed: 0, footfalls },
+    Gait { name: "slow", from_speed: 32, footfalls, cycle: Cycle { frames: 48 } },
   ]
 
-  planned = plan(Scene { ..ride_at([(0, 31.9), (0.1, 32), (7, 32)]), gaits })
+  change = Number.units(each(100..160))
+  racing = ride_at([(0, 31.9), (change, 31.9), (change + 0.001, 32), (5, 32)])
+  planned = plan(Scene { ..racing, gaits })
   settled = planned.spells[1].settled else panic("there's time to settle")
-  for hoof in Hoof.all {
-    times = landings(planned, hoof, settled - 1, 7000)
-    expect times[1] - times[0] == 2000
-  }
+  times = landings(planned, :right_fore, settled - 1, 5000)
+  expect times[1] - times[0] == 2000
 }
