@@ -205,7 +205,7 @@ test "any chart lists each footfall that it spans once, in order" (
   rate: Rate,
   step: Few,
 ) {
-  scene = sketch.scenes()[each(0..3)]
+  scene = sketch.scenes()[each(0..4)]
   cells = csv.rows(rows(scene, rate, step: step), ',')
   until = (Number.read(cells[cells.size - 1][1]) else panic("it's a time")).units
   listed = cells.map(row => row[9]).filter(events => not events.is_empty())

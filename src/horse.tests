@@ -28,12 +28,21 @@ fn ran_out_of_reach(body: Body, plan: Plan, contact: Contact) -> Bool {
   plan.motion.place(contact.lifted + 1) - contact.place > body.height.units * 375
 }
 
-// The clock is never slower than its natural tempo, but a halt may turn it back.
-fn may_be_within_a_fifth(body: Body, plan: Plan, lift: Int, landing: Int) -> Bool {
+// The clock is never slower than its natural tempo, unless it has settled into a slower cycle.
+fn slowest_clock(scene: Scene, plan: Plan, time: Int) -> Int {
+  natural = natural_tempo(scene.body, plan.motion.speed(time))
+  spell = plan.spells.last_where(it => it.began <= time) else panic("spells cover the ride")
+  cycle = scene.gaits[spell.gait].cycle else return natural
+  settled = spell.settled else return natural
+  if settled <= time + 1 { min(natural, cycle.fps.units / cycle.frames) } else { natural }
+}
+
+// A halt may turn the clock back.
+fn may_be_within_a_fifth(scene: Scene, plan: Plan, lift: Int, landing: Int) -> Bool {
   var beats = 0
   for time in lift..landing - 1 {
     if plan.motion.speed(time) == 0 { break }
-    beats += natural_tempo(body, plan.motion.speed(time))
+    beats += slowest_clock(scene, plan, time)
   }
 
   beats < stride / 5
@@ -41,7 +50,7 @@ fn may_be_within_a_fifth(body: Body, plan: Plan, lift: Int, landing: Int) -> Boo
 
 // Each lift on the move leaves a hoof down, or has met one of README.md's two limits. A horse that
 // has settled may also be left in the air by another hoof that ran out of reach.
-fn check_takeoffs(body: Body, plan: Plan, spell: Spell) {
+fn check_takeoffs(scene: Scene, plan: Plan, spell: Spell) {
   for track in plan.tracks {
     for i, contact in track.contacts {
       lift = contact.lifted
@@ -51,9 +60,9 @@ fn check_takeoffs(body: Body, plan: Plan, spell: Spell) {
       latest = plan.tracks.map(it => it.contacts[it.landings_by(lift) - 1])
       is_settled = spell.settled is some(settled) and settled <= lift
       expect latest.any(it => it.lifted > lift)
-        or ran_out_of_reach(body, plan, contact)
-        or may_be_within_a_fifth(body, plan, lift, track.contacts[i + 1].landed)
-        or (is_settled and latest.any(it => ran_out_of_reach(body, plan, it)))
+        or ran_out_of_reach(scene.body, plan, contact)
+        or may_be_within_a_fifth(scene, plan, lift, track.contacts[i + 1].landed)
+        or (is_settled and latest.any(it => ran_out_of_reach(scene.body, plan, it)))
     }
   }
 }
@@ -61,9 +70,7 @@ fn check_takeoffs(body: Body, plan: Plan, spell: Spell) {
 fn check_footing(scene: Scene) {
   plan = planner.plan(scene)
   for spell in plan.spells {
-    if samples.least_support(scene.gaits[spell.gait]) > 0 {
-      check_takeoffs(scene.body, plan, spell)
-    }
+    if samples.least_support(scene.gaits[spell.gait]) > 0 { check_takeoffs(scene, plan, spell) }
   }
 }
 
@@ -87,9 +94,8 @@ test "a horse that slows from a trot into any such gait stays on the ground to t
   slowing =
     samples.ride_at([(0, 3.5), (Number.units(sketch.stretches[0].lasts), speed), (12, speed)])
   for drawn in sketch.scene().gaits {
-    check_footing(Scene {
-      ..slowing,
-      gaits: [closed_up(Gait { ..drawn, from_speed: 0 }), slowing.gaits[1]],
-    })
+    gaits: List<Gait> = [closed_up(Gait { ..drawn, from_speed: 0 }), slowing.gaits[1]]
+    check_footing(Scene { ..slowing, gaits })
+    check_footing(sketch.cycled(Scene { ..slowing, gaits }))
   }
 }

@@ -1,5 +1,6 @@
 // Scenes that the tests share.
 import random
+import ./film { Rate }
 import ./scene {
   Body, Cycle, Down, Footfall, Gait, Hoof, Lands, Number, Scene, Seconds, Speed, Strides, Waypoint,
 }
@@ -51,6 +52,7 @@ pub type Leap = Int where 1 <= it <= 4000
 pub data Step { lands: Lands, down: Down }
 pub data GaitSketch { above_last: Leap, steps: [Step; 4] }
 pub data Stretch { lasts: Pause, effort: Percent }
+pub data CycleSketch { fps: Rate, length: Percent }
 
 pub data Sketch {
   body: Body,
@@ -59,6 +61,7 @@ pub data Sketch {
   stretches: [Stretch; 5],
   wobble: Percent,
   strides: Strides,
+  cycles: [CycleSketch; 3],
 }
 
 fn GaitSketch.gait(self, from_speed: Int) -> Gait {
@@ -71,6 +74,19 @@ fn GaitSketch.gait(self, from_speed: Int) -> Gait {
     from_speed: Number.units(from_speed),
     footfalls: footfalls.sorted_by(footfall => footfall.lands),
   }
+}
+
+// Its length runs from the fewest frames that its rate allows to the most.
+pub fn CycleSketch.cycle(self) -> Cycle {
+  (fewest, most) = (@fps.units.ceil_div(5000), @fps.units / 500)
+  Cycle { frames: fewest + (most - fewest) * @length / 100, fps: @fps }
+}
+
+// The same scene, with a cycle in each of its gaits, of which there are at most three.
+pub fn Sketch.cycled(self, scene: Scene) -> Scene {
+  var gaits: List<Gait> = scene.gaits
+  for i, edit gait in gaits { gait.cycle = @cycles[i].cycle() }
+  Scene { ..scene, gaits }
 }
 
 // Squaring the effort makes everyday speeds common, and still reaches the top one.
@@ -105,9 +121,11 @@ fn Sketch.halting_scene(self) -> Scene {
 }
 
 // The ride as drawn, with halts, and with halts in its first gait alone, so that it stops settled.
+// Then come the first and the last again, with cycles.
 pub fn Sketch.scenes(self) -> List<Scene> {
   halting = @halting_scene()
-  [@scene(), halting, Scene { ..halting, gaits: [halting.gaits[0]] }]
+  settled = Scene { ..halting, gaits: [halting.gaits[0]] }
+  [@scene(), halting, settled, @cycled(@scene()), @cycled(settled)]
 }
 
 fn between(edit rng: random.Rng, low: Int, high: Int) -> Int { low + rng.below(high - low + 1) }

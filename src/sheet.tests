@@ -145,7 +145,7 @@ fn check_agreement(scene: Scene, frames: [Frame]) {
 }
 
 test "chart, sheet, still and animation agree on any frame" (sketch: Sketch, rate: Rate) {
-  scene = sketch.scenes()[each(0, 1)]
+  scene = sketch.scenes()[each(0, 1, 3)]
   step = Choice { rate, range: none, step: 1 }.frames(scene.duration()).size / 12 + 1
   check_agreement(scene, Choice { rate, range: none, step }.frames(scene.duration()))
 }
