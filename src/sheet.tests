@@ -75,7 +75,7 @@ fn check_crop(scene: Scene) {
 test "the example is cropped close, and never cut off" { check_crop(samples.ride()) }
 
 test "any horse in any gait is cropped close, and never cut off" (sketch: Sketch) {
-  check_crop(sketch.scene())
+  for scene in [sketch.scene(), sketch.cycled(sketch.scene())] { check_crop(scene) }
 }
 
 test "a panel has pebbles below a horse that's in the air" {

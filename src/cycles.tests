@@ -1,0 +1,132 @@
+// Checks finished plans against README.md's words on cycles, without the planner's clock. Exact
+// times are counted in ticks, of which a millisecond has a thousand for each frame a second.
+import ./planner { Plan, Spell }
+import ./samples { Sketch, ride, ride_at }
+import ./scene { Cycle, Gait, Hoof, Number, Scene }
+import ./track { Contact }
+
+// From `start` until just before `end`.
+data Span { start: Int, end: Int }
+
+// When the horse is settled and moving, and every hoof has landed since any halt.
+fn cycling_spans(plan: Plan, spell: Spell) -> List<Span> {
+  var spans = List<Span>(), stepped = 0
+  settled = spell.settled else return spans
+  for time in 0..min(spell.ended, plan.motion.duration) {
+    if plan.motion.speed(time) == 0 {
+      stepped = plan.motion.duration
+    } else if plan.motion.speed(time - 1) == 0 {
+      landings = plan.tracks.map(track => track.contacts.get(track.landings_by(time - 1))?.landed)
+      stepped = landings.map(it => it else plan.motion.duration).sorted()[3] + 1
+    } else if time >= max(settled, stepped) {
+      if spans.last()?.end != time { spans.push(Span { start: time, end: time }) }
+      spans[spans.size - 1].end += 1
+    }
+  }
+
+  spans
+}
+
+// Narrows down when a stride can have begun, given that `offset` ticks later fell in this
+// millisecond.
+fn Span.narrow(edit self, cycle: Cycle, offset: Int, time: Int) {
+  @start = max(@start, time * cycle.fps.units - offset)
+  @end = min(@end, (time + 1) * cycle.fps.units - offset)
+}
+
+fn is_at_full_reach(scene: Scene, plan: Plan, contact: Contact) -> Bool {
+  plan.motion.place(contact.lifted + 1) - contact.from > scene.body.height.units * 750
+}
+
+// Some one exact moment explains every landing and lift in the span, with none left out.
+fn check_span(scene: Scene, plan: Plan, spell: Spell, span: Span) {
+  gait = scene.gaits[spell.gait]
+  cycle = gait.cycle else return
+  (millisecond, stride) = (cycle.fps.units, cycle.frames * 1_000_000)
+
+  // The hooves may wait for each other until the last steps of a shift are over.
+  settled = spell.settled else panic("a cycle applies")
+  may_wait = spell.began >= 0 and samples.least_support(gait) > 0
+  waits_until = if may_wait { settled + (stride * 5 / 4).ceil_div(millisecond) } else { span.start }
+
+  var origin = Span { start: 0, end: 1 }, is_placed = span.start == 0
+  for footfall in gait.footfalls {
+    lands = footfall.lands.units * stride / 1000
+    down = footfall.down.units * stride / 1000
+    contacts = plan.track(footfall.hoof).contacts.filter(it => span.start <= it.landed < span.end)
+
+    // The last step of a shift may be a quarter longer than a stride.
+    first = (contacts.first()?.landed else span.end) * millisecond
+    expect first - span.start * millisecond
+      <= if span.start == settled { stride * 5 / 4 } else { stride }
+    if contacts.is_empty() { continue }
+
+    if not is_placed {
+      origin = Span { start: first - lands, end: first - lands + millisecond }
+    }
+
+    is_placed = true
+
+    var due = lands + (first - lands - origin.start + stride / 2).floor_div(stride) * stride
+    for contact in contacts {
+      origin.narrow(cycle, due, contact.landed)
+      if waits_until <= contact.lifted < span.end {
+        if is_at_full_reach(scene, plan, contact) {
+          expect contact.lifted * millisecond < origin.end + due + down
+        } else {
+          origin.narrow(cycle, due + down, contact.lifted)
+        }
+      }
+
+      due += stride
+    }
+
+    origin.start = max(origin.start, span.end * millisecond - due)
+  }
+
+  expect origin.start < origin.end
+}
+
+fn check_cycles(scene: Scene) {
+  plan = planner.plan(scene)
+  for spell in plan.spells {
+    for span in cycling_spans(plan, spell) { check_span(scene, plan, spell, span) }
+  }
+}
+
+// A sketch's own ride is often over before its shift is.
+fn slowed(scene: Scene) -> Scene {
+  speeds = scene.speeds.map(point => scene.Waypoint { ..point, time: point.time * 5 })
+  Scene { ..scene, speeds, transition_strides: 2 + scene.transition_strides % 3 }
+}
+
+test "in any scene, each landing and lift of a cycle is in the millisecond that it falls due" (
+  sketch: Sketch,
+) {
+  for scene in sketch.scenes()[..3] { check_cycles(sketch.cycled(slowed(scene))) }
+}
+
+test "a horse that keeps stopping and starting takes up its cycle each time" (
+  sketch: Sketch,
+  seed: u64,
+) {
+  check_cycles(sketch.cycled(samples.stop_and_go(seed)))
+}
+
+test "the example keeps a cycle in each of its gaits" {
+  var gaits: List<Gait> = ride().gaits
+  for i, edit gait in gaits {
+    gait.cycle = Cycle { frames: [25, 16, 14, 11][i], fps: 23.976 }
+  }
+
+  scene = Scene { ..ride(), gaits }
+  plan = planner.plan(scene)
+  expect plan.spells.sum(spell => cycling_spans(plan, spell).size) == 7
+  check_cycles(scene)
+}
+
+test "a cycle doesn't drift in an hour of changing speed, even where its hooves lift early" {
+  swaying =
+    ride_at(List.filled_by(361, i => (Number.units(i * 10_000), Number.units(8000 + i % 7 * 4000))))
+  check_cycles(samples.with_cycle(swaying, "gallop", Cycle { frames: 11, fps: 23.977 }))
+}
