@@ -1,11 +1,11 @@
 // Four legs on one clock, which step through a millisecond together.
-part horse_footing, horse_order, horse_progress
+part horse_cycle, horse_footing, horse_order, horse_progress
 
 import ./leg { Leg }
 import ./motion { Motion, margin }
 import ./rhythm { Goal, Rhythm, max_tempo, stride }
 import ./rules { Tally }
-import ./scene { Body, Gait, Hoof, Strides }
+import ./scene { Body, Cycle, Gait, Hoof, Strides }
 import ./track { HoofState }
 
 // How far a hoof can stand ahead of its leg, or behind it, in thousandths of the horse's height.
@@ -82,6 +82,13 @@ pub fn Horse.new(body: Body, gait: Gait, speed: Int) -> Horse {
     and result.is_in_step()
 
   claim every motion: Motion { rules.may_lose_order(gait, result.at(-margin - 1, motion)) }
+
+  // A ride that starts on the move in a gait with a cycle begins a stride at 0 s.
+  claim if gait.cycle is some(cycle) and speed > 0 {
+    result.is_free_to_cycle() and result.is_on_cycle(cycle) and result.counts_from_zero(gait, cycle)
+  } by {
+    if gait.cycle is some(cycle) { starts_on_cycle(result, gait, cycle) }
+  }
 
   legs = Hoof.all.map(hoof => Leg(Goal(gait, hoof, 0), body.height.units * reach))
   if gait.cycle is some(cycle) and speed > 0 {
@@ -238,7 +245,11 @@ fn Horse.hurried_tempo(self, motion: Motion) -> Int {
 }
 
 // A hoof that a halt has fixed may need the legs to hurry, so a cycle waits until it has lifted.
-fn Horse.can_keep_cycle(self) -> Bool { @is_settled() and not @legs.any(leg => leg.is_fixed()) }
+fn Horse.can_keep_cycle(self) -> Bool {
+  claim result == @is_free_to_cycle()
+
+  @is_settled() and not @legs.any(leg => leg.is_fixed())
+}
 
 // Every leg follows the quickest tempo that any of them needs, so they keep the gait's pattern. But
 // a cycle sets the tempo alone, and a hoof that runs out of reach lifts early.
@@ -260,6 +271,22 @@ pub fn Horse.tick(edit self, body: Body, gait: Gait, speed: Int, motion: Motion)
   // On the move, a horse that's shifting to a gait that always has a hoof down stays on the ground.
   claim if speed > 0 and rules.never_flies(gait) and (old self).is_shifting() {
     @keeps_footing(old self, speed)
+  }
+
+  // A cycle takes over with no landing overdue, and goes on while the horse moves. Each landing is
+  // in the millisecond in which it falls due, exactly a cycle after the one before.
+  claim if gait.cycle is some(cycle) and speed > 0 {
+    (if @is_free_to_cycle() { @is_on_cycle(cycle) })
+      and (if (old self).is_free_to_cycle() {
+        @is_free_to_cycle() and @keeps_cycle(old self, cycle)
+      })
+  }
+
+  // Only a halt fixes a print, so a hoof that has stepped since doesn't hold a cycle up.
+  claim if speed > 0 {
+    every i in 0..4 {
+      if @legs[i].is_fixed() { (old @legs)[i].is_fixed() }
+    }
   }
 
   claim @time() == (old self).time() + 1 and @follows(motion) and @keeps_past(old self, motion)
@@ -330,6 +357,10 @@ pub fn Horse.tick(edit self, body: Body, gait: Gait, speed: Int, motion: Motion)
   for i, edit leg in @legs {
     invariant tempo >= hurried
     invariant every done in 0..i { before.legs[done].holds_on(@legs[done], @beat, motion) }
+    invariant speed == 0 or every done in 0..i {
+      if @legs[done].is_fixed() { before.legs[done].is_fixed() }
+    }
+
     invariant speed > 0 or 0 < tempo <= max_resting_tempo
     invariant speed > 0 or every hoof in held { @legs[Int(hoof)].is_down() }
     invariant every done in 0..i {
@@ -353,6 +384,9 @@ pub fn Horse.tick(edit self, body: Body, gait: Gait, speed: Int, motion: Motion)
       waits_enough(before, self, held, gait, speed)
       moves_in_step(before, self, held, speed)
       hurries_enough(before, self, min(hurried, max_tempo), motion)
+      if gait.cycle is some(cycle) and @is_free_to_cycle() {
+        comes_round(before, self, speed, cycle)
+      }
     }
 
     if speed == 0 { leans_on(old self, self, held, motion) }

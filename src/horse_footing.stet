@@ -40,7 +40,8 @@ spec fn Horse.is_quick_enough(self, tempo: Int, motion: Motion) -> Bool {
 
 proof fn hurries_enough(before: Horse, after: Horse, tempo: Int, motion: Motion) {
   require before.follows(motion) and before.time() < motion.duration + margin
-  require 0 <= tempo <= after.beat - before.beat and before.is_quick_enough(tempo, motion)
+  require 0 <= tempo and before.is_quick_enough(tempo, motion)
+  require tempo <= after.beat - before.beat or every leg in after.legs { not leg.is_fixed() }
   require every i in 0..4 { before.legs[i].holds_on(after.legs[i], before.beat, motion) }
   claim after.awaits_turns(before, motion)
 }

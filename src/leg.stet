@@ -229,6 +229,7 @@ pub fn Leg.tick(edit self, beat: Int, speed: Int, motion: Motion, is_held: Bool)
   proved require speed == motion.speed_at(@time)
   claim @follows(motion) and (old self).leads_to(self, beat, speed, is_held)
   claim (old self).holds_on(self, beat, motion)
+  claim if speed > 0 and @is_fixed() { (old self).is_fixed() }
   claim if speed == 0 and is_held and (old self).is_down() { @is_down() }
 
   claim @time == old @time + 1

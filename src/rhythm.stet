@@ -35,14 +35,30 @@ pub type Rhythm {
 
 fn beats(share: scene.Number) -> Int { share.units * (stride / 1000) }
 
+// `cycle_beat`, for claims.
+pub spec fn last_due(cycle: Cycle, time: Int) -> Int {
+  opaque
+
+  ((time + 1) * cycle.fps.units).ceil_div(cycle.frames) - 1
+}
+
+pub proof fn falls_due(cycle: Cycle, time: Int, beat: Int) {
+  claim (beat <= last_due(cycle, time)) == (beat * cycle.frames < (time + 1) * cycle.fps.units)
+}
+
 // The last beat that falls due in this millisecond, on a clock that keeps to the cycle and begins a
 // stride at 0 s. Each beat takes frames / fps microseconds.
 pub fn cycle_beat(cycle: Cycle, time: Int) -> Int {
+  claim result == last_due(cycle, time)
+
   ((time + 1) * cycle.fps.units - 1).floor_div(cycle.frames)
 }
 
 // The beats that fall due in this millisecond. They vary by one, so that rounding never adds up.
 pub fn cycle_tempo(cycle: Cycle, time: Int) -> Int {
+  claim result == last_due(cycle, time) - last_due(cycle, time - 1)
+  claim 0 <= result <= max_tempo
+
   cycle_beat(cycle, time) - cycle_beat(cycle, time - 1)
 }
 
