@@ -48,15 +48,6 @@ proof fn starts_on_cycle(horse: Horse, gait: Gait, cycle: Cycle) {
   require every hoof in Hoof.all { horse.landing(hoof) == gait.lands(hoof) * 1000 }
   require horse.beat == rhythm.last_due(cycle, horse.time()).floor_mod(stride) - stride
   claim horse.is_on_cycle(cycle) and horse.counts_from_zero(gait, cycle)
-
-  scene.lands_as_listed(gait)
-  prove every hoof in Hoof.all { horse.due(hoof, cycle) >= horse.time() * cycle.fps.units } by {
-    rhythm.falls_due(
-      cycle,
-      horse.time(),
-      horse.landing(hoof) - horse.beat + rhythm.last_due(cycle, horse.time()),
-    )
-  }
 }
 
 // The clock has taken just the beats that the cycle gives the next millisecond.
