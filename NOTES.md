@@ -42,6 +42,8 @@
 - If even 18.75 strides a second aren't enough, a hoof lifts early and lands on its beat.
 - After a halt, a cycle takes over as soon as every hoof that was down in the halt has lifted. Until
   then, and while shifting, the pace is what it would be with no cycle.
+- A cycle takes over at once, with no easing. The last step of a shift may be up to a quarter longer
+  than a stride, so a hoof's first landing in a cycle may be that long in coming.
 - In a cycle too, a lift may wait for the last steps of a shift, since rule 10 comes first.
 - A cycle's `frames` is written without a point, and a `cycle` can't be null.
 - On moving off, the legs hurry only while their present strides are both too slow for the time that

@@ -51,8 +51,8 @@ the folder if need be, replaces files of those names, and leaves the others alon
 the ride's end, if there are too many, or if a file to be written holds the scene.
 
 ## A scene
-A scene is JSON, and [examples/ride.json](examples/ride.json) has every field. Numbers have up to
-three decimal places.
+A scene is JSON, and [examples/ride.json](examples/ride.json) has every field but `cycle`. Numbers
+have up to three decimal places.
 
 | Field | Meaning | Range | Default |
 |-|-|-|-|
@@ -66,10 +66,35 @@ three decimal places.
 | `gaits[].footfalls[].hoof` | `left_hind`, `left_fore`, `right_hind` or `right_fore` | each once, in landing order | |
 | `gaits[].footfalls[].lands` | when it lands, as a share of the stride. Equal values land together | 0 to 0.999 | |
 | `gaits[].footfalls[].down` | how long it stays down, as a share of the stride | 0.05 to 0.95 | |
+| `gaits[].cycle.frames` | how many frames a stride takes, if the gait has a cycle | a whole number that comes to 0.2 to 2 seconds | |
+| `gaits[].cycle.fps` | how many of those frames make a second | 1 to 120 | 24 |
 | `speeds[].time` | in seconds. There are at least two | rising from 0, up to 3600 | |
 | `speeds[].speed` | in m/s. It changes steadily from each point to the next | 0 to 20 times the height | |
 | `wobble` | the horse keeps a gait down to this many m/s below its `from_speed` | below the second gait's `from_speed` | 0.4 |
 | `transition_strides` | how many steps each leg takes to shift its rhythm | 2 to 100 | 3 |
+
+## A stride in whole frames
+To draw one stride and reuse it, give its gait a cycle:
+
+    { "name": "trot", "from_speed": 1.9, "cycle": { "frames": 16, "fps": 24 }, "footfalls": [ ... ] }
+
+A stride then takes `frames` / `fps` seconds, and at a higher speed it covers more ground in that
+time. `lands` and `down` are shares of it. A landing or a lift comes in the millisecond in which it
+falls due, as a frame does, so the landings never drift. The cycle belongs to the ride, and `--fps`
+still only chooses frames from it.
+
+The cycle applies while the horse is moving, has settled in that gait, and has stepped with every
+hoof since any halt. While it shifts, stops or first moves off, it has its usual pace.
+
+A ride that starts on the move in such a gait begins a stride at 0 s, so this trot's left hind lands
+on frames 1, 17, 33 and so on. After a shift or a halt, the strides go on from wherever the legs
+are, which may be between two frames. The last steps of a shift end about a stride after
+"shifting to" has gone, so take the stride to draw after that.
+
+**Reach comes before `down`.** The body can move on by three quarters of its height over a planted
+hoof. If `down` would take it farther, the hoof lifts early, and still lands on time. For the
+example's horse, that's above 4.5 m/s in this trot. A walk that's too fast for its cycle may so
+leave the ground. Fewer frames make room for more speed.
 
 ## Stopping
 At speed 0, each hoof steps once more to square up, and then stays down until the horse moves off.
@@ -141,6 +166,11 @@ Proved:
   unless each hoof that it had down is at one of the two limits. That too is proved of each
   millisecond that the planner steps through. That the landings keep their times, and that this goes
   on for long enough after "shifting to" has gone, are only tested.
+- **While a cycle applies, each hoof lands once a cycle, and never drifts.** It lands in the
+  millisecond in which it falls due, and is then due exactly one cycle later, whatever the speed. A
+  ride that starts on the move has its landings due at their shares of a stride that begins at 0 s.
+  That's proved of the legs as they start, and of each millisecond that the planner steps through.
+  That it holds of a whole ride, and when the hooves lift, are only tested.
 - **A hoof is planned within its leg's reach** of the places noted for the body as it lands and as
   it lifts. That the body really is at those places is only tested.
 - **The frames are just those that the rate, the range and the step choose,** each at its
@@ -161,8 +191,8 @@ Only tested, on the example and on generated scenes, mostly by playing the finis
 - The SVG shows just the plan's footfalls and captions.
 - A hoof stays on one point of the ground that's drawn while the bar shows it down, and is lifted in
   between. The ground passes at the schedule's speed, and the horse stays in the middle.
-- Moving straight off into a gait, at up to three heights a second, leaves no fewer hooves down than
-  that gait does.
+- Moving straight off into a gait with no cycle, at up to three heights a second, leaves no fewer
+  hooves down than that gait does.
 - A hoof's light is on, and its row's block is at the playhead, exactly while that hoof is down.
 - Bones keep their lengths, each leg stays joined to the trunk, and no toe goes below the ground.
 - However far the ride goes, no movement is too long for Chromium to follow.
