@@ -129,58 +129,60 @@ about a stride after "shifting to" has gone. A horse that's already in the air j
 only a fifth of a stride left to swing. The horse may then leave the ground.
 
 ## What's proved, and what's tested
-The proofs are about the finished plan: each hoof's landings, prints and lifts, and the captions.
-They cover every scene, but say nothing about a run that panics. They stop before the SVG or the CSV
-is written, and they take the speed at each millisecond as given.
+The program first plans the ride, a millisecond at a time: each hoof's landings, prints and lifts,
+and the captions. The proofs are about that plan, for every scene, and stop before the SVG or the
+CSV is written. They say nothing about a run that panics. They take two things as given: the speed
+at each millisecond, and how far a leg can reach.
 
-Proved:
+Proved of the whole ride:
 - **A planted hoof never slides.** From a landing to its lift, every pose has the toe on the same
   point.
-- **Each leg strictly alternates landing and lifting.** A hoof's list of stances has exactly the
-  times when it's down. Drawing its row and its light from that list is only tested.
+- **Each leg strictly alternates landing and lifting.** The list that its row and its light are
+  drawn from has exactly the times when it's down.
 - **A wobble never flips the gait.** If the gait goes up and then down, or down and then up, the
   speeds at those two changes differ by more than `wobble`. It changes exactly when the speed leaves
   its range.
 - **The caption names that gait,** with "shifting to" until it has settled, unless the horse is
   standing. There's one caption at every moment.
-- **Once settled, the hooves land in that gait's listed order.** That holds through a halt too,
-  except for the two kinds under Stopping. For the proof, a hoof that lands in a halt's first
-  millisecond was in the air as the horse stopped. The order is counted afresh after "standing" or
-  "shifting to". Hooves that land in the same millisecond count as in order. That the hooves keep
-  landing, and how far apart, is only tested.
+- **The caption says "standing" exactly when the horse is stopped and square** on all four hooves.
+- **Once settled, the hooves land in that gait's listed order,** or in the same millisecond. The
+  order starts afresh after "standing" or "shifting to". It holds through a halt too, except in the
+  two cases under Stopping, where a hoof that lands just as the horse stops counts as in the air.
+  That the hooves keep landing, and how far apart, is only tested.
 - **A transition does settle,** by the time each hoof has landed `transition_strides` times and once
   more, if the horse neither stops nor changes gait first.
-- **A shifting leg ends exactly on the beat that it aims for,** after the steps that it was given,
-  and none of them is more than a quarter of a stride short or long. That's counted in shares of a
-  stride, and not in seconds, since the strides quicken with the speed.
 - **A stopped horse never lifts a hoof unless two others are down, and stay down** through that
   millisecond.
-- **A stopped horse squares up.** A hoof that lands in a halt is straight below its leg, and stays
-  there until the horse moves off. Until all four have, each millisecond that the planner steps
-  through brings that nearer, so it can't get stuck. How long it takes is only tested.
-- **The caption says "standing" exactly when the horse is stopped and square** on all four hooves.
+- **A hoof that lands in a halt is straight below its leg,** and stays there until the horse moves
+  off.
+- **A planted hoof is within its leg's reach** as it lands and as it lifts, going by where the plan
+  says the body is. That the body is really there is only tested.
+
+Proved of each single step or millisecond of the planning. That these add up to the same rule over a
+whole ride is only tested:
+- **A shifting leg ends exactly on the beat that it aims for,** after the steps that it was given.
+  No step is more than a quarter of a stride short or long. That's in shares of a stride, and not in
+  seconds, since the strides quicken with the speed.
+- **A stopped horse can't get stuck before it's square.** Each millisecond brings that nearer. How
+  long it takes is only tested.
 - **On moving off, a hoof that was down in the halt never lifts before its turn,** if 18.75 strides
-  a second would get there within its reach. That's proved of each millisecond that the planner
-  steps through, by the legs' own rhythm. How much they hurry is only tested.
+  a second would get there within its reach. How much the legs hurry is only tested.
 - **A moving horse that's shifting to a gait that always has a hoof down never leaves the ground,**
-  unless each hoof that it had down is at one of the two limits. That too is proved of each
-  millisecond that the planner steps through. That the landings keep their times, and that this goes
-  on for long enough after "shifting to" has gone, are only tested.
-- **While a cycle applies, each hoof lands once a cycle, and never drifts.** It lands in the
-  millisecond in which it falls due, and is then due exactly one cycle later, whatever the speed. A
-  ride that starts on the move has its landings due at their shares of a stride that begins at 0 s.
-  That's proved of the legs as they start, and of each millisecond that the planner steps through.
-  That it holds of a whole ride, and when the hooves lift, are only tested.
-- **A hoof is planned within its leg's reach** of the places noted for the body as it lands and as
-  it lifts. That the body really is at those places is only tested.
+  unless each hoof that it had down is at one of the two limits, as can happen in a brisk start.
+  That the landings keep their times, and that this goes on for long enough after "shifting to" has
+  gone, are only tested.
+- **Once a cycle has taken over, each hoof's landings are a cycle apart, and never drift,** whatever
+  the speed. Each comes in the millisecond in which it falls due. If the ride starts on the move,
+  the strides count from 0 s. How soon a hoof first lands in a cycle, and when it lifts, are only
+  tested.
+
+Proved of the frames. Reading the options, the limits on panels and stills, and putting a frame in
+its row, panel or still are only tested:
 - **The frames are just those that the rate, the range and the step choose,** each at its
-  millisecond. A range is refused exactly when it goes past the ride's end. Reading the options, and
-  the limits on panels and stills, are only tested.
-- **A frame has the plan's hooves and caption for its millisecond,** as they're looked up. Putting
-  them in a row, a panel or a still is only tested.
-- **The chart loses no footfall.** Each frame's span begins where the one before ended, and the
-  events found for a span are just its landings and lifts, each once and in order. Writing them in
-  the frame's row is only tested.
+  millisecond. A range is refused exactly when it goes past the ride's end.
+- **A frame has the plan's hooves and caption for its millisecond.**
+- **The chart loses no footfall.** Each frame's events take up where the frame before left off, and
+  are just the landings and lifts in between, each once and in order.
 
 Checked at run time, and tested:
 - In every pose, the bones can span the leg's reach.
