@@ -77,6 +77,18 @@ fn refused(message: Str) -> CommandResult {
   CommandResult { exit_code: 2, stderr: "horse: {message} (see --help)\n" }
 }
 
+test "a scene that's edited on its way in isn't overwritten" with scenarios {
+  standing = json.encode(samples.ride_at([(0, 0), (1, 0)]))
+  edited = json.encode(scene.Scene { ..samples.ride_at([(0, 0), (1, 0)]), wobble: 0.3 })
+  with_tool(() => {
+    write_file("scene.json", "\n{standing}")
+    expect run_command("- --chart --out scene.json", input: edited)
+      == refused("--out would overwrite the scene")
+    expect run_command("scene.json --chart --frames 1").stdout.lines()[1]
+      == "1,0.000,0.000,0.000,standing,down,down,down,down,"
+  })
+}
+
 // The first cell of each row below the header.
 fn frame_numbers(chart: Str) -> Text { chart.lines()[1..].map(row => row.cut(',').0).join(" ") }
 
