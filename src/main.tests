@@ -1,6 +1,6 @@
 // These tests run the real main on a simulated machine.
 import json
-import server/scenarios { CommandResult, read_file, run_command, write_file }
+import server/scenarios { CommandResult, read_file, read_file_bytes, run_command, write_file }
 import ./player { Player }
 import ./samples { ride_json }
 import ./scene { Hoof }
@@ -230,5 +230,54 @@ test "a sheet takes 120 frames, counting only those that are chosen" with scenar
     expect run_command("- --sheet --fps 120 --frames 1-121 -o sheet.svg", input: moving_off())
       == refused("121 frames are too many, so choose at most 120 with --frames or --every")
     expect read_file("sheet.svg") is none
+  })
+}
+
+type Encoding = unmarked | utf8 | utf16_le | utf16_be | utf32_le | utf32_be
+type Blank = space | tab | line_feed | carriage_return | many_pages
+
+// ASCII text, after the byte-order mark of its encoding.
+fn encoded(text: Str, encoding: Encoding) -> List<u8> {
+  codes = [u32(0xfeff)] + text.bytes.map(letter => u32(letter))
+  match encoding {
+    :unmarked => copy text.bytes
+    :utf8 => concat(["\u{feff}", text])
+    :utf16_le => codes.flat_map(code => copy u16(code).le_bytes()[..])
+    :utf16_be => codes.flat_map(code => copy u16(code).be_bytes()[..])
+    :utf32_le => codes.flat_map(code => copy code.le_bytes()[..])
+    :utf32_be => codes.flat_map(code => copy code.be_bytes()[..])
+  }
+}
+
+table white_space(blank: Blank) -> Text {
+  :space           => " "
+  :tab             => "\t"
+  :line_feed       => "\n"
+  :carriage_return => "\r"
+  :many_pages      => "\n".repeat(70_000)
+}
+
+test "each output replaces a file unless it begins with a brace, and then writes nothing" (
+  encoding: Encoding,
+  blanks: [Blank?; 3],
+) with scenarios {
+  lead = blanks.filter_map(blank => blank.map(white_space)).join("")
+  with_tool(() => {
+    for start in ["\{", `{"gaits": [`, ride_json, "", "[\{", "<svg>\{", "frame,\{"] {
+      had = encoded(lead + start, encoding)
+      for output in ["-o", "--chart -o", "--sheet --frames 1 -o", "--frames 1-2 --stills"] {
+        write_file("shots/000001.svg", "old")
+        write_file("shots/000002.svg", had)
+        target = if output.ends_with("--stills") { "shots" } else { "shots/000002.svg" }
+        run = run_command("ride.json {output} {target}")
+        is_kept = read_file_bytes("shots/000002.svg") == had
+        if start.starts_with("\{") {
+          expect run.exit_code == 2 and run.stdout == "" and run.stderr.contains("scene")
+          expect is_kept and read_file("shots/000001.svg") == "old"
+        } else {
+          expect run == CommandResult {} and not is_kept
+        }
+      }
+    }
   })
 }
