@@ -24,7 +24,7 @@
 13. From frame to frame, a planted hoof stays on one spot of the drawn ground, however far the ride
     has gone.
 14. A sheet never cuts off part of the horse.
-15. A run that exits with 2 has written nothing, and no output ever replaces the scene.
+15. A run that exits with 2 has written nothing, and no output ever replaces a scene.
 16. While a cycle applies, each hoof lands once a cycle, however the speed changes. Its landings
     never drift by more than a millisecond, even in an hour.
 17. Cycles change nothing in a scene where no gait has one.
@@ -58,13 +58,13 @@
 - A speed is a whole number of mm/s, so a horse moves off only once its schedule reaches 1 mm/s.
 - The animation jumps back to its start when the schedule ends.
 - A field that the scene doesn't know is refused.
-- An `--out` or a still's file that holds the scene, or an exact copy of it, is refused, however the
-  scene was read.
+- The byte-order mark before a scene's `{` may be UTF-8's, UTF-16's or UTF-32's.
+- A file that can't be read might be a scene, so it isn't replaced. That exits with 3.
 - A hoof is down in the millisecond in which it lands, and up in the one in which it lifts.
 - A sheet's panels share one crop, which fits all of its frames, so the ground stays level along a
   row. A sheet of fewer than six frames is only as wide as they are.
 - A caption that's too long for its panel is set smaller.
 - If a still can't be saved, those before it stay.
 - A still is never saved through a symbolic link of its name. That exits with 3, or with 2 if the
-  link leads to the SCENE file, or to a copy of it in the folder.
+  link leads to the SCENE file, or to a file in the folder that begins with `{`.
 - A SCENE that's a symbolic link in the stills' folder can't be read if it leads out of that folder.

@@ -13,6 +13,9 @@ Open the SVG in a browser. It takes about 4 MB for each minute of an ordinary ri
 with 1 for a mistake in the scene, 2 for a wrong option or a file that it can't read, and 3 if it
 can't write.
 
+**No output replaces a scene.** If `--out` or a still would replace an ordinary file that begins with
+`{`, after any byte-order mark and white space, the command exits with 2 and writes nothing.
+
 ## Frame by frame
     out/horse examples/ride.json --chart --every 2 > out/ride.csv              # to time from
     out/horse examples/ride.json --sheet --frames 553-570 --out out/sheet.svg  # to pin up
@@ -48,7 +51,7 @@ animation's whole picture with the frame's number, in about 10 KB however long t
 the folder if need be, replaces files of those names, and leaves the others alone.
 
 `--out` saves a chart or a sheet. The command exits with 2, and writes nothing, if a frame is past
-the ride's end, if there are too many, or if a file to be written holds the scene.
+the ride's end, or if there are too many.
 
 ## A scene
 A scene is JSON, and [examples/ride.json](examples/ride.json) has every field but `cycle`. Numbers

@@ -9,6 +9,13 @@ import ./sheet
 const max_panels = 120
 const max_stills = 10_000
 
+const byte_order_marks: List<List<u8>> = [
+  [0xef, 0xbb, 0xbf],
+  [0xff, 0xfe],
+  [0xfe, 0xff],
+  [0, 0, 0xfe, 0xff],
+]
+
 // Animates a horse that changes gait as its speed changes, as an SVG file or frame by frame.
 data Options {
   scene: cli.FileOrDash,  // the body, gaits and speeds in JSON, or - for standard input
@@ -52,22 +59,33 @@ fn Options.chosen_frames(self, scene: Scene, limit: Int? = none) -> List<Frame> 
   frames
 }
 
-// This goes by what the file holds, since a pipe doesn't say which file its scene came from.
-fn holds_scene(file: Path, text: [u8]) -> Bool {
-  io.stat(file) is some(stat)
-    and stat.kind == :file
-    and stat.size == text.size
-    and io.read(file) == text
+// Whether it's an ordinary file that begins with a brace, after any byte-order mark and white
+// space. This goes by what the file holds, since a pipe doesn't say where its scene came from, and
+// may have changed it on the way.
+fn may_be_scene(file: Path) -> Bool {
+  if io.stat(file)?.kind != :file { return false }
+
+  var reader = io.reader(file)
+  _ = reader.fill(4)
+  mark = byte_order_marks.find_where(it => reader.buffered().starts_with(it))
+  if mark is some(i) { reader.skip(byte_order_marks[i].size) }
+  for chunk in take reader {
+    // UTF-16 and UTF-32 pad each of these characters with zeros.
+    first = chunk.first_where(byte => not byte.is_space() and (byte != 0 or mark is none))
+    if first is some(byte) { return byte == '{' }
+  }
+
+  false
 }
 
 fn still_name(frame: Frame) -> Text { "{frame.number.zero_pad(6)}.svg" }
 
-fn save_stills(folder: Path, scene: Scene, frames: [Frame], text: [u8]) {
-  // A link is followed only to look for the scene, which is as far as the limits let it lead.
+fn save_stills(folder: Path, scene: Scene, frames: [Frame]) {
+  // A link is followed only to look for a scene, which is as far as the limits let it lead.
   for name in frames.map(still_name) {
     file: Path = "{folder}/{name}"
-    if holds_scene(file.any_links(), text) {
-      fail refusal("--stills would overwrite the scene, in {name}")
+    if may_be_scene(file.any_links()) {
+      fail refusal("--stills would overwrite {name}, which may be a scene, as it begins with \{")
     }
   }
 
@@ -78,14 +96,13 @@ fn save_stills(folder: Path, scene: Scene, frames: [Frame], text: [u8]) {
   })
 }
 
-// `text` is what the scene was read from.
-fn write(options: Options, scene: Scene, text: [u8]) {
+fn write(options: Options, scene: Scene) {
   if options.stills is some(folder) {
-    return save_stills(folder.path(), scene, options.chosen_frames(scene, max_stills), text)
+    return save_stills(folder.path(), scene, options.chosen_frames(scene, max_stills))
   }
 
-  if options.out is some(file) and holds_scene(file.path(), text) {
-    fail refusal("--out would overwrite the scene")
+  if options.out is some(file) and may_be_scene(file.path()) {
+    fail refusal("--out would overwrite a file that may be a scene, as it begins with \{")
   }
 
   output = if options.chart {
@@ -106,7 +123,7 @@ fn main() -> u8 {
   }
 
   parsed = scene.parse(text) catch e { return io.report(1, "horse: {e}") }
-  write(options, parsed, text) catch e {
+  write(options, parsed) catch e {
     return match e {
       cli.Error(refused) => cli.report(refused)
       io.Error(cause) if options.chart => io.report(3, "horse: the chart wasn't written: {cause}")

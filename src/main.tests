@@ -16,6 +16,8 @@ const short_ride = `
   }
   `
 
+const over_scene = `--out would overwrite a file that may be a scene, as it begins with {`
+
 fn with_tool(steps: fn()) {
   scenarios.run(main, autostart: false, files: [("ride.json", short_ride)], steps)
 }
@@ -64,11 +66,7 @@ test "files that can't be used are reported, and the scene is never overwritten"
 
 test "a scene that comes on standard input isn't overwritten either" with scenarios {
   with_tool(() => {
-    expect run_command("- -o ride.json", input: short_ride) == CommandResult {
-      exit_code: 2,
-      stderr: "horse: --out would overwrite the scene (see --help)\n",
-    }
-
+    expect run_command("- -o ride.json", input: short_ride) == refused(over_scene)
     expect read_file("ride.json") == short_ride
   })
 }
@@ -82,8 +80,7 @@ test "a scene that's edited on its way in isn't overwritten" with scenarios {
   edited = json.encode(scene.Scene { ..samples.ride_at([(0, 0), (1, 0)]), wobble: 0.3 })
   with_tool(() => {
     write_file("scene.json", "\n{standing}")
-    expect run_command("- --chart --out scene.json", input: edited)
-      == refused("--out would overwrite the scene")
+    expect run_command("- --chart --out scene.json", input: edited) == refused(over_scene)
     expect run_command("scene.json --chart --frames 1").stdout.lines()[1]
       == "1,0.000,0.000,0.000,standing,down,down,down,down,"
   })
@@ -144,8 +141,7 @@ test "a frame past the end is refused with the last frame's number" with scenari
 
 test "a chart can't overwrite the scene, and exits with 3 if it can't be saved" with scenarios {
   with_tool(() => {
-    expect run_command("ride.json --chart -o ride.json")
-      == refused("--out would overwrite the scene")
+    expect run_command("ride.json --chart -o ride.json") == refused(over_scene)
     expect read_file("ride.json") == short_ride
     expect run_command("ride.json --chart -o x/ride.csv").exit_code == 3
   })
@@ -189,7 +185,7 @@ test "no still is saved if one would overwrite the scene" with scenarios {
     expect run_command(
       "{each("shots/000002.svg", "-")} --stills shots --frames 1-3",
       input: moving_off(),
-    ) == refused("--stills would overwrite the scene, in 000002.svg")
+    ) == refused(`--stills would overwrite 000002.svg, which may be a scene, as it begins with {`)
     expect read_file("shots/000001.svg") is none and read_file("shots/000002.svg") == moving_off()
 
     expect run_command("shots/000002.svg --stills shots --frames 1-3 --every 2") == CommandResult {}
@@ -218,8 +214,7 @@ test "a sheet is printed or saved, but not over the scene" with scenarios {
     expect run_command("- --sheet --frames 1-14 --out sheet.svg", input: galloping)
       == CommandResult {}
     expect read_file("sheet.svg") == printed.stdout
-    expect run_command("ride.json --sheet -o ride.json")
-      == refused("--out would overwrite the scene")
+    expect run_command("ride.json --sheet -o ride.json") == refused(over_scene)
   })
 }
 

@@ -15,6 +15,7 @@ for out in scene.json ./scene.json soft.json hard.json; do
     '"$PROGRAM" - --out "$1" < scene.json' \
     '"$PROGRAM" - --out "$1" <> scene.json' \
     'cat scene.json | "$PROGRAM" - --out "$1"' \
+    'sed s/1.3/1.4/ scene.json | "$PROGRAM" - --out "$1"' \
     'cat scene.json | "$PROGRAM" /dev/stdin --out "$1"'
   do
     status=0
@@ -39,7 +40,12 @@ for make in 'cp scene.json' 'ln scene.json' 'ln -s ../scene.json'; do
   rm -r shots
 done
 
-# Any other file is replaced, even one of the scene's size.
-tr 1 2 < "$original" > other.svg
+# A file that doesn't begin with a brace is replaced, even one of the scene's size.
+tr '{' '<' < "$original" > other.svg
 "$PROGRAM" - --out other.svg < scene.json
 test "$(tail -n 1 other.svg)" = "</svg>"
+
+# A pipe isn't read, and a log behind standard output is added to.
+"$PROGRAM" scene.json --chart --frames 1 --out /dev/stdout | cat > log.txt
+"$PROGRAM" scene.json --chart --frames 1 --out /dev/stdout >> log.txt
+test "$(wc -l < log.txt)" -eq 4
