@@ -431,6 +431,17 @@ test "the last steps of a shift don't leave the ground either, once the caption 
   expect name == "walk" and fewest_down(picture, settled, 12_000) == 1
 }
 
+test "a trot whose pairs lift just as the others land is always on two hooves" {
+  speed: Speed = each(3.3, 4.5)
+  scene = samples.with_down(samples.ride_at([(0, speed), (20, speed)]), "trot", each(0.5, 0.501))
+  expect fewest_down(draw(scene), 0, 20_000) == 2
+}
+
+test "a walk that lifts each hoof just as another lands is always on three" {
+  scene = samples.with_down(samples.ride_at([(0, 0), (1, 0), (3, 1.8), (20, 1.8)]), "walk", 0.75)
+  expect fewest_down(draw(scene), 0, 20_000) == 3
+}
+
 test "between a start and a stop, a trot with a cycle of 15 frames lands each hoof every 625 ms" {
   there_and_back = samples.ride_at([
     (0, 0),

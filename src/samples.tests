@@ -22,6 +22,18 @@ pub fn with_cycle(scene: Scene, name: Str, cycle: Cycle) -> Scene {
   Scene { ..scene, gaits }
 }
 
+// The same scene, with each hoof down for this long in the gait of this name.
+pub fn with_down(scene: Scene, name: Str, down: Down) -> Scene {
+  var gaits: List<Gait> = scene.gaits
+  for edit gait in gaits {
+    if gait.name == name {
+      gait.footfalls = gait.footfalls.map(footfall => Footfall { ..footfall, down })
+    }
+  }
+
+  Scene { ..scene, gaits }
+}
+
 pub fn trot_to_a_stop() -> Scene { ride_at([(0, 3.5), (2, 3.5), (3, 0), (12, 0)]) }
 
 pub fn gallop_to_a_stop() -> Scene { ride_at([(0, 12), (3, 12), (6, 0), (12, 0)]) }
