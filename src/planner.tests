@@ -135,8 +135,8 @@ test "any gait moves off from standing with as many hooves down as it ever has" 
 
     least = samples.least_support(gait)
     contacts = planned.tracks.flat_map(track => track.contacts)
-    for stood in contacts.filter(contact => contact.landed < 0 < contact.lifted) {
-      expect contacts.count(other => other.landed <= stood.lifted < other.lifted) >= least
+    for lift in contacts.map(contact => contact.lifted).filter(time => 0 < time < 5000) {
+      expect contacts.count(other => other.landed <= lift < other.lifted) >= least
     }
   }
 }
