@@ -28,6 +28,8 @@
 16. While a cycle applies, each hoof lands once a cycle, however the speed changes. Its landings
     never drift by more than a millisecond, even in an hour.
 17. Cycles change nothing in a scene where no gait has one.
+18. A moving horse whose legs have all finished shifting, and landed since any halt, never has fewer
+    hooves down than its gait's fewest, within README.md's two exceptions.
 
 ## Other rules
 - Unless a cycle applies, the length of a stride comes from the horse's height and speed, so a pony

@@ -76,6 +76,12 @@ have up to three decimal places.
 | `wobble` | the horse keeps a gait down to this many m/s below its `from_speed` | below the second gait's `from_speed` | 0.4 |
 | `transition_strides` | how many steps each leg takes to shift its rhythm | 2 to 100 | 3 |
 
+## A gait's support
+A moving horse whose legs have all finished shifting, and landed since any halt, never has fewer
+hooves down than its gait's fewest. One hoof lifting just as another lands leaves no gap. In a gait
+with so little overlap, the strides may quicken slightly, to keep each hoof in reach until its turn.
+The only exceptions are a cycle's early lift, and a speed that needs over 18.75 strides a second.
+
 ## A stride in whole frames
 To draw one stride and reuse it, give its gait a cycle:
 
@@ -196,6 +202,7 @@ Only tested, on the example and on generated scenes, mostly by playing the finis
 - The SVG shows just the plan's footfalls and captions.
 - A hoof stays on one point of the ground that's drawn while the bar shows it down, and is lifted in
   between. The ground passes at the schedule's speed, and the horse stays in the middle.
+- A settled horse keeps its gait's fewest hooves down, apart from the two exceptions.
 - Moving straight off into a gait with no cycle, at up to three heights a second, leaves no fewer
   hooves down than that gait does.
 - A hoof's light is on, and its row's block is at the playhead, exactly while that hoof is down.

@@ -35,7 +35,11 @@ fn natural_tempo(body: Body, speed: Int) -> Int {
 }
 
 // The four legs, in Hoof's order, and the clock that they share.
-pub type Horse { pub readonly legs: List<Leg>, beat: Int }
+pub type Horse {
+  pub readonly legs: List<Leg>,
+  beat: Int,
+  overlap: Int?,  // of the gait that the legs aim at
+}
   claim @legs.size == 4
   claim every leg in @legs { leg.time == @legs[0].time }
 
@@ -91,12 +95,14 @@ pub fn Horse.new(body: Body, gait: Gait, speed: Int) -> Horse {
   }
 
   legs = Hoof.all.map(hoof => Leg(Goal(gait, hoof, 0), body.height.units * reach))
-  if gait.cycle is some(cycle) and speed > 0 {
+  beat = if gait.cycle is some(cycle) and speed > 0 {
     // The first stride waits for the cycle to come round, so that a later one begins at 0 s.
-    Horse { legs, beat: rhythm.cycle_beat(cycle, -margin).floor_mod(stride) - stride }
+    rhythm.cycle_beat(cycle, -margin).floor_mod(stride) - stride
   } else {
-    Horse { legs, beat: 0 }
+    0
   }
+
+  Horse { legs, beat, overlap: gait.overlap() }
 }
 
 fn Horse.leg(self, hoof: Hoof) -> read Leg { @legs[Int(hoof)] }
@@ -122,6 +128,7 @@ pub fn Horse.change_to(edit self, gait: Gait, steps: Strides) {
 
   origin = rhythm.gentlest_origin(@rhythms(), gait)
   for hoof in Hoof.all { @legs[Int(hoof)].aim(Goal(gait, hoof, origin), steps) }
+  @overlap = gait.overlap()
 }
 
 // The clock runs on while the horse stands, and its lifts fall overdue. Turning it back to the
@@ -239,6 +246,17 @@ fn Horse.hurried_tempo(self, motion: Motion) -> Int {
     }
 
     tempo = max(tempo, leg.hurried_tempo(@beat, motion))
+  }
+
+  tempo
+}
+
+// The tempo at which no hoof will run out of reach while its gait still counts on it for support.
+fn Horse.supporting_tempo(self) -> Int {
+  overlap = (@overlap else return 0) * (stride / 1000)
+  var tempo = 0
+  for leg in @legs {
+    if leg.beat_needed(overlap) is some(needed) { tempo = max(tempo, needed - @beat) }
   }
 
   tempo
@@ -375,6 +393,8 @@ pub fn Horse.tick(edit self, body: Body, gait: Gait, speed: Int, motion: Motion)
   // millisecond is a whole cycle before the next.
   if gait.cycle is some(cycle) and speed > 0 and @can_keep_cycle() {
     tempo = rhythm.cycle_tempo(cycle, @legs[0].time)
+  } else if speed > 0 {
+    tempo = max(tempo, @supporting_tempo())
   }
 
   @beat += min(tempo, max_tempo)

@@ -14,6 +14,7 @@ pub type Leg {
   planted: Planted?,
   stance: Int,                     // the beats from the latest landing to its lift
   pub readonly is_off_beat: Bool,  // whether that landing began one of a shift's steps
+  reach_ends: Int?,                // when the body has gone the leg's whole reach since then
   pub readonly time: Int,
   place: Int,  // the body's
 }
@@ -156,6 +157,7 @@ pub fn Leg.new(goal: Goal, reach: Size) -> Leg {
     planted: none,
     stance: goal.stance,
     is_off_beat: false,
+    reach_ends: none,
     time: -margin,
     place: 0,
   }
@@ -185,8 +187,19 @@ pub fn Leg.will_be_down(self, beat: Int, speed: Int) -> Bool {
   beat < since.lift and not @would_slide(since, speed)
 }
 
-// The fewest beats in a millisecond that end this leg's stance before the hoof is out of reach.
+// The fewest beats in a millisecond that end this leg's stance as the hoof runs out of reach. That
+// falls inside a millisecond, so the hoof may still lift one early.
 pub fn Leg.slowest_tempo(self, speed: Int) -> Int { (speed * @stance).ceil_div(2 * @track.reach) }
+
+// The earliest beat on which the next millisecond can begin, if the quickest strides are still to
+// lift the hoof at most `overlap` beats early. That's only asked of a step in the gait's rhythm.
+pub fn Leg.beat_needed(self, overlap: Int) -> Int? {
+  since = try @planted
+  if @is_fixed() or @is_off_beat or @rhythm.steps_left > 0 { return none }
+
+  deadline = try @reach_ends
+  since.lift - overlap - (deadline - @time) * max_tempo
+}
 
 // A print that a halt has fixed leaves less reach than `slowest_tempo` counts on. These are the
 // fewest beats in the next millisecond that keep the clock on course to lift the hoof in time.
@@ -249,6 +262,7 @@ pub fn Leg.tick(edit self, beat: Int, speed: Int, motion: Motion, is_held: Bool)
     @is_off_beat = @rhythm.steps_left > 0
     lift = @rhythm.step()
     @stance = lift - landing
+    @reach_ends = motion.time_passing(@place + 2 * @track.reach)
     @planted = Planted { time: @time, place: @place, lift }
   }
 

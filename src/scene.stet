@@ -147,6 +147,27 @@ pub fn Gait.always_has_hoof_down(self) -> Bool {
   @footfalls.all(lifting => @footfalls.any(footfall => footfall.is_down_at(lifting.lifts())))
 }
 
+// The thousandths of a stride by which every hoof could lift early, and still leave as many down as
+// the gait has at its fewest. It's none if the gait leaves the ground anyway.
+pub fn Gait.overlap(self) -> Int? {
+  fewest = @fewest_down(0)
+  if fewest == 0 { return none }
+
+  var overlap = 0
+  while @fewest_down(overlap + 1) == fewest { overlap += 1 }
+  overlap
+}
+
+// If every hoof lifts this many thousandths of a stride early.
+fn Gait.fewest_down(self, early: Int) -> Int {
+  counts = @footfalls.map(lifting => {
+    moment = lifting.lifts() - early
+    @footfalls.count(it => (moment - it.lands.units).floor_mod(1000) < it.down.units - early)
+  })
+
+  counts.min() else panic("a gait lists every hoof")
+}
+
 // These moments are in thousandths of a stride.
 fn Footfall.lifts(self) -> Int { (@lands.units + @down.units) % 1000 }
 

@@ -102,3 +102,10 @@ test "any other mistake in a cycle names it" {
 
   expect cycle_refusal(cycle).starts_with(`"gaits[1].cycle`)
 }
+
+test "a gait's overlap is how early its hooves could lift, and leave it as much support" {
+  expect ride().gaits.map(gait => gait.overlap()) == [120, none, none, none]
+  for (down, overlap) in [(500, 0), (501, 1), (950, 450)] {
+    expect samples.with_down(ride(), "trot", Number.units(down)).gaits[1].overlap() == overlap
+  }
+}
