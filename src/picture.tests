@@ -409,6 +409,22 @@ test "a horse that stops from a trot, and walks on briskly, keeps a hoof down" {
   expect fewest_down(picture, 3000, 12_000) >= 1
 }
 
+test "a horse that stops from a gallop, and walks on briskly, keeps a hoof down" {
+  scene = samples.walking_on(10.5, 1.4)
+  expect fewest_down(draw(scene), 10_000, 15_000) >= 1
+  check_hooves(scene)
+}
+
+test "a horse that stops from a gallop, and walks on gently, isn't hurried" {
+  picture = draw(samples.walking_on(12, 1.4))
+  expect Hoof.all.map(hoof => blocks(picture, hoof).filter(it => 10_000 < it.1 < 12_500)) == [
+    [(3098, 10_002), (10_844, 11_460)],
+    [(3543, 10_435), (11_253, 11_813)],
+    [(3287, 10_247), (11_194, 11_845)],
+    [(3772, 10_844), (11_611, 12_189)],
+  ]
+}
+
 test "no hoof waits in a shift from a canter to a trot, which leaves the ground anyway" {
   picture = draw(samples.ride_at([(0, 6), (2, 6), (4, 3.5), (10, 3.5)]))
   expect captions(picture) == [(0, "canter"), (3441, "shifting to trot"), (5497, "trot")]
