@@ -24,8 +24,18 @@ fn closed_up(gait: Gait) -> Gait {
   Gait { ..gait, footfalls }
 }
 
-fn ran_out_of_reach(body: Body, plan: Plan, contact: Contact) -> Bool {
-  plan.motion.place(contact.lifted + 1) - contact.place > body.height.units * 375
+// Reach excuses a hoof that was down in a halt only if even 18.75 strides a second may have been
+// too slow. No hoof has to wait for over 2.25 strides, which then take 120 ms.
+fn is_excused_by_reach(body: Body, plan: Plan, spell: Spell, contact: Contact) -> Bool {
+  lift = contact.lifted
+  plan.motion.place(lift + 1) - contact.place > body.height.units * 375
+    and (not stops(plan, contact.landed, lift)
+      or stops(plan, lift - 120, lift)
+      or lift - spell.began < 120)
+}
+
+fn stops(plan: Plan, from: Int, to: Int) -> Bool {
+  any time in from..to { plan.motion.speed(time) == 0 }
 }
 
 // The clock is never slower than its natural tempo, unless it has settled into a slower cycle.
@@ -60,9 +70,9 @@ fn check_takeoffs(scene: Scene, plan: Plan, spell: Spell) {
       latest = plan.tracks.map(it => it.contacts[it.landings_by(lift) - 1])
       is_settled = spell.settled is some(settled) and settled <= lift
       expect latest.any(it => it.lifted > lift)
-        or ran_out_of_reach(scene.body, plan, contact)
+        or is_excused_by_reach(scene.body, plan, spell, contact)
         or may_be_within_a_fifth(scene, plan, lift, track.contacts[i + 1].landed)
-        or (is_settled and latest.any(it => ran_out_of_reach(scene.body, plan, it)))
+        or (is_settled and latest.any(it => is_excused_by_reach(scene.body, plan, spell, it)))
     }
   }
 }
@@ -97,5 +107,34 @@ test "a horse that slows from a trot into any such gait stays on the ground to t
     gaits: List<Gait> = [closed_up(Gait { ..drawn, from_speed: 0 }), slowing.gaits[1]]
     check_footing(Scene { ..slowing, gaits })
     check_footing(sketch.cycled(Scene { ..slowing, gaits }))
+  }
+}
+
+// The halt comes too soon for the shift, so the horse moves off with the gaps of the gait before.
+test "a horse that stands in the middle of a shift to any such gait moves off on the ground" (
+  sketch: Sketch,
+) {
+  drawn = sketch.scene()
+  speed = Number.units(1 + 79 * sketch.first_effort)
+  stop = Number.units(sketch.stretches[0].lasts)
+  start = stop + each(0.2, 3)
+  ramp = Number.units(sketch.stretches[1].lasts.ceil_div(4))
+  restarting = samples.ride_at([
+    (0, 12),
+    (stop, 12),
+    (stop + 0.001, 0),
+    (start, 0),
+    (start + ramp, speed),
+    (start + 3, speed),
+  ])
+
+  for before in [restarting.gaits[3], Gait { ..drawn.gaits[1], from_speed: 9 }] {
+    for after in [restarting.gaits[0], closed_up(drawn.gaits[0])] {
+      check_footing(Scene {
+        ..restarting,
+        gaits: [after, before],
+        transition_strides: sketch.strides,
+      })
+    }
   }
 }
