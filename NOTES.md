@@ -16,7 +16,8 @@
 8. The caption says "standing" exactly when the horse is stopped and square on all four hooves.
 9. A hoof that stood square never lifts before its turn, unless the quickest strides are too slow.
 10. A horse that's shifting to a gait that always has a hoof down never leaves the ground, within
-    README.md's two limits.
+    README.md's two limits. Reach excuses a hoof that stood square only if the quickest strides are
+    too slow.
 11. A frame is the ride itself at its millisecond. Chart, sheet, still and animation agree on the
     caption and on which hooves are down, whichever other frames are chosen.
 12. The chart lists each landing and lift that its rows span once, in order, even when a whole step
@@ -51,6 +52,8 @@
 - On moving off, the legs hurry only while their present strides are both too slow for the time that
   a hoof has left, and too long for its distance, or if even the quickest couldn't catch up later.
   So a start that lurches fast and slow may gain a few milliseconds that it turns out not to need.
+- The legs hurry for a waiting hoof only from the start of the shift or the moving off, whichever is
+  later. They don't if a gait that flies will take over before that hoof's reach runs out.
 - As a leg trails, its hoof tips forward over the toe, which stays put. That isn't a slide.
 - A hoof is square when it's straight below its leg. That leaves it half its reach for moving off.
 - While squaring up, a hoof also waits if lifting would keep the next one to land from stepping.

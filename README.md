@@ -137,6 +137,11 @@ about a stride after "shifting to" has gone. A horse that's already in the air j
 **There are two limits.** A hoof stops waiting when its leg can reach no farther, or when it has
 only a fifth of a stride left to swing. The horse may then leave the ground.
 
+**Reach doesn't excuse a hoof that stood square,** or one that a brief halt caught on the ground. If
+its leg wouldn't reach for as long as it has to wait, all four legs hurry together, only as reach
+needs it, so that another hoof lands first. It stops waiting sooner only with a fifth of a stride
+left to swing, or if even 18.75 strides a second would be too slow.
+
 ## What's proved, and what's tested
 The program first plans the ride, a millisecond at a time: each hoof's landings, prints and lifts,
 and the captions. The proofs are about that plan, for every scene, and stop before the SVG or the
@@ -178,8 +183,8 @@ whole ride is only tested:
   a second would get there within its reach. How much the legs hurry is only tested.
 - **A moving horse that's shifting to a gait that always has a hoof down never leaves the ground,**
   unless each hoof that it had down is at one of the two limits, as can happen in a brisk start.
-  That the landings keep their times, and that this goes on for long enough after "shifting to" has
-  gone, are only tested.
+  That a hoof that was down in a halt has the reach to wait, that the landings keep their times, and
+  that this goes on for long enough after "shifting to" has gone, are only tested.
 - **Once a cycle has taken over, each hoof's landings are a cycle apart, and never drift,** whatever
   the speed. Each comes in the millisecond in which it falls due. If the ride starts on the move,
   the strides count from 0 s. How soon a hoof first lands in a cycle, and when it lifts, are only

@@ -221,21 +221,47 @@ fn Horse.leave_time_to_swing(edit self, held: [Hoof]) {
   }
 }
 
-// The hooves that a moving horse keeps down for the next millisecond, so as not to leave the ground
-// on its way into a gait that never does.
+// Whether the horse is on its way into a gait that never leaves the ground. The last steps of a
+// shift are still under way when the legs count as settled.
+fn Horse.must_stay_down(self, gait: Gait) -> Bool {
+  claim result == (rules.never_flies(gait) and @is_shifting())
+
+  gait.always_has_hoof_down() and (not @is_settled() or @legs.any(leg => leg.is_off_beat))
+}
+
+// The hooves that a moving horse keeps down for the next millisecond, so as not to leave the
+// ground.
 fn Horse.last_supports(self, gait: Gait, speed: Int) -> List<Hoof> {
   claim @waits_with(result, gait, speed)
 
   is_taking_off = not @legs.any(leg => leg.will_be_down(@beat, speed))
-  if not is_taking_off or not gait.always_has_hoof_down() { return [] }
-
-  // The last steps of a shift are still under way when the legs count as settled.
-  if @is_settled() and not @legs.any(leg => leg.is_off_beat) { return [] }
+  if not is_taking_off or not @must_stay_down(gait) { return [] }
   Hoof.all.filter(hoof => @is_down(hoof) and @leg(hoof).rhythm.landing - @beat > hurried_swing)
 }
 
+// The beats past its turn for which a hoof that a halt has fixed will be the horse's last support,
+// if its reach may not last that long. A gait that flies will take over at `next_flight`.
+fn Horse.wait_ahead(self, hoof: Hoof, gait: Gait, next_flight: Int, motion: Motion) -> Size {
+  leg = @leg(hoof)
+  turn = leg.lift_beat() else return 0
+  if not leg.runs_out_before(next_flight, motion) or not @must_stay_down(gait) { return 0 }
+
+  // A hoof that may fall due in the same millisecond is no relief until it has landed again.
+  steps = Hoof.all.filter(other => other != hoof).map(other => @leg(other).step_from(turn))
+  var until = leg.rhythm.landing - hurried_swing
+  for step in steps {
+    until = min(until, if step.lift >= turn + max_tempo { step.down } else { step.next })
+  }
+
+  // But it would wait too, and if it has landed since the halt, it has more reach left.
+  is_outlasted = steps.any(
+    step => not step.is_fixed and step.down == turn and step.next - hurried_swing >= until
+  )
+  if is_outlasted { 0 } else { max(until - turn, 0) }
+}
+
 // The tempo that a horse needs as it moves off, to lift each hoof before it's out of reach.
-fn Horse.hurried_tempo(self, motion: Motion) -> Int {
+fn Horse.hurried_tempo(self, gait: Gait, next_flight: Int, motion: Motion) -> Int {
   proved require @follows(motion)
   claim result >= 0 and @is_quick_enough(min(result, max_tempo), motion)
 
@@ -245,7 +271,8 @@ fn Horse.hurried_tempo(self, motion: Motion) -> Int {
       @legs[done].is_quick_enough(@beat, min(tempo, max_tempo), motion)
     }
 
-    tempo = max(tempo, leg.hurried_tempo(@beat, motion))
+    wait = @wait_ahead(Hoof.all[i], gait, next_flight, motion)
+    tempo = max(tempo, leg.hurried_tempo(@beat, wait, motion))
   }
 
   tempo
@@ -271,7 +298,7 @@ fn Horse.can_keep_cycle(self) -> Bool {
 
 // Every leg follows the quickest tempo that any of them needs, so they keep the gait's pattern. But
 // a cycle sets the tempo alone, and a hoof that runs out of reach lifts early.
-pub fn Horse.tick(edit self, body: Body, gait: Gait, speed: Int, motion: Motion) {
+pub fn Horse.tick(edit self, body: Body, gait: Gait, next_flight: Int, speed: Int, motion: Motion) {
   proved require @follows(motion) and @time() < motion.duration + margin
   proved require speed == motion.speed_at(@time())
   proved require @aims_at(gait) and (speed == 0 or @is_on_time())
@@ -370,7 +397,7 @@ pub fn Horse.tick(edit self, body: Body, gait: Gait, speed: Int, motion: Motion)
   }
 
   spec before = self
-  hurried = if speed > 0 { @hurried_tempo(motion) } else { 0 }
+  hurried = if speed > 0 { @hurried_tempo(gait, next_flight, motion) } else { 0 }
   var tempo = max(natural_tempo(body, speed), hurried)
   for i, edit leg in @legs {
     invariant tempo >= hurried

@@ -8,6 +8,9 @@ import ./track { Contact, HoofState, Track }
 // `print` is its contact's place, if a halt has fixed that. Otherwise it's chosen at the lift.
 data Planted { time: Int, place: Int, lift: Int, print: Int? = none }
 
+// The beats on which a hoof is first down, is due to lift, and lands again.
+pub data Step { down: Int, lift: Int, next: Int, is_fixed: Bool }
+
 pub type Leg {
   pub readonly rhythm: Rhythm,
   track: Track,
@@ -187,6 +190,27 @@ pub fn Leg.will_be_down(self, beat: Int, speed: Int) -> Bool {
   beat < since.lift and not @would_slide(since, speed)
 }
 
+// What's left at this beat of the first step that doesn't lift before it.
+pub fn Leg.step_from(self, beat: Int) -> Step {
+  if @lift_beat() is some(lift) and lift >= beat {
+    return Step { down: beat, lift, next: @rhythm.landing, is_fixed: @is_fixed() }
+  }
+
+  var ahead = @rhythm
+  loop {
+    down = max(ahead.landing, beat)
+    lift = ahead.step()
+    if lift >= beat {
+      return Step { down, lift, next: ahead.landing, is_fixed: false }
+    }
+  }
+}
+
+// Whether the hoof has a fixed print, which the body will have left out of reach before this time.
+pub fn Leg.runs_out_before(self, time: Int, motion: Motion) -> Bool {
+  @planted?.print is some(print) and motion.place(time) > print + @track.reach
+}
+
 // The fewest beats in a millisecond that end this leg's stance as the hoof runs out of reach. That
 // falls inside a millisecond, so the hoof may still lift one early.
 pub fn Leg.slowest_tempo(self, speed: Int) -> Int { (speed * @stance).ceil_div(2 * @track.reach) }
@@ -202,15 +226,16 @@ pub fn Leg.beat_needed(self, overlap: Int) -> Int? {
 }
 
 // A print that a halt has fixed leaves less reach than `slowest_tempo` counts on. These are the
-// fewest beats in the next millisecond that keep the clock on course to lift the hoof in time.
-pub fn Leg.hurried_tempo(self, beat: Int, motion: Motion) -> Int {
+// fewest beats in the next millisecond that keep the clock on course to lift the hoof in time, if
+// it has to `wait` this many beats past its turn.
+pub fn Leg.hurried_tempo(self, beat: Int, wait: Size, motion: Motion) -> Int {
   proved require @follows(motion)
   claim @is_quick_enough(beat, min(result, max_tempo), motion)
 
   since = @planted else return 0
   print = since.print else return 0
   deadline = motion.time_passing(print + @track.reach) else return 0
-  beats = since.lift - beat
+  beats = since.lift + wait - beat
   if beats <= 0 or deadline <= @time { return 0 }
 
   // There's no hurry yet if the strides are quick enough for the time that's left, or short enough

@@ -78,6 +78,18 @@ spec fn states_at(tracks: [Track], time: Int, motion: Motion) -> [HoofState] {
   ]
 }
 
+// The times at which the horse will take up a gait that leaves the ground, and then the motion's
+// end.
+fn flights(scene: Scene, motion: Motion) -> List<Int> {
+  var selector = Selector(scene, motion.speed(-margin)), times = List<Int>()
+  for time in 0..=motion.duration {
+    has_changed = selector.follow(time, motion.speed(time))
+    if has_changed and not scene.gaits[selector.gait].always_has_hoof_down() { times.push(time) }
+  }
+
+  times + [motion.duration + margin]
+}
+
 pub fn plan(scene: Scene) -> Plan {
   // The spells are in the gaits that the speed calls for, and a wobble never flips them.
   claim every spell in result.spells {
@@ -97,7 +109,8 @@ pub fn plan(scene: Scene) -> Plan {
   claim every spell in result.spells { rules.settles(result, spell, scene.transition_strides + 1) }
 
   motion = Motion(scene.speeds)
-  var last_speed = motion.speed(-margin)
+  flying = flights(scene, motion)
+  var last_speed = motion.speed(-margin), flown = 0
   var selector = Selector(scene, last_speed)
   var horse = Horse(scene.body, scene.gaits[selector.gait], last_speed)
   var spells = List<Spell>()
@@ -152,7 +165,8 @@ pub fn plan(scene: Scene) -> Plan {
     // So what the horse claims of a shift holds whenever the caption says "shifting to".
     prove if speed > 0 and spell.settled is none { horse.is_shifting() }
 
-    horse.tick(scene.body, scene.gaits[selector.gait], speed, motion)
+    if flying[flown] == time { flown += 1 }
+    horse.tick(scene.body, scene.gaits[selector.gait], flying[flown], speed, motion)
     proof {
       past_stands(spells, so_far, before, horse, scene, motion)
       if spell.settled is none and motion.is_moving(spell.began, time + 1) {

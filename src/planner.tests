@@ -156,6 +156,23 @@ test "a horse that moves off hurries just enough to lift its last hoof as the re
   expect planned.motion.place(last) <= 600_000 < planned.motion.place(last + 1)
 }
 
+// The stance in which the right fore stood square, and the left hind's first after moving off.
+fn handover(time: scene.Seconds, speed: Speed) -> (Contact, Contact) {
+  planned = plan(samples.walking_on(time, speed))
+  (fore, hind) = (planned.track(:right_fore), planned.track(:left_hind))
+  (fore.contacts[fore.landings_by(10_000) - 1], hind.contacts[hind.landings_by(10_000)])
+}
+
+test "a horse that walks on hurries just enough for a hoof to land as the last runs out of reach" {
+  (stood, next) = handover(each(10.001, 10.1, 10.5), each(1.4, 1.8))
+  expect next.landed == stood.lifted and 598_000 < stood.to - stood.place <= 600_000
+}
+
+test "a horse that will be shifting to a trot by then doesn't hurry to stay on the ground" {
+  (stood, next) = handover(10.5, 2.2)
+  expect (stood.lifted, next.landed) == (10_523, 10_613)
+}
+
 test "a lurch that's over before a leg runs out of reach isn't hurried" {
   planned = plan(ride_at([(0, 0), (0.001, 1.8), (0.1, 1.8), (0.2, 0.2), (3, 0.2)]))
   expect first_lifts(planned) == [1, 295, 632, 969]
