@@ -172,6 +172,68 @@ test "a walk has the longest cycle, beside a gallop with the shortest" {
     """
 }
 
+test "a lift that falls due just after a frame's exact moment is never in that frame" {
+  scene = with_cycle(ride_at([(0, 1.2), (4, 1.2)]), "walk", Cycle { frames: 23 })
+  expect rows(scene, range: "20-68") == """
+    20,0.791,0.949,1.200,walk,up,down,down,down,
+    21,0.833,0.999,1.200,walk,up,down,down,down,
+    22,0.875,1.050,1.200,walk,up,up,down,down,left_fore lifts
+    23,0.916,1.099,1.200,walk,up,up,down,down,
+    24,0.958,1.149,1.200,walk,down,up,down,down,left_hind lands
+    25,1.000,1.200,1.200,walk,down,up,down,down,
+    26,1.041,1.249,1.200,walk,down,up,down,down,
+    27,1.083,1.299,1.200,walk,down,up,up,down,right_hind lifts
+    28,1.125,1.350,1.200,walk,down,up,up,down,
+    29,1.166,1.399,1.200,walk,down,up,up,down,
+    30,1.208,1.449,1.200,walk,down,down,up,down,left_fore lands
+    31,1.250,1.500,1.200,walk,down,down,up,down,
+    32,1.291,1.549,1.200,walk,down,down,up,down,
+    33,1.333,1.599,1.200,walk,down,down,up,up,right_fore lifts
+    34,1.375,1.650,1.200,walk,down,down,up,up,
+    35,1.416,1.699,1.200,walk,down,down,up,up,
+    36,1.458,1.749,1.200,walk,down,down,down,up,right_hind lands
+    37,1.500,1.800,1.200,walk,down,down,down,up,
+    38,1.541,1.849,1.200,walk,down,down,down,up,
+    39,1.583,1.899,1.200,walk,up,down,down,up,left_hind lifts
+    40,1.625,1.950,1.200,walk,up,down,down,up,
+    41,1.666,1.999,1.200,walk,up,down,down,up,
+    42,1.708,2.049,1.200,walk,up,down,down,down,right_fore lands
+    43,1.750,2.100,1.200,walk,up,down,down,down,
+    44,1.791,2.149,1.200,walk,up,down,down,down,
+    45,1.833,2.199,1.200,walk,up,up,down,down,left_fore lifts
+    46,1.875,2.250,1.200,walk,up,up,down,down,
+    47,1.916,2.299,1.200,walk,down,up,down,down,left_hind lands
+    48,1.958,2.349,1.200,walk,down,up,down,down,
+    49,2.000,2.400,1.200,walk,down,up,down,down,
+    50,2.041,2.449,1.200,walk,down,up,up,down,right_hind lifts
+    51,2.083,2.499,1.200,walk,down,up,up,down,
+    52,2.125,2.550,1.200,walk,down,up,up,down,
+    53,2.166,2.599,1.200,walk,down,down,up,down,left_fore lands
+    54,2.208,2.649,1.200,walk,down,down,up,down,
+    55,2.250,2.700,1.200,walk,down,down,up,down,
+    56,2.291,2.749,1.200,walk,down,down,up,up,right_fore lifts
+    57,2.333,2.799,1.200,walk,down,down,up,up,
+    58,2.375,2.850,1.200,walk,down,down,up,up,
+    59,2.416,2.899,1.200,walk,down,down,down,up,right_hind lands
+    60,2.458,2.949,1.200,walk,down,down,down,up,
+    61,2.500,3.000,1.200,walk,down,down,down,up,
+    62,2.541,3.049,1.200,walk,up,down,down,up,left_hind lifts
+    63,2.583,3.099,1.200,walk,up,down,down,up,
+    64,2.625,3.150,1.200,walk,up,down,down,up,
+    65,2.666,3.199,1.200,walk,up,down,down,down,right_fore lands
+    66,2.708,3.249,1.200,walk,up,down,down,down,
+    67,2.750,3.300,1.200,walk,up,down,down,down,
+    68,2.791,3.349,1.200,walk,up,up,down,down,left_fore lifts
+    """
+}
+
+test "after a shift, a cycle's rows come round with the same hooves and events" {
+  quickening = ride_at([(0, 1.4), (2, 1.4), (4.62, 3), (20, 3)])
+  chart = rows(with_cycle(quickening, "trot", Cycle { frames: 16 }), range: "200-480")
+  cells = csv.rows(chart, ',')
+  for i in 16..cells.size { expect cells[i][5..] == cells[i - 16][5..] }
+}
+
 test "a caption is quoted only if it has a comma, a quote or a line break" {
   (name, cell) = each(
     ("a,b", `"a,b"`),
