@@ -38,6 +38,18 @@ fn is_at_full_reach(scene: Scene, plan: Plan, contact: Contact) -> Bool {
   plan.motion.place(contact.lifted + 1) - contact.from > scene.body.height.units * 750
 }
 
+// How many of the cycle's frames come before the first that shows this millisecond.
+fn frames_before(cycle: Cycle, time: Int) -> Int { (time * cycle.fps.units).ceil_div(1_000_000) }
+
+// Each of these shows exactly a cycle's frames after the one before, unless either is none.
+fn check_frames(cycle: Cycle, times: [Int?]) {
+  for i in 1..times.size {
+    if times[i - 1] is some(before) and times[i] is some(time) {
+      expect frames_before(cycle, time) - frames_before(cycle, before) == cycle.frames
+    }
+  }
+}
+
 // Some one exact moment explains every landing and lift in the span, with none left out.
 fn check_span(scene: Scene, plan: Plan, spell: Spell, span: Span) {
   gait = scene.gaits[spell.gait]
@@ -60,6 +72,12 @@ fn check_span(scene: Scene, plan: Plan, spell: Spell, span: Span) {
     expect first - span.start * millisecond
       <= if span.start == settled { stride * 5 / 4 } else { stride }
     if contacts.is_empty() { continue }
+
+    check_frames(cycle, contacts.map(it => some(it.landed)))
+    check_frames(cycle, contacts.map(it => {
+      is_moved = it.lifted < waits_until or is_at_full_reach(scene, plan, it)
+      if is_moved or it.lifted >= span.end { none } else { some(it.lifted) }
+    }))
 
     if not is_placed {
       origin = Span { start: first - lands, end: first - lands + millisecond }

@@ -34,7 +34,7 @@ pub data PastEnd { last: Int }
 const kilosecond = 1_000_000
 
 // Frame n shows the millisecond in which (n - 1) / rate seconds falls.
-spec fn shows(rate: Rate, number: Int, time: Int) -> Bool {
+pub spec fn shows(rate: Rate, number: Int, time: Int) -> Bool {
   time * rate.units <= (number - 1) * 1_000_000 < (time + 1) * rate.units
 }
 

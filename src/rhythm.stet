@@ -2,6 +2,7 @@
 //
 // All four legs follow one clock, which counts beats and not time, so the planner can quicken the
 // stride without disturbing the order of the footfalls.
+import ./film
 import ./scene { Cycle, Gait, Hoof, Strides }
 
 pub const stride = 1_000_000  // in beats
@@ -52,6 +53,13 @@ pub fn cycle_beat(cycle: Cycle, time: Int) -> Int {
   claim result == last_due(cycle, time)
 
   ((time + 1) * cycle.fps.units - 1).floor_div(cycle.frames)
+}
+
+// From any frame at the cycle's rate to the one that's `frames` later, the clock goes on by exactly
+// a stride, so the same hooves are down in both.
+pub proof fn frames_come_round(cycle: Cycle, number: Int, time: Int, later: Int) {
+  require film.shows(cycle.fps, number, time) and film.shows(cycle.fps, number + cycle.frames, later)
+  claim cycle_beat(cycle, later) == cycle_beat(cycle, time) + stride
 }
 
 // The beats that fall due in this millisecond. They vary by one, so that rounding never adds up.
