@@ -27,7 +27,8 @@
 14. A sheet never cuts off part of the horse.
 15. A run that exits with 2 has written nothing, and no output ever replaces a scene.
 16. While a cycle applies, each hoof lands once a cycle, however the speed changes. Its landings
-    never drift by more than a millisecond, even in an hour.
+    never drift by more than a millisecond, even in an hour. At the cycle's own rate, each shows
+    exactly `frames` frames after the one before.
 17. Cycles change nothing in a scene where no gait has one.
 18. A moving horse whose legs have all finished shifting, and landed since any halt, never has fewer
     hooves down than its gait's fewest, within README.md's two exceptions.

@@ -92,6 +92,11 @@ time. `lands` and `down` are shares of it. A landing or a lift comes in the mill
 falls due, as a frame does, so the landings never drift. The cycle belongs to the ride, and `--fps`
 still only chooses frames from it.
 
+**The drawings come round.** At the cycle's own `fps`, each landing shows exactly `frames` frames
+after the one before. So does each lift, unless reach or a shift's last step moves it. For that, one
+that falls due after the exact moment of such a frame, but within the same millisecond, comes in the
+next millisecond.
+
 The cycle applies while the horse is moving, has settled in that gait, and has stepped with every
 hoof since any halt. While it shifts, stops or first moves off, it has its usual pace.
 
@@ -186,9 +191,10 @@ whole ride is only tested:
   That a hoof that was down in a halt has the reach to wait, that the landings keep their times, and
   that this goes on for long enough after "shifting to" has gone, are only tested.
 - **Once a cycle has taken over, each hoof's landings are a cycle apart, and never drift,** whatever
-  the speed. Each comes in the millisecond in which it falls due. If the ride starts on the move,
-  the strides count from 0 s. How soon a hoof first lands in a cycle, and when it lifts, are only
-  tested.
+  the speed. Each comes in the millisecond in which it falls due, or in the next if it's due just
+  after a frame's moment. At the cycle's `fps`, any two frames that are `frames` apart are exactly a
+  stride apart in the cycle. If the ride starts on the move, the strides count from 0 s. How soon a
+  hoof first lands in a cycle, and when it lifts, are only tested.
 
 Proved of the frames. Reading the options, the limits on panels and stills, and putting a frame in
 its row, panel or still are only tested:

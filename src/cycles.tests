@@ -27,19 +27,26 @@ fn cycling_spans(plan: Plan, spell: Spell) -> List<Span> {
   spans
 }
 
-// Narrows down when a stride can have begun, given that `offset` ticks later fell in this
+// How many of the cycle's frames come before the first that shows this millisecond.
+fn frames_before(cycle: Cycle, time: Int) -> Int { (time * cycle.fps.units).ceil_div(1_000_000) }
+
+// The earliest tick whose footfalls come in this millisecond. It's just after a frame's exact
+// moment, if that was in the millisecond before.
+fn first_tick(cycle: Cycle, time: Int) -> Int {
+  frame = frames_before(cycle, time - 1)
+  if frame < frames_before(cycle, time) { frame * 1_000_000 + 1 } else { time * cycle.fps.units }
+}
+
+// Narrows down when a stride can have begun, given that `offset` ticks later came in this
 // millisecond.
 fn Span.narrow(edit self, cycle: Cycle, offset: Int, time: Int) {
-  @start = max(@start, time * cycle.fps.units - offset)
-  @end = min(@end, (time + 1) * cycle.fps.units - offset)
+  @start = max(@start, first_tick(cycle, time) - offset)
+  @end = min(@end, first_tick(cycle, time + 1) - offset)
 }
 
 fn is_at_full_reach(scene: Scene, plan: Plan, contact: Contact) -> Bool {
   plan.motion.place(contact.lifted + 1) - contact.from > scene.body.height.units * 750
 }
-
-// How many of the cycle's frames come before the first that shows this millisecond.
-fn frames_before(cycle: Cycle, time: Int) -> Int { (time * cycle.fps.units).ceil_div(1_000_000) }
 
 // Each of these shows exactly a cycle's frames after the one before, unless either is none.
 fn check_frames(cycle: Cycle, times: [Int?]) {
@@ -68,7 +75,7 @@ fn check_span(scene: Scene, plan: Plan, spell: Spell, span: Span) {
     contacts = plan.track(footfall.hoof).contacts.filter(it => span.start <= it.landed < span.end)
 
     // The last step of a shift may be a quarter longer than a stride.
-    first = (contacts.first()?.landed else span.end) * millisecond
+    first = first_tick(cycle, contacts.first()?.landed else span.end)
     expect first - span.start * millisecond
       <= if span.start == settled { stride * 5 / 4 } else { stride }
     if contacts.is_empty() { continue }
@@ -80,7 +87,7 @@ fn check_span(scene: Scene, plan: Plan, spell: Spell, span: Span) {
     }))
 
     if not is_placed {
-      origin = Span { start: first - lands, end: first - lands + millisecond }
+      origin = Span { start: first - lands, end: first_tick(cycle, contacts[0].landed + 1) - lands }
     }
 
     is_placed = true
@@ -90,7 +97,7 @@ fn check_span(scene: Scene, plan: Plan, spell: Spell, span: Span) {
       origin.narrow(cycle, due, contact.landed)
       if waits_until <= contact.lifted < span.end {
         if is_at_full_reach(scene, plan, contact) {
-          expect contact.lifted * millisecond < origin.end + due + down
+          expect first_tick(cycle, contact.lifted) < origin.end + due + down
         } else {
           origin.narrow(cycle, due + down, contact.lifted)
         }
@@ -99,7 +106,7 @@ fn check_span(scene: Scene, plan: Plan, spell: Spell, span: Span) {
       due += stride
     }
 
-    origin.start = max(origin.start, span.end * millisecond - due)
+    origin.start = max(origin.start, first_tick(cycle, span.end) - due)
   }
 
   expect origin.start < origin.end
@@ -118,7 +125,7 @@ fn slowed(scene: Scene) -> Scene {
   Scene { ..scene, speeds, transition_strides: 2 + scene.transition_strides % 3 }
 }
 
-test "in any scene, each landing and lift of a cycle is in the millisecond that it falls due" (
+test "in any scene, each landing and lift of a cycle comes as it falls due, and on its frame" (
   sketch: Sketch,
 ) {
   for scene in sketch.scenes()[..3] { check_cycles(sketch.cycled(slowed(scene))) }

@@ -318,8 +318,9 @@ pub fn Horse.tick(edit self, body: Body, gait: Gait, next_flight: Int, speed: In
     @keeps_footing(old self, speed)
   }
 
-  // A cycle takes over with no landing overdue, and goes on while the horse moves. Each landing is
-  // in the millisecond in which it falls due, exactly a cycle after the one before.
+  // A cycle takes over with no landing overdue, and goes on while the horse moves. Each landing
+  // falls due exactly a cycle after the one before, and comes in the first millisecond whose cutoff
+  // is later.
   claim if gait.cycle is some(cycle) and speed > 0 {
     (if @is_free_to_cycle() { @is_on_cycle(cycle) })
       and (if (old self).is_free_to_cycle() {

@@ -1,5 +1,4 @@
-// Why a cycle's landings never drift. Exact times are counted in ticks, so that a millisecond has
-// `fps.units` of them, and a cycle has a million for each of its frames.
+// Why a cycle's landings never drift. Exact times are in the ticks of `rhythm.cutoff`.
 part of horse
 
 // The legs have settled, and no hoof is still down from a halt.
@@ -14,21 +13,21 @@ spec fn Horse.due(self, hoof: Hoof, cycle: Cycle) -> Int {
   (@landing(hoof) - @beat + rhythm.last_due(cycle, @time())) * cycle.frames
 }
 
-// No landing fell due before the next millisecond.
+// No landing should have come before the next millisecond.
 spec fn Horse.is_on_cycle(self, cycle: Cycle) -> Bool {
   opaque
 
-  every hoof in Hoof.all { @due(hoof, cycle) >= @time() * cycle.fps.units }
+  every hoof in Hoof.all { @due(hoof, cycle) >= rhythm.cutoff(cycle, @time() - 1) }
 }
 
-// Each hoof has landed just if it fell due by the millisecond's end, and is then due exactly one
+// Each hoof has landed just if it fell due by the millisecond's cutoff, and is then due exactly one
 // cycle later.
 spec fn Horse.keeps_cycle(self, before: Horse, cycle: Cycle) -> Bool {
   opaque
 
   every hoof in Hoof.all {
     due = before.due(hoof, cycle)
-    landings = if due < (before.time() + 1) * cycle.fps.units { 1 } else { 0 }
+    landings = if due < rhythm.cutoff(cycle, before.time()) { 1 } else { 0 }
     @leg(hoof).landings() == before.leg(hoof).landings() + landings
       and @due(hoof, cycle) == due + landings * cycle.frames * 1_000_000
   }
@@ -60,14 +59,16 @@ proof fn comes_round(before: Horse, after: Horse, speed: Int, cycle: Cycle) {
 
   ahead = rhythm.last_due(cycle, before.time()) - before.beat
   prove every hoof in Hoof.all {
-    (before.due(hoof, cycle) < after.time() * cycle.fps.units)
+    (before.due(hoof, cycle) < rhythm.cutoff(cycle, before.time()))
       == (before.landing(hoof) <= before.beat)
   } by {
     rhythm.falls_due(cycle, before.time(), before.landing(hoof) + ahead)
   }
 
   prove every hoof in Hoof.all { after.landing(hoof) > before.beat }
-  prove every hoof in Hoof.all { after.due(hoof, cycle) >= after.time() * cycle.fps.units } by {
+  prove every hoof in Hoof.all {
+    after.due(hoof, cycle) >= rhythm.cutoff(cycle, before.time())
+  } by {
     rhythm.falls_due(cycle, before.time(), after.landing(hoof) + ahead)
   }
 }

@@ -36,33 +36,55 @@ pub type Rhythm {
 
 fn beats(share: scene.Number) -> Int { share.units * (stride / 1000) }
 
+// What falls due before this exact time has come by the end of this millisecond. If a frame at the
+// cycle's rate falls in it, what's due after that frame's moment waits for the next. Exact times
+// are counted in ticks, so that a millisecond has `fps.units` of them, and a frame has a million.
+pub spec fn cutoff(cycle: Cycle, time: Int) -> Int {
+  opaque
+
+  end = (time + 1) * cycle.fps.units
+  latest_frame = (end - 1).floor_div(1_000_000) * 1_000_000
+  if latest_frame >= time * cycle.fps.units { latest_frame + 1 } else { end }
+}
+
 // `cycle_beat`, for claims.
 pub spec fn last_due(cycle: Cycle, time: Int) -> Int {
   opaque
 
-  ((time + 1) * cycle.fps.units).ceil_div(cycle.frames) - 1
+  cutoff(cycle, time).ceil_div(cycle.frames) - 1
 }
 
 pub proof fn falls_due(cycle: Cycle, time: Int, beat: Int) {
-  claim (beat <= last_due(cycle, time)) == (beat * cycle.frames < (time + 1) * cycle.fps.units)
+  claim (beat <= last_due(cycle, time)) == (beat * cycle.frames < cutoff(cycle, time))
 }
 
-// The last beat that falls due in this millisecond, on a clock that keeps to the cycle and begins a
-// stride at 0 s. Each beat takes frames / fps microseconds.
+// The last beat that comes in this millisecond, on a clock that keeps to the cycle and begins a
+// stride at 0 s. Each beat takes `frames` ticks. A frame shows its whole millisecond, so that one
+// stops at the frame's exact moment.
 pub fn cycle_beat(cycle: Cycle, time: Int) -> Int {
   claim result == last_due(cycle, time)
 
-  ((time + 1) * cycle.fps.units - 1).floor_div(cycle.frames)
+  next_frame = (time * cycle.fps.units).ceil_div(1_000_000) * 1_000_000
+  min(next_frame, (time + 1) * cycle.fps.units - 1).floor_div(cycle.frames)
 }
 
 // From any frame at the cycle's rate to the one that's `frames` later, the clock goes on by exactly
 // a stride, so the same hooves are down in both.
 pub proof fn frames_come_round(cycle: Cycle, number: Int, time: Int, later: Int) {
-  require film.shows(cycle.fps, number, time) and film.shows(cycle.fps, number + cycle.frames, later)
-  claim cycle_beat(cycle, later) == cycle_beat(cycle, time) + stride
+  require film.shows(cycle.fps, number, time)
+    and film.shows(cycle.fps, number + cycle.frames, later)
+  claim last_due(cycle, later) == last_due(cycle, time) + stride
+
+  stops_at_frame(cycle, number, time)
+  stops_at_frame(cycle, number + cycle.frames, later)
 }
 
-// The beats that fall due in this millisecond. They vary by one, so that rounding never adds up.
+proof fn stops_at_frame(cycle: Cycle, number: Int, time: Int) {
+  require film.shows(cycle.fps, number, time)
+  claim cutoff(cycle, time) == (number - 1) * 1_000_000 + 1
+}
+
+// The beats that come in this millisecond. They vary, so that rounding never adds up.
 pub fn cycle_tempo(cycle: Cycle, time: Int) -> Int {
   claim result == last_due(cycle, time) - last_due(cycle, time - 1)
   claim 0 <= result <= max_tempo
