@@ -3,7 +3,7 @@ import json
 import server/scenarios { CommandResult, read_file, read_file_bytes, run_command, write_file }
 import ./player { Player }
 import ./samples { ride_json }
-import ./scene { Hoof }
+import ./scene { Cycle, Hoof, Number, Scene }
 
 const short_ride = `
   {
@@ -77,7 +77,7 @@ fn refused(message: Str) -> CommandResult {
 
 test "a scene that's edited on its way in isn't overwritten" with scenarios {
   standing = json.encode(samples.ride_at([(0, 0), (1, 0)]))
-  edited = json.encode(scene.Scene { ..samples.ride_at([(0, 0), (1, 0)]), wobble: 0.3 })
+  edited = json.encode(Scene { ..samples.ride_at([(0, 0), (1, 0)]), wobble: 0.3 })
   with_tool(() => {
     write_file("scene.json", "\n{standing}")
     expect run_command("- --chart --out scene.json", input: edited) == refused(over_scene)
@@ -274,5 +274,43 @@ test "each output replaces a file unless it begins with a brace, and then writes
         }
       }
     }
+  })
+}
+
+fn warning(gait: Str, time: Str) -> Text {
+  "horse: in \"{gait}\", a hoof first runs out of reach and lifts early at {time} s. A shorter cycle would make room.\n"
+}
+
+fn floating_gallop() -> Text {
+  json.encode(samples.with_cycle(samples.ride_at([(0, 12), (10, 12)]), "gallop", Cycle {
+    frames: 48,
+  }))
+}
+
+test "a cycle that's too long is still charted, with a warning" with scenarios {
+  with_tool(() => {
+    run = run_command("- --chart --frames 3-4", input: floating_gallop())
+    expect run.exit_code == 0 and run.stderr == warning("gallop", "0.100")
+    expect run.stdout.lines()[1..] == [
+      "3,0.083,0.996,12.000,gallop,down,up,up,up,",
+      "4,0.125,1.500,12.000,gallop,up,up,up,up,left_hind lifts",
+    ]
+  })
+}
+
+test "every output warns of it, whichever frames are chosen" with scenarios {
+  options =
+    each("-o ride.svg", "--chart --frames 1", "--sheet --frames 200", "--stills a --frames 1")
+  with_tool(() => {
+    run = run_command("- {options}", input: floating_gallop())
+    expect run.exit_code == 0 and run.stderr == warning("gallop", "0.100")
+  })
+}
+
+test "a cycle that fits has no warning" with scenarios {
+  walking = samples.with_cycle(samples.ride_at([(0, 1.2), (4, 1.2)]), "walk", Cycle { frames: 23 })
+  with_tool(() => {
+    run = run_command("- --chart --frames 20-68", input: json.encode(walking))
+    expect run.exit_code == 0 and run.stderr == ""
   })
 }
