@@ -119,8 +119,36 @@ fn check_cycles(scene: Scene) {
   }
 }
 
+// The lifts in a gait's cycle that may be early, and those that surely are, in the order of time.
+// Rounding leaves a stance that's within two milliseconds of its `down` in doubt.
+pub data EarlyLifts { possible: List<Int>, sure: List<Int> }
+
+pub fn early_lifts(scene: Scene, plan: Plan, gait: Int) -> EarlyLifts {
+  var possible = List<Int>(), sure = List<Int>()
+  cycle = scene.gaits[gait].cycle else return EarlyLifts { possible, sure }
+  for spell in plan.spells.filter(it => it.gait == gait) {
+    settled = spell.settled else continue
+    spans = cycling_spans(plan, spell)
+    for footfall in scene.gaits[gait].footfalls {
+      down = footfall.down.units * cycle.frames * 1000
+      for contact in plan.track(footfall.hoof).contacts {
+        lift = contact.lifted
+        if not max(settled, 0) <= lift < min(spell.ended, plan.motion.duration) { continue }
+        if not is_at_full_reach(scene, plan, contact) { continue }
+
+        lasted = lift - contact.landed
+        is_in_cycle = spans.any(span => span.start <= contact.landed and lift < span.end)
+        if (lasted - 1) * cycle.fps.units < down { possible.push(lift) }
+        if (lasted + 2) * cycle.fps.units <= down and is_in_cycle { sure.push(lift) }
+      }
+    }
+  }
+
+  EarlyLifts { possible: possible.sorted(), sure: sure.sorted() }
+}
+
 // A sketch's own ride is often over before its shift is.
-fn slowed(scene: Scene) -> Scene {
+pub fn slowed(scene: Scene) -> Scene {
   speeds = scene.speeds.map(point => scene.Waypoint { ..point, time: point.time * 5 })
   Scene { ..scene, speeds, transition_strides: 2 + scene.transition_strides % 3 }
 }

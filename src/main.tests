@@ -1,8 +1,10 @@
 // These tests run the real main on a simulated machine.
 import json
 import server/scenarios { CommandResult, read_file, read_file_bytes, run_command, write_file }
+import ./cycles
+import ./planner
 import ./player { Player }
-import ./samples { ride_json }
+import ./samples { Sketch, ride_json }
 import ./scene { Cycle, Hoof, Number, Scene }
 
 const short_ride = `
@@ -312,5 +314,29 @@ test "a cycle that fits has no warning" with scenarios {
   with_tool(() => {
     run = run_command("- --chart --frames 20-68", input: json.encode(walking))
     expect run.exit_code == 0 and run.stderr == ""
+  })
+}
+
+test "in any scene, just the gaits whose cycles lift a hoof early get a line, with the first time" (
+  sketch: Sketch,
+) with scenarios {
+  with_tool(() => {
+    for drawn in sketch.scenes()[..3] {
+      scene = sketch.cycled(cycles.slowed(drawn))
+      plan = planner.plan(scene)
+      run = run_command("- --chart --frames 1", input: json.encode(scene))
+      var warned = 0
+      for i, gait in scene.gaits {
+        lifts = cycles.early_lifts(scene, plan, i)
+        told = lifts.possible.first_where(time => {
+          run.stderr.contains(warning(gait.name, Number.units(time).text()))
+        })
+
+        if lifts.sure.first() is some(first) { expect told is some(time) and time <= first }
+        if told is not none { warned += 1 }
+      }
+
+      expect run.exit_code == 0 and run.stderr.count("\n") == warned
+    }
   })
 }
