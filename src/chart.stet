@@ -94,8 +94,7 @@ fn row(plan: Plan, captions: [Caption], frame: Frame) -> Text {
   "{frame.number},{measures},{caption},{hooves},{steps.join("; ")}\n"
 }
 
-pub fn write(scene: Scene, frames: [Frame]) -> Text {
-  plan = planner.plan(scene)
+pub fn write(scene: Scene, plan: Plan, frames: [Frame]) -> Text {
   captions = timeline.captions(scene, plan)
   var chart =
     "frame,time,distance,speed,caption,{Hoof.all.map(hoof => hoof.name).join(",")},events\n"

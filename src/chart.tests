@@ -7,7 +7,7 @@ import ./scene { Cycle }
 fn rows(scene: Scene, rate: Rate = 24, range: Str = "", step: Step = 1) -> Text {
   frames = Choice { rate, range: Range.read(range), step }.frames(scene.duration())
   header = "frame,time,distance,speed,caption,left_hind,left_fore,right_hind,right_fore,events\n"
-  chart = write(scene, frames)
+  chart = write(scene, planner.plan(scene), frames)
   expect chart.starts_with(header) and chart.ends_with("\n")
   chart[header.size..chart.size - 1]
 }

@@ -3,6 +3,7 @@ import io
 import ./chart
 import ./film { Choice, Frame }
 import ./picture
+import ./planner
 import ./scene { Scene }
 import ./sheet
 
@@ -91,7 +92,7 @@ fn save_stills(folder: Path, scene: Scene, frames: [Frame]) {
 
   // Stills can be made again, and syncing each one would take most of the time.
   io.make_folders(folder)
-  picture.draw_stills(scene, frames, (frame, still) => {
+  picture.draw_stills(scene, planner.plan(scene), frames, (frame, still) => {
     io.save("{folder}/{still_name(frame)}", still, durable: false)
   })
 }
@@ -106,11 +107,13 @@ fn write(options: Options, scene: Scene) {
   }
 
   output = if options.chart {
-    chart.write(scene, options.chosen_frames(scene))
+    frames = options.chosen_frames(scene)
+    chart.write(scene, planner.plan(scene), frames)
   } else if options.sheet {
-    sheet.draw(scene, options.chosen_frames(scene, max_panels))
+    frames = options.chosen_frames(scene, max_panels)
+    sheet.draw(scene, planner.plan(scene), frames)
   } else {
-    picture.draw(scene)
+    picture.draw(scene, planner.plan(scene))
   }
 
   io.save_or_print(options.out?.path(), add => add(output))

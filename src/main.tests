@@ -2,7 +2,6 @@
 import json
 import server/scenarios { CommandResult, read_file, read_file_bytes, run_command, write_file }
 import ./cycles
-import ./planner
 import ./player { Player }
 import ./samples { Sketch, ride_json }
 import ./scene { Cycle, Hoof, Number, Scene }

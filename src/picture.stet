@@ -2,7 +2,7 @@
 import markup
 import ./film { Frame }
 import ./footfall_bar { Bar, width }
-import ./planner
+import ./planner { Plan }
 import ./scene { Scene }
 import ./stage
 import ./timeline
@@ -23,14 +23,12 @@ fn document(field: Html, bar: Html) -> Text {
   picture.xml() + "\n"
 }
 
-pub fn draw(scene: Scene) -> Text {
-  plan = planner.plan(scene)
+pub fn draw(scene: Scene, plan: Plan) -> Text {
   document(stage.draw(scene, plan), Bar(scene, plan).draw())
 }
 
 // Passes `save` each frame and its still, one at a time.
-pub fn draw_stills<E>(scene: Scene, frames: [Frame], save: fn(Frame, Str) fails E) {
-  plan = planner.plan(scene)
+pub fn draw_stills<E>(scene: Scene, plan: Plan, frames: [Frame], save: fn(Frame, Str) fails E) {
   captions = timeline.captions(scene, plan)
   bar = Bar(scene, plan)
   for frame in frames {

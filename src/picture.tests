@@ -7,6 +7,8 @@ import ./svg { Point, Reel }
 import ./timeline
 import ./scene { Cycle, Footfall, Gait, Hoof, Number, Seconds, Speed }
 
+fn animation(scene: Scene) -> Text { draw(scene, planner.plan(scene)) }
+
 // The times from which and until which the footfall bar shows the hoof as down.
 fn blocks(picture: Str, hoof: Hoof) -> List<(Int, Int)> {
   row = after(picture, "class='{hoof.name} row'").cut_text("</g>").0
@@ -138,7 +140,7 @@ fn check_camera(scene: Scene, player: Player, times: [Int]) {
 }
 
 fn check_hooves(scene: Scene) {
-  picture = draw(scene)
+  picture = animation(scene)
   player = Player(picture)
   for hoof in Hoof.all {
     frames = toes(picture, hoof)
@@ -213,7 +215,7 @@ test "the briefest swings, in a large shift at the top speed, still leave the gr
 
 // The scene's speed is 0 from `stop` until it ends, at 12 s.
 fn check_stays_grounded(scene: Scene, stop: Int) {
-  picture = draw(scene)
+  picture = animation(scene)
   down = Hoof.all.flat_map(hoof => blocks(picture, hoof))
   for time in stop..12_000 { expect down.any(((start, end)) => start <= time < end) }
   for (_, lift) in down {
@@ -236,8 +238,8 @@ test "a horse that stops from a pronk squares up two hooves at a time" {
 }
 
 test "a horse at rest stands square, however briskly it then moves off" {
-  at_rest = draw(samples.ride_at([(0, 0), (3, 0)]))
-  trotting_off = draw(samples.ride_at([(0, 0), (2, 0), (3, 3.5)]))
+  at_rest = animation(samples.ride_at([(0, 0), (3, 0)]))
+  trotting_off = animation(samples.ride_at([(0, 0), (2, 0), (3, 3.5)]))
   for hoof in Hoof.all { expect toes(trotting_off, hoof)[0] == toes(at_rest, hoof)[0] }
 }
 
@@ -264,7 +266,7 @@ fn captions(picture: Str) -> List<(Int, Text)> {
 
 // The proofs stop at the plan's tracks and captions, so those have to be just what's drawn.
 fn check_shows_plan(scene: Scene) {
-  picture = draw(scene)
+  picture = animation(scene)
   plan = planner.plan(scene)
   duration = plan.motion.duration
   for hoof in Hoof.all {
@@ -296,33 +298,33 @@ fn landing_order(picture: Str, from: Int) -> Text {
 const walking = "left hind, left fore, right hind, right fore, ".repeat(10)
 
 test "a horse that stops from a trot, a gallop or a pronk is standing once it has squared up" {
-  expect captions(draw(samples.trot_to_a_stop()))
+  expect captions(animation(samples.trot_to_a_stop()))
     == [(0, "trot"), (2572, "shifting to walk"), (3857, "standing")]
-  expect captions(draw(samples.gallop_to_a_stop())).last() == (7060, "standing")
-  expect captions(draw(samples.pronk_to_a_stop())) == [(0, "pronk"), (4431, "standing")]
+  expect captions(animation(samples.gallop_to_a_stop())).last() == (7060, "standing")
+  expect captions(animation(samples.pronk_to_a_stop())) == [(0, "pronk"), (4431, "standing")]
 }
 
 test "a horse that stops from a walk keeps its order, and then is standing" {
-  picture = draw(samples.ride_at([(0, 1.4), (2, 1.4), (3, 0), (12, 0)]))
+  picture = animation(samples.ride_at([(0, 1.4), (2, 1.4), (3, 0), (12, 0)]))
   expect captions(picture) == [(0, "walk"), (4063, "standing")]
   expect walking.contains(landing_order(picture, 0))
 }
 
 test "a horse at rest throughout is standing on all four hooves" {
-  picture = draw(samples.ride_at([(0, 0), (5, 0)]))
+  picture = animation(samples.ride_at([(0, 0), (5, 0)]))
   expect captions(picture) == [(0, "standing")]
   expect Hoof.all.all(hoof => blocks(picture, hoof) == [(0, 5000)])
 }
 
 test "a standing horse that stopped from a trot is shifting to walk as it moves off" {
-  picture = draw(samples.ride_at([(0, 3.5), (2, 3.5), (3, 0), (8, 0), (9, 1.4), (20, 1.4)]))
+  picture = animation(samples.ride_at([(0, 3.5), (2, 3.5), (3, 0), (8, 0), (9, 1.4), (20, 1.4)]))
   expect captions(picture)[2..]
     == [(3857, "standing"), (8001, "shifting to walk"), (10_522, "walk")]
   expect walking.contains(landing_order(picture, 10_521))
 }
 
 test "a standing horse whose legs are in the walk's rhythm moves straight off in it" {
-  picture = draw(samples.ride_at([(0, 0), (1, 0), (2, 1.4), (3, 0), (6, 0), (7, 1.4)]))
+  picture = animation(samples.ride_at([(0, 0), (1, 0), (2, 1.4), (3, 0), (6, 0), (7, 1.4)]))
   expect captions(picture).map(((_, text)) => text).join(", ") == "standing, walk, standing, walk"
 }
 
@@ -344,7 +346,7 @@ fn start(time: Seconds, speed: Speed) -> Scene {
 
 test "a brisk start walks in order, on at least two hooves" {
   scene = each(start(1.5, 1.4), start(1.1, 1.8))
-  picture = draw(scene)
+  picture = animation(scene)
   expect captions(picture) == [(0, "standing"), (1001, "walk")]
   expect walking.starts_with(landing_order(picture, 0))
   expect fewest_down(picture, 0, 8000) == 2
@@ -353,17 +355,17 @@ test "a brisk start walks in order, on at least two hooves" {
 
 test "a walk that moves on briskly before it has squared up stays on at least two hooves" {
   scene = samples.ride_at([(0, 1.4), (2, 1.4), (2.1, 0), (2.15, 0), (2.25, 1.8), (4, 1.8)])
-  expect fewest_down(draw(scene), 0, 4000) == 2
+  expect fewest_down(animation(scene), 0, 4000) == 2
 }
 
 test "after a brisk start, the strides are as long as ever" {
-  down = blocks(draw(start(1.1, 1.8)), each(Hoof.all)).filter(((landed, _)) => landed >= 3000)
+  down = blocks(animation(start(1.1, 1.8)), each(Hoof.all)).filter(((landed, _)) => landed >= 3000)
   expect down.size >= 4
   for i in 1..down.size { expect down[i].0 - down[i - 1].0 is 1012 | 1013 }
 }
 
 test "a gentle start isn't hurried" {
-  picture = draw(start(3, 1.5))
+  picture = animation(start(3, 1.5))
   expect Hoof.all.map(hoof => copy blocks(picture, hoof)[..4]) == [
     [(0, 1002), (1515, 2345), (2801, 3480), (3894, 4568)],
     [(0, 1339), (1852, 2651), (3077, 3752), (4166, 4840)],
@@ -374,7 +376,7 @@ test "a gentle start isn't hurried" {
 
 test "a start that's too sudden for any stride is a gallop, with no slide or stretched leg" {
   scene = samples.ride_at([(0, 0), (1, 0), (1.001, 32), (5, 32)])
-  expect captions(draw(scene)).map(((_, text)) => text).join(", ")
+  expect captions(animation(scene)).map(((_, text)) => text).join(", ")
     == "standing, shifting to gallop, gallop"
   check_hooves(scene)
 }
@@ -382,7 +384,7 @@ test "a start that's too sudden for any stride is a gallop, with no slide or str
 fn trot_to_a_crawl() -> Scene { samples.ride_at([(0, 3.5), (2, 3.5), (3, 0.1), (12, 0.1)]) }
 
 test "a horse that slows from a trot to a crawl keeps a hoof down, and lands on its beats" {
-  picture = draw(trot_to_a_crawl())
+  picture = animation(trot_to_a_crawl())
   expect captions(picture) == [(0, "trot"), (2589, "shifting to walk"), (6656, "walk")]
   expect Hoof.all.map(hoof => blocks(picture, hoof).map(((landed, _)) => landed)) == [
     [0, 534, 1310, 2087, 3174, 4578, 5982, 7385, 8733, 10_081, 11_429],
@@ -396,27 +398,27 @@ test "a horse that slows from a trot to a crawl keeps a hoof down, and lands on 
 }
 
 test "hooves that are due to lift together wait together, until another lands" {
-  expect blocks(draw(trot_to_a_crawl()), each(:left_fore, :right_hind))[3] == (2537, 3174)
+  expect blocks(animation(trot_to_a_crawl()), each(:left_fore, :right_hind))[3] == (2537, 3174)
 }
 
 test "a horse that slows from a trot to a stop keeps a hoof down" {
-  picture = draw(samples.ride_at([(0, 3.5), (2, 3.5), (4, 0), (12, 0)]))
+  picture = animation(samples.ride_at([(0, 3.5), (2, 3.5), (4, 0), (12, 0)]))
   expect fewest_down(picture, 3144, 12_000) >= 1
 }
 
 test "a horse that stops from a trot, and walks on briskly, keeps a hoof down" {
-  picture = draw(samples.ride_at([(0, 3.5), (2, 3.5), (3, 0), (7, 0), (7.25, 1.4), (12, 1.4)]))
+  picture = animation(samples.ride_at([(0, 3.5), (2, 3.5), (3, 0), (7, 0), (7.25, 1.4), (12, 1.4)]))
   expect fewest_down(picture, 3000, 12_000) >= 1
 }
 
 test "a horse that stops from a gallop, and walks on briskly, keeps a hoof down" {
   scene = samples.walking_on(10.5, 1.4)
-  expect fewest_down(draw(scene), 10_000, 15_000) >= 1
+  expect fewest_down(animation(scene), 10_000, 15_000) >= 1
   check_hooves(scene)
 }
 
 test "a horse that stops from a gallop, and walks on gently, isn't hurried" {
-  picture = draw(samples.walking_on(12, 1.4))
+  picture = animation(samples.walking_on(12, 1.4))
   expect Hoof.all.map(hoof => blocks(picture, hoof).filter(it => 10_000 < it.1 < 12_500)) == [
     [(3098, 10_002), (10_844, 11_460)],
     [(3543, 10_435), (11_253, 11_813)],
@@ -426,7 +428,7 @@ test "a horse that stops from a gallop, and walks on gently, isn't hurried" {
 }
 
 test "no hoof waits in a shift from a canter to a trot, which leaves the ground anyway" {
-  picture = draw(samples.ride_at([(0, 6), (2, 6), (4, 3.5), (10, 3.5)]))
+  picture = animation(samples.ride_at([(0, 6), (2, 6), (4, 3.5), (10, 3.5)]))
   expect captions(picture) == [(0, "canter"), (3441, "shifting to trot"), (5497, "trot")]
   expect Hoof.all.map(hoof => copy blocks(picture, hoof)[5..10]) == [
     [(3329, 3545), (4074, 4311), (4785, 5046), (5496, 5780), (6207, 6517)],
@@ -442,7 +444,7 @@ test "the last steps of a shift don't leave the ground either, once the caption 
   // Each hoof of this walk lifts just as the next one lands.
   var gaits: List<Gait> = slowing.gaits
   for edit footfall in gaits[0].footfalls { footfall.down = 0.25 }
-  picture = draw(Scene { ..slowing, gaits })
+  picture = animation(Scene { ..slowing, gaits })
   (settled, name) = captions(picture)[2]
   expect name == "walk" and fewest_down(picture, settled, 12_000) == 1
 }
@@ -450,12 +452,12 @@ test "the last steps of a shift don't leave the ground either, once the caption 
 test "a trot whose pairs lift just as the others land is always on two hooves" {
   speed: Speed = each(3.3, 4.5)
   scene = samples.with_down(samples.ride_at([(0, speed), (20, speed)]), "trot", each(0.5, 0.501))
-  expect fewest_down(draw(scene), 0, 20_000) == 2
+  expect fewest_down(animation(scene), 0, 20_000) == 2
 }
 
 test "a walk that lifts each hoof just as another lands is always on three" {
   scene = samples.with_down(samples.ride_at([(0, 0), (1, 0), (3, 1.8), (20, 1.8)]), "walk", 0.75)
-  expect fewest_down(draw(scene), 0, 20_000) == 3
+  expect fewest_down(animation(scene), 0, 20_000) == 3
 }
 
 test "between a start and a stop, a trot with a cycle of 15 frames lands each hoof every 625 ms" {
@@ -473,7 +475,7 @@ test "between a start and a stop, a trot with a cycle of 15 frames lands each ho
   ])
 
   scene = samples.with_cycle(there_and_back, "trot", Cycle { frames: 15 })
-  picture = draw(scene)
+  picture = animation(scene)
   shown = captions(picture)
   expect shown.map(((_, text)) => text).join(", ")
     == "standing, walk, shifting to trot, trot, shifting to walk, walk, standing"

@@ -68,10 +68,9 @@ fn panel(body: Body, plan: Plan, crop: Crop, frame: Frame, caption: Str) -> Html
     """
 }
 
-pub fn draw(scene: Scene, frames: [Frame]) -> Text {
+pub fn draw(scene: Scene, plan: Plan, frames: [Frame]) -> Text {
   require frames.size > 0
 
-  plan = planner.plan(scene)
   captions = timeline.captions(scene, plan)
   crop = Crop.around(scene.body, plan, frames)
   across = panel_width + gap

@@ -27,7 +27,8 @@ fn lit_hooves(panel: Player) -> List<Hoof> {
 
 test "fourteen frames of a gallop go in rows of 6, 6 and 2" {
   frames = Choice { rate: 24, range: Range.read("1-14"), step: 1 }.frames(1000)
-  sheet = draw(ride_at([(0, 12), (1, 12)]), frames)
+  galloping = ride_at([(0, 12), (1, 12)])
+  sheet = draw(galloping, planner.plan(galloping), frames)
   expect not sheet.contains("<animate") and sheet.count("<pattern") == 1
 
   shown = panels(sheet)
@@ -44,7 +45,7 @@ test "fourteen frames of a gallop go in rows of 6, 6 and 2" {
 fn check_crop(scene: Scene) {
   frames =
     Choice { rate: 120, range: none, step: scene.duration() / 150 + 1 }.frames(scene.duration())
-  sheet = draw(scene, frames)
+  sheet = draw(scene, planner.plan(scene), frames)
   whole = Player(sheet)
   clip = whole.first("id='crop'", "rect")
   size = vec2(whole.measure(clip, "width"), whole.measure(clip, "height"))
@@ -92,7 +93,8 @@ test "a long caption is set smaller, and a name can't add markup" {
 
   name = "<b>&"
   pronking = Scene { ..ride_at([(0, 2), (1, 2)]), gaits: [scene.Gait { ..samples.pronk(), name }] }
-  expect draw(pronking, [Frame { number: 1, time: 0, since: 0 }]).contains(">&lt;b&gt;&amp;</text>")
+  sheet = draw(pronking, planner.plan(pronking), [Frame { number: 1, time: 0, since: 0 }])
+  expect sheet.contains(">&lt;b&gt;&amp;</text>")
 }
 
 fn is_showing(animation: Player, element: Int, time: Int) -> Bool {
@@ -119,11 +121,12 @@ fn spot(picture: Player, hoof: Hoof) -> Int {
 }
 
 fn check_agreement(scene: Scene, frames: [Frame]) {
-  animation = Player(picture.draw(scene))
-  rows = csv.rows(chart.write(scene, frames), ',')
-  shown = panels(draw(scene, frames))
+  plan = planner.plan(scene)
+  animation = Player(picture.draw(scene, plan))
+  rows = csv.rows(chart.write(scene, plan, frames), ',')
+  shown = panels(draw(scene, plan, frames))
   var stills = List<Player>()
-  picture.draw_stills(scene, frames, (_, still) => stills.push(Player(still)))
+  picture.draw_stills(scene, plan, frames, (_, still) => stills.push(Player(still)))
 
   for i, frame in frames {
     lines = animation.all("font-size='24'", "text")
