@@ -1,9 +1,7 @@
 # Notes
 
 ## Open questions
-- What should happen when a cycle's `down` lasts longer than the leg can reach? The ticket asks for
-  both the stride's time and its shares, and rule 2 can't allow both. For now the hoof lifts early
-  and lands on its beat, so rules 2 and 16 hold, and a walk that's too fast may leave the ground.
+None.
 
 ## Rules that must always hold
 1. A planted hoof never slides.
@@ -49,6 +47,10 @@
 - A cycle takes over at once, with no easing. The last step of a shift may be up to a quarter longer
   than a stride, so a hoof's first landing in a cycle may be that long in coming.
 - In a cycle too, a lift may wait for the last steps of a shift, since rule 10 comes first.
+- An early lift is warned of, even if it's by a millisecond, when it comes while the cycle sets the
+  pace, from 0 s until just before the ride's end. A hoof that landed before the cycle took over
+  doesn't count if it has had all of the cycle's `down`.
+- The warnings come in the order of their times, before the output. A run that's refused has none.
 - A cycle's `frames` is written without a point, and a `cycle` can't be null.
 - On moving off, the legs hurry only while their present strides are both too slow for the time that
   a hoof has left, and too long for its distance, or if even the quickest couldn't catch up later.

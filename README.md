@@ -107,8 +107,13 @@ are, which may be between two frames. The last steps of a shift end about a stri
 
 **Reach comes before `down`.** The body can move on by three quarters of its height over a planted
 hoof. If `down` would take it farther, the hoof lifts early, and still lands on time. For the
-example's horse, that's above 4.5 m/s in this trot. A walk that's too fast for its cycle may so
+example's horse, that's from about 4.5 m/s in this trot. A walk that's too fast for its cycle may so
 leave the ground. Fewer frames make room for more speed.
+
+If that happens anywhere in the ride, whichever frames are chosen, the command prints one line on
+standard error for each such gait, and still exits with 0:
+
+    horse: gallop: a hoof first runs out of reach and lifts early at 0.100 s. A shorter cycle would make room.
 
 ## Stopping
 At speed 0, each hoof steps once more to square up, and then stays down until the horse moves off.
@@ -214,6 +219,8 @@ Only tested, on the example and on generated scenes, mostly by playing the finis
 - A hoof stays on one point of the ground that's drawn while the bar shows it down, and is lifted in
   between. The ground passes at the schedule's speed, and the horse stays in the middle.
 - A settled horse keeps its gait's fewest hooves down, apart from the two exceptions.
+- Just the gaits whose cycles lift a hoof early get a warning, with the first time.
+- No output replaces a file that begins with `{`.
 - Moving straight off into a gait with no cycle, at up to three heights a second, leaves no fewer
   hooves down than that gait does.
 - A hoof's light is on, and its row's block is at the playhead, exactly while that hoof is down.

@@ -1,10 +1,11 @@
 import cli
 import io
+import system
 import ./chart
 import ./film { Choice, Frame }
 import ./picture
-import ./planner
-import ./scene { Scene }
+import ./planner { Plan }
+import ./scene { Number, Scene }
 import ./sheet
 
 const max_panels = 120
@@ -79,6 +80,18 @@ fn may_be_scene(file: Path) -> Bool {
   false
 }
 
+fn plan_and_warn(scene: Scene) -> Plan {
+  plan = planner.plan(scene)
+  for gait, time in plan.early_lifts {
+    name = system.unquoted_line(scene.gaits[gait].name)
+    Log.line(
+      "horse: {name}: a hoof first runs out of reach and lifts early at {Number.units(time)} s. A shorter cycle would make room."
+    )
+  }
+
+  plan
+}
+
 fn still_name(frame: Frame) -> Text { "{frame.number.zero_pad(6)}.svg" }
 
 fn save_stills(folder: Path, scene: Scene, frames: [Frame]) {
@@ -92,7 +105,7 @@ fn save_stills(folder: Path, scene: Scene, frames: [Frame]) {
 
   // Stills can be made again, and syncing each one would take most of the time.
   io.make_folders(folder)
-  picture.draw_stills(scene, planner.plan(scene), frames, (frame, still) => {
+  picture.draw_stills(scene, plan_and_warn(scene), frames, (frame, still) => {
     io.save("{folder}/{still_name(frame)}", still, durable: false)
   })
 }
@@ -108,12 +121,12 @@ fn write(options: Options, scene: Scene) {
 
   output = if options.chart {
     frames = options.chosen_frames(scene)
-    chart.write(scene, planner.plan(scene), frames)
+    chart.write(scene, plan_and_warn(scene), frames)
   } else if options.sheet {
     frames = options.chosen_frames(scene, max_panels)
-    sheet.draw(scene, planner.plan(scene), frames)
+    sheet.draw(scene, plan_and_warn(scene), frames)
   } else {
-    picture.draw(scene, planner.plan(scene))
+    picture.draw(scene, plan_and_warn(scene))
   }
 
   io.save_or_print(options.out?.path(), add => add(output))

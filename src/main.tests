@@ -279,7 +279,7 @@ test "each output replaces a file unless it begins with a brace, and then writes
 }
 
 fn warning(gait: Str, time: Str) -> Text {
-  "horse: in \"{gait}\", a hoof first runs out of reach and lifts early at {time} s. A shorter cycle would make room.\n"
+  "horse: {gait}: a hoof first runs out of reach and lifts early at {time} s. A shorter cycle would make room.\n"
 }
 
 fn floating_gallop() -> Text {
@@ -313,6 +313,33 @@ test "a cycle that fits has no warning" with scenarios {
   with_tool(() => {
     run = run_command("- --chart --frames 20-68", input: json.encode(walking))
     expect run.exit_code == 0 and run.stderr == ""
+  })
+}
+
+// At 12 m/s, the gallop's 11 frames only just fit, and a shift's own pace has no reach to spare.
+test "a shift into a cycle that fits has no warning, wherever it falls in a stride" with scenarios {
+  with_tool(() => {
+    for start in 1000..1700 by 20 {
+      at = Number.units(start)
+      quickening = samples.ride_at([(0, 7), (at, 7), (at + 0.1, 12), (6, 12)])
+      scene = samples.with_cycle(quickening, "gallop", Cycle { frames: 11 })
+      expect run_command("- --chart --frames 1", input: json.encode(scene)).stderr == ""
+    }
+  })
+}
+
+test "a ride that ends as a hoof would first lift early has no warning" with scenarios {
+  (end, printed): (scene.Seconds, Text) = each((0.1, ""), (0.101, warning("gallop", "0.100")))
+  brief = samples.with_cycle(samples.ride_at([(0, 12), (end, 12)]), "gallop", Cycle { frames: 48 })
+  with_tool(() => {
+    expect run_command("- --chart", input: json.encode(brief)).stderr == printed
+  })
+}
+
+test "a warning is one line, whatever the gait's name" with scenarios {
+  scene = floating_gallop().replace(`"gallop"`, `"tölt,\n\"flying\""`)
+  with_tool(() => {
+    expect run_command("- --chart", input: scene).stderr == warning(`tölt,\x0a"flying"`, "0.100")
   })
 }
 

@@ -33,11 +33,13 @@ pub spec fn Spell.is_in_order(self) -> Bool {
     and (if @stood is some(stood) { @began <= stood < @ended })
 }
 
-// The tracks are in Hoof's order.
+// The tracks are in Hoof's order. `early_lifts` has each gait whose cycle lifts a hoof early during
+// the schedule, and when it first does.
 pub type Plan {
   pub readonly motion: Motion,
   pub readonly spells: List<Spell>,
   pub readonly tracks: List<Track>,
+  pub readonly early_lifts: Map<Size, Int>,
 }
   claim @tracks.size == 4
 
@@ -113,7 +115,7 @@ pub fn plan(scene: Scene) -> Plan {
   var last_speed = motion.speed(-margin), flown = 0
   var selector = Selector(scene, last_speed)
   var horse = Horse(scene.body, scene.gaits[selector.gait], last_speed)
-  var spells = List<Spell>()
+  var spells = List<Spell>(), early_lifts = Map<Size, Int>()
   var spell = Spell {
     gait: selector.gait,
     began: -margin,
@@ -165,6 +167,10 @@ pub fn plan(scene: Scene) -> Plan {
     // So what the horse claims of a shift holds whenever the caption says "shifting to".
     prove if speed > 0 and spell.settled is none { horse.is_shifting() }
 
+    if 0 <= time < motion.duration and horse.outreaches_cycle(scene.gaits[selector.gait], speed) {
+      if not early_lifts.has(selector.gait) { early_lifts[selector.gait] = time }
+    }
+
     if flying[flown] == time { flown += 1 }
     horse.tick(scene.body, scene.gaits[selector.gait], flying[flown], speed, motion)
     proof {
@@ -185,5 +191,5 @@ pub fn plan(scene: Scene) -> Plan {
   spells.push(spell)
   tracks = horse.legs.map(leg => leg.final_track(motion))
   proof tracks_agree(tracks, spells, horse, scene, motion)
-  Plan { motion, spells, tracks }
+  Plan { motion, spells, tracks, early_lifts }
 }
