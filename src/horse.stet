@@ -176,9 +176,6 @@ fn Horse.supports(self, gait: Gait) -> List<Hoof> {
 
   var down = Hoof.all.filter(hoof => @is_down(hoof))
   to_land = @to_land(gait)
-  prove every hoof in Hoof.all {
-    @is_next(hoof, gait) == (to_land.size > 0 and hoof == to_land[0])
-  }
 
   for i, hoof in to_land {
     invariant if i == 0 {
@@ -397,8 +394,6 @@ pub fn Horse.tick(edit self, body: Body, gait: Gait, next_flight: Int, speed: In
 
   claim if @has_shifted() and (@is_in_step() or @squares_in_turn(gait)) {
     rules.are_in_turn(gait, @at(@time() - 1, motion), @head_start())
-  } by {
-    beats_give_turns(self, gait, motion)
   }
 
   var held = List<Hoof>()

@@ -128,6 +128,8 @@ pub fn plan(scene: Scene) -> Plan {
     invariant horse.time() == time and horse.follows(motion) and halts_well(horse, motion)
     invariant last_speed == motion.speed_at(max(time - 1, -margin))
     invariant selector.is_for(scene) and spell.gait == selector.gait
+
+    // The spells so far keep the plan's rules, and so does the one that's under way.
     invariant rules.cover(spells, spell.began)
     invariant rules.change_with_speed(scene, spells + [spell], motion)
     invariant every earlier in spells { earlier.is_borne_out(horse, scene, motion) }
