@@ -13,8 +13,8 @@ Open the SVG in a browser. It takes about 4 MB for each minute of an ordinary ri
 with 1 for a mistake in the scene, 2 for a wrong option or a file that it can't read, and 3 if it
 can't write.
 
-**No output replaces a scene.** If `--out` or a still would replace an ordinary file that begins with
-`{`, after any byte-order mark and white space, the command exits with 2 and writes nothing.
+**No output replaces a scene.** If `--out` or a still would replace an ordinary file that begins
+with `{`, after any byte-order mark and white space, the command exits with 2 and writes nothing.
 
 ## Frame by frame
     out/horse examples/ride.json --chart --every 2 > out/ride.csv              # to time from
@@ -220,7 +220,6 @@ Only tested, on the example and on generated scenes, mostly by playing the finis
   between. The ground passes at the schedule's speed, and the horse stays in the middle.
 - A settled horse keeps its gait's fewest hooves down, apart from the two exceptions.
 - Just the gaits whose cycles lift a hoof early get a warning, with the first time.
-- No output replaces a file that begins with `{`.
 - Moving straight off into a gait with no cycle, at up to three heights a second, leaves no fewer
   hooves down than that gait does.
 - A hoof's light is on, and its row's block is at the playhead, exactly while that hoof is down.
@@ -235,3 +234,5 @@ Only tested, on the example and on generated scenes, mostly by playing the finis
 Only tested, on the example's gaits: the settled timing of each hoof, that a horse moves off from
 standing where its order left off, and straight into the gait if its legs are in rhythm, the choice
 of the gentlest transition, the pitch of the body, and a chart's distances and speeds.
+
+That no output replaces a scene is only tested, on generated files, and through links and pipes.
