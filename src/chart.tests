@@ -77,6 +77,65 @@ test "a trot stops, and the last frame is just before the end" {
     """
 }
 
+test "wobbles across a boundary show as one shift, and a slowing horse's speed is rounded up" {
+  wobbling = ride_at([
+    (0, 1.7),
+    (1, 2.1),
+    (2, 1.5),
+    (3, 2.1),
+    (4, 1.5),
+    (5, 2.1),
+    (6, 1.5),
+    (7, 1.5),
+    (8, 1.4),
+    (9, 1.4),
+  ])
+
+  expect rows(wobbling, rate: 1) == """
+    1,0.000,0.000,1.700,walk,up,down,down,up,
+    2,1.000,1.899,2.100,shifting to trot,up,down,down,up,right_fore lands; left_fore lifts; left_hind lands; right_hind lifts; left_fore lands; right_fore lifts; right_hind lands; left_hind lifts
+    3,2.000,3.700,1.500,shifting to trot,up,down,down,up,right_fore lands; left_fore lifts; left_hind lands; right_hind lifts; left_fore lands; right_fore lifts; right_hind lands; left_hind lifts
+    4,3.000,5.499,2.100,shifting to trot,up,down,down,up,left_fore lifts; right_fore lands; right_hind lifts; left_hind lands; right_fore lifts; left_fore lands; left_hind lifts; right_hind lands
+    5,4.000,7.300,1.500,trot,up,down,down,up,left_fore lifts; right_hind lifts; right_fore lands; left_hind lands; right_fore lifts; left_hind lifts; left_fore lands; right_hind lands
+    6,5.000,9.099,2.100,trot,up,down,down,up,left_fore lifts; right_hind lifts; left_hind lands; right_fore lands; left_hind lifts; right_fore lifts; left_fore lands; right_hind lands
+    7,6.000,10.900,1.500,trot,up,down,down,up,left_fore lifts; right_hind lifts; left_hind lands; right_fore lands; left_hind lifts; right_fore lifts; left_fore lands; right_hind lands
+    8,7.000,12.400,1.500,trot,up,down,down,up,left_fore lifts; right_hind lifts; left_hind lands; right_fore lands; left_hind lifts; right_fore lifts; left_fore lands; right_hind lands
+    9,8.000,13.850,1.400,shifting to walk,up,down,down,up,left_hind lands; right_fore lands; left_fore lifts; right_hind lifts; right_fore lifts; left_fore lands; right_hind lands; left_hind lifts
+    """
+}
+
+test "the pony starts settled in its tölt" {
+  tolting = Scene { ..samples.pony(), speeds: ride_at([(0, 4), (1, 4)]).speeds }
+  expect rows(tolting, range: "1-12") == """
+    1,0.000,0.000,4.000,tölt,down,up,up,up,
+    2,0.041,0.164,4.000,tölt,down,up,up,up,
+    3,0.083,0.332,4.000,tölt,down,down,up,up,left_fore lands
+    4,0.125,0.500,4.000,tölt,down,down,up,up,
+    5,0.166,0.664,4.000,tölt,up,down,up,up,left_hind lifts
+    6,0.208,0.832,4.000,tölt,up,down,up,up,
+    7,0.250,1.000,4.000,tölt,up,down,down,up,right_hind lands
+    8,0.291,1.164,4.000,tölt,up,down,down,up,
+    9,0.333,1.332,4.000,tölt,up,up,down,up,left_fore lifts
+    10,0.375,1.500,4.000,tölt,up,up,down,down,right_fore lands
+    11,0.416,1.664,4.000,tölt,up,up,down,down,
+    12,0.458,1.832,4.000,tölt,up,up,down,down,
+    """
+}
+
+test "a jump in speed goes straight from a walk to a gallop" {
+  jumping = Scene { ..ride_at([(0, 1.4), (1, 1.4), (1.001, 9), (4, 9)]), transition_strides: 2 }
+  expect rows(jumping, rate: 2) == """
+    1,0.000,0.000,1.400,walk,down,up,up,down,
+    2,0.500,0.700,1.400,walk,down,down,down,up,left_fore lands; right_fore lifts; right_hind lands
+    3,1.000,1.400,1.400,walk,down,up,down,down,left_hind lifts; right_fore lands; left_fore lifts; left_hind lands
+    4,1.500,5.892,9.000,shifting to gallop,up,up,up,up,right_hind lifts; left_fore lands; right_fore lifts; right_hind lands; left_hind lifts; left_fore lifts; right_fore lands; right_hind lifts; left_hind lands; right_fore lifts; left_fore lands; right_hind lands; left_hind lifts; right_hind lifts; left_fore lifts; right_fore lands; right_fore lifts
+    5,2.000,10.392,9.000,gallop,up,up,up,up,left_hind lands; right_hind lands; left_hind lifts; left_fore lands; right_hind lifts; right_fore lands; left_fore lifts; right_fore lifts
+    6,2.500,14.892,9.000,gallop,up,up,up,up,left_hind lands; right_hind lands; left_hind lifts; left_fore lands; right_hind lifts; right_fore lands; left_fore lifts; right_fore lifts
+    7,3.000,19.392,9.000,gallop,up,up,up,up,left_hind lands; right_hind lands; left_hind lifts; left_fore lands; right_hind lifts; right_fore lands; left_fore lifts; right_fore lifts
+    8,3.500,23.892,9.000,gallop,up,up,up,down,left_hind lands; right_hind lands; left_hind lifts; left_fore lands; right_hind lifts; right_fore lands; left_fore lifts
+    """
+}
+
 test "a trot with a cycle of 16 frames lands on frames 1 and 17" {
   scene = with_cycle(ride_at([(0, 3), (3, 3)]), "trot", Cycle { frames: 16 })
   expect rows(scene, range: "1-18") == """

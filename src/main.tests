@@ -229,6 +229,28 @@ test "a sheet takes 120 frames, counting only those that are chosen" with scenar
   })
 }
 
+test "a run that fails names the cause, and writes nothing" with scenarios {
+  walking = json.encode(samples.ride_at([(0, 1.4), (6, 1.4)]))
+  notes = "\u{feff}\n  \{\"take\": 3}\n"
+  (command, exit_code, cause) = each(
+    ("misspelled.json --out ride.svg", 1, "hieght"),
+    ("missing.json --out ride.svg", 2, "missing.json"),
+    ("scene.json --out nowhere/ride.svg", 3, "nowhere"),
+    ("scene.json --sheet --frames 1-121 --out sheet.svg", 2, "120"),
+    ("scene.json --out notes.json", 2, "scene"),
+  )
+
+  with_tool(() => {
+    write_file("scene.json", walking)
+    write_file("misspelled.json", walking.replace("height", "hieght"))
+    write_file("notes.json", notes)
+    run = run_command(command)
+    expect run.exit_code == exit_code and run.stdout == "" and run.stderr.contains(cause)
+    expect ["ride.svg", "nowhere/ride.svg", "sheet.svg"].all(name => read_file(name) is none)
+    expect read_file("notes.json") == notes
+  })
+}
+
 type Encoding = unmarked | utf8 | utf16_le | utf16_be | utf32_le | utf32_be
 type Blank = space | tab | line_feed | carriage_return | many_pages
 
@@ -305,6 +327,41 @@ test "every output warns of it, whichever frames are chosen" with scenarios {
   with_tool(() => {
     run = run_command("- {options}", input: floating_gallop())
     expect run.exit_code == 0 and run.stderr == warning("gallop", "0.100")
+  })
+}
+
+test "a run that's refused has no warning, and gives the first of its refusals" with scenarios {
+  past_end = "--frames goes past the ride's end, and its last frame is 240"
+  (options, message): (Str, Str) = each(
+    ("-o ride.json", over_scene),
+    ("--chart --frames 241", past_end),
+    ("--chart --frames 241 -o ride.json", over_scene),
+    ("--sheet", "240 frames are too many, so choose at most 120 with --frames or --every"),
+    (
+      "--stills shots",
+      `--stills would overwrite 000001.svg, which may be a scene, as it begins with {`,
+    ),
+    ("--stills shots --frames 1-241", past_end),
+  )
+
+  with_tool(() => {
+    write_file("shots/000001.svg", short_ride)
+    expect run_command("- {options}", input: floating_gallop()) == refused(message)
+  })
+}
+
+test "warnings come after the stills' folder is made, and before the output is saved"
+    with scenarios {
+  with_tool(() => {
+    no_folder = run_command("- --stills ride.json", input: floating_gallop())
+    expect no_folder.exit_code == 3
+      and no_folder.stderr.starts_with("horse: the SVG wasn't written")
+
+    unsaved = run_command("- --chart -o x/ride.csv", input: floating_gallop())
+    expect unsaved.exit_code == 3
+    expect unsaved.stderr.starts_with(
+      warning("gallop", "0.100") + "horse: the chart wasn't written"
+    )
   })
 }
 

@@ -6,9 +6,14 @@ import ./scene {
 }
 
 pub const ride_json: Str = embed "../examples/ride.json"
+const pony_json: Str = embed "../examples/pony.json"
 
 pub fn ride() -> Scene {
   scene.parse(ride_json) catch e { panic("{e}") }
+}
+
+pub fn pony() -> Scene {
+  scene.parse(pony_json) catch e { panic("{e}") }
 }
 
 // The example's horse and gaits, with another schedule of (seconds, m/s).
