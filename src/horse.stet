@@ -6,6 +6,7 @@ import ./motion { Motion, margin }
 import ./rhythm { Goal, Rhythm, max_tempo, stride }
 import ./rules { Tally }
 import ./scene { Body, Cycle, Gait, Hoof, Strides }
+import ./support
 import ./track { HoofState }
 
 // How far a hoof can stand ahead of its leg, or behind it, in thousandths of the horse's height.
@@ -38,7 +39,7 @@ fn natural_tempo(body: Body, speed: Int) -> Int {
 pub type Horse {
   pub readonly legs: List<Leg>,
   beat: Int,
-  overlap: Int?,  // of the gait that the legs aim at
+  overlap: Int?,  // of the gait that the legs aim at, or none if that flies
 }
   claim @legs.size == 4
   claim every leg in @legs { leg.time == @legs[0].time }
@@ -102,7 +103,7 @@ pub fn Horse.new(body: Body, gait: Gait, speed: Int) -> Horse {
     0
   }
 
-  Horse { legs, beat, overlap: gait.overlap() }
+  Horse { legs, beat, overlap: support.overlap(gait) }
 }
 
 fn Horse.leg(self, hoof: Hoof) -> read Leg { @legs[Int(hoof)] }
@@ -128,7 +129,7 @@ pub fn Horse.change_to(edit self, gait: Gait, steps: Strides) {
 
   origin = rhythm.gentlest_origin(@rhythms(), gait)
   for hoof in Hoof.all { @legs[Int(hoof)].aim(Goal(gait, hoof, origin), steps) }
-  @overlap = gait.overlap()
+  @overlap = support.overlap(gait)
 }
 
 // The clock runs on while the horse stands, and its lifts fall overdue. Turning it back to the
@@ -220,28 +221,32 @@ fn Horse.leave_time_to_swing(edit self, held: [Hoof]) {
 
 // Whether the horse is on its way into a gait that never leaves the ground. The last steps of a
 // shift are still under way when the legs count as settled.
-fn Horse.must_stay_down(self, gait: Gait) -> Bool {
-  claim result == (rules.never_flies(gait) and @is_shifting())
+fn Horse.must_stay_down(self) -> Bool {
+  claim every gait: Gait {
+    if @aims_at(gait) { result == (rules.never_flies(gait) and @is_shifting()) }
+  }
 
-  gait.always_has_hoof_down() and (not @is_settled() or @legs.any(leg => leg.is_off_beat))
+  @overlap is not none and (not @is_settled() or @legs.any(leg => leg.is_off_beat))
 }
 
 // The hooves that a moving horse keeps down for the next millisecond, so as not to leave the
 // ground.
-fn Horse.last_supports(self, gait: Gait, speed: Int) -> List<Hoof> {
-  claim @waits_with(result, gait, speed)
+fn Horse.last_supports(self, speed: Int) -> List<Hoof> {
+  claim every gait: Gait {
+    if @aims_at(gait) { @waits_with(result, gait, speed) }
+  }
 
   is_taking_off = not @legs.any(leg => leg.will_be_down(@beat, speed))
-  if not is_taking_off or not @must_stay_down(gait) { return [] }
+  if not is_taking_off or not @must_stay_down() { return [] }
   Hoof.all.filter(hoof => @is_down(hoof) and @leg(hoof).rhythm.landing - @beat > hurried_swing)
 }
 
 // The beats past its turn for which a hoof that a halt has fixed will be the horse's last support,
 // if its reach may not last that long. A gait that flies will take over at `next_flight`.
-fn Horse.wait_ahead(self, hoof: Hoof, gait: Gait, next_flight: Int, motion: Motion) -> Size {
+fn Horse.wait_ahead(self, hoof: Hoof, next_flight: Int, motion: Motion) -> Size {
   leg = @leg(hoof)
   turn = leg.lift_beat() else return 0
-  if not leg.runs_out_before(next_flight, motion) or not @must_stay_down(gait) { return 0 }
+  if not leg.runs_out_before(next_flight, motion) or not @must_stay_down() { return 0 }
 
   // A hoof that may fall due in the same millisecond is no relief until it has landed again.
   steps = Hoof.all.filter(other => other != hoof).map(other => @leg(other).step_from(turn))
@@ -258,7 +263,7 @@ fn Horse.wait_ahead(self, hoof: Hoof, gait: Gait, next_flight: Int, motion: Moti
 }
 
 // The tempo that a horse needs as it moves off, to lift each hoof before it's out of reach.
-fn Horse.hurried_tempo(self, gait: Gait, next_flight: Int, motion: Motion) -> Int {
+fn Horse.hurried_tempo(self, next_flight: Int, motion: Motion) -> Int {
   proved require @follows(motion)
   claim result >= 0 and @is_quick_enough(min(result, max_tempo), motion)
 
@@ -268,7 +273,7 @@ fn Horse.hurried_tempo(self, gait: Gait, next_flight: Int, motion: Motion) -> In
       @legs[done].is_quick_enough(@beat, min(tempo, max_tempo), motion)
     }
 
-    wait = @wait_ahead(Hoof.all[i], gait, next_flight, motion)
+    wait = @wait_ahead(Hoof.all[i], next_flight, motion)
     tempo = max(tempo, leg.hurried_tempo(@beat, wait, motion))
   }
 
@@ -401,11 +406,11 @@ pub fn Horse.tick(edit self, body: Body, gait: Gait, next_flight: Int, speed: In
     held = @supports(gait)
     @leave_time_to_swing(held)
   } else {
-    held = @last_supports(gait, speed)
+    held = @last_supports(speed)
   }
 
   spec before = self
-  hurried = if speed > 0 { @hurried_tempo(gait, next_flight, motion) } else { 0 }
+  hurried = if speed > 0 { @hurried_tempo(next_flight, motion) } else { 0 }
   var tempo = max(natural_tempo(body, speed), hurried)
   for i, edit leg in @legs {
     invariant tempo >= hurried

@@ -7,7 +7,7 @@ spec fn Horse.landing(self, hoof: Hoof) -> Int { @legs[Int(hoof)].rhythm.landing
 pub spec fn Horse.aims_at(self, gait: Gait) -> Bool {
   opaque
 
-  every hoof in Hoof.all {
+  (@overlap is not none) == rules.never_flies(gait) and every hoof in Hoof.all {
     goal = @legs[Int(hoof)].rhythm.goal
     goal.stance == gait.down(hoof) * (stride / 1000)
       and goal.beat - @legs[0].rhythm.goal.beat

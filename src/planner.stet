@@ -6,6 +6,7 @@ import ./motion { Motion, margin }
 import ./rules { Tally }
 import ./scene { Gait, Hoof, Scene }
 import ./selection { Selector }
+import ./support
 import ./track { HoofState, Track }
 
 // A time in one gait, from `began` until just before `ended`. The legs are still shifting until
@@ -86,7 +87,7 @@ fn flights(scene: Scene, motion: Motion) -> List<Int> {
   var selector = Selector(scene, motion.speed(-margin)), times = List<Int>()
   for time in 0..=motion.duration {
     has_changed = selector.follow(time, motion.speed(time))
-    if has_changed and not scene.gaits[selector.gait].always_has_hoof_down() { times.push(time) }
+    if has_changed and support.flies(scene.gaits[selector.gait]) { times.push(time) }
   }
 
   times + [motion.duration + margin]

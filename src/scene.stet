@@ -1,7 +1,6 @@
 // What the animator gives: a body, its gaits and a speed schedule.
 import json { Json }
 import ./film { Rate }
-import ./rules
 
 // A thousandth is a millimeter, a millisecond or a millimeter a second, so that `.units` gives the
 // whole numbers that the planner counts in.
@@ -138,66 +137,6 @@ pub fn Gait.footfall(self, hoof: Hoof) -> Footfall {
   claim result.lands.units == @lands(hoof) and result.down.units == @down(hoof)
 
   @footfalls.first_where(footfall => footfall.hoof == hoof) else panic("a gait lists every hoof")
-}
-
-// A time with no hoof down would begin as one lifts, so those are the only moments to look at.
-pub fn Gait.always_has_hoof_down(self) -> Bool {
-  claim result == rules.never_flies(self) by { lifts_decide(self) }
-
-  @footfalls.all(lifting => @footfalls.any(footfall => footfall.is_down_at(lifting.lifts())))
-}
-
-// The thousandths of a stride by which every hoof could lift early, and still leave as many down as
-// the gait has at its fewest. It's none if the gait leaves the ground anyway.
-pub fn Gait.overlap(self) -> Int? {
-  fewest = @fewest_down(0)
-  if fewest == 0 { return none }
-
-  var overlap = 0
-  while @fewest_down(overlap + 1) == fewest { overlap += 1 }
-  overlap
-}
-
-// If every hoof lifts this many thousandths of a stride early.
-fn Gait.fewest_down(self, early: Int) -> Int {
-  counts = @footfalls.map(lifting => {
-    moment = lifting.lifts() - early
-    @footfalls.count(it => (moment - it.lands.units).floor_mod(1000) < it.down.units - early)
-  })
-
-  counts.min() else panic("a gait lists every hoof")
-}
-
-// These moments are in thousandths of a stride.
-fn Footfall.lifts(self) -> Int { (@lands.units + @down.units) % 1000 }
-
-fn Footfall.is_down_at(self, moment: Int) -> Bool {
-  (moment - @lands.units).floor_mod(1000) < @down.units
-}
-
-proof fn lifts_decide(gait: Gait) {
-  claim rules.never_flies(gait)
-    == every footfall in gait.footfalls { rules.has_hoof_down(gait, footfall.lifts()) }
-
-  if every footfall in gait.footfalls { rules.has_hoof_down(gait, footfall.lifts()) } {
-    prove every moment in 0..1000 { rules.has_hoof_down(gait, moment) } by {
-      hands_over(gait, moment, (moment - gait.footfalls[0].lands.units).floor_mod(1000))
-    }
-  }
-}
-
-// If a hoof is down whenever another lifts, one is down however long it is `since` the first
-// landed.
-proof fn hands_over(gait: Gait, moment: Int, since: Int) {
-  require every footfall in gait.footfalls { rules.has_hoof_down(gait, footfall.lifts()) }
-  require since >= 0 and moment == (gait.footfalls[0].lands.units + since) % 1000
-  decreases since
-  claim rules.has_hoof_down(gait, moment)
-
-  if since > 0 {
-    before = (moment - 1).floor_mod(1000)
-    hands_over(gait, before, since - 1)
-  }
 }
 
 // Unknown fields are refused, so that a misspelled one doesn't quietly take its default.

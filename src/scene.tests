@@ -50,16 +50,6 @@ test "a gait can't take the caption of a horse that's standing" {
   expect refusal(`"walk"`, `"standing start"`) == "accepted"
 }
 
-test "a gait always has a hoof down even if one lifts just as another lands" {
-  walk = ride().gaits[0]
-  for (down, is_enough) in [(Down(0.25), true), (Down(0.249), false)] {
-    footfalls = walk.footfalls.map(footfall => Footfall { ..footfall, down })
-    expect Gait { ..walk, footfalls }.always_has_hoof_down() == is_enough
-  }
-
-  expect ride().gaits.map(gait => gait.always_has_hoof_down()) == [true, false, false, false]
-}
-
 fn cycle_refusal(cycle: Str) -> Text { refusal(`"trot",`, `"trot", "cycle": ` + cycle + ",") }
 
 test "a gait may have a cycle, at 24 frames a second unless it says otherwise" {
@@ -101,11 +91,4 @@ test "any other mistake in a cycle names it" {
   )
 
   expect cycle_refusal(cycle).starts_with(`"gaits[1].cycle`)
-}
-
-test "a gait's overlap is how early its hooves could lift, and leave it as much support" {
-  expect ride().gaits.map(gait => gait.overlap()) == [120, none, none, none]
-  for (down, overlap) in [(500, 0), (501, 1), (950, 450)] {
-    expect samples.with_down(ride(), "trot", Number.units(down)).gaits[1].overlap() == overlap
-  }
 }
