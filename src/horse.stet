@@ -39,7 +39,8 @@ fn natural_tempo(body: Body, speed: Int) -> Int {
 pub type Horse {
   pub readonly legs: List<Leg>,
   beat: Int,
-  overlap: Int?,  // of the gait that the legs aim at, or none if that flies
+  overlap: Int?,        // of the gait that the legs aim at, or none if that flies
+  grounded_until: Int,  // when a later gait that flies will take over
 }
   claim @legs.size == 4
   claim every leg in @legs { leg.time == @legs[0].time }
@@ -79,7 +80,7 @@ pub spec fn Horse.keeps_past(self, earlier: Horse, motion: Motion) -> Bool {
   }
 }
 
-pub fn Horse.new(body: Body, gait: Gait, speed: Int) -> Horse {
+pub fn Horse.new(body: Body, gait: Gait, grounded_until: Int, speed: Int) -> Horse {
   claim result.time() == -margin and every motion: Motion { result.follows(motion) }
   claim result.aims_at(gait)
     and result.is_on_time()
@@ -103,7 +104,7 @@ pub fn Horse.new(body: Body, gait: Gait, speed: Int) -> Horse {
     0
   }
 
-  Horse { legs, beat, overlap: support.overlap(gait) }
+  Horse { legs, beat, overlap: support.overlap(gait), grounded_until }
 }
 
 fn Horse.leg(self, hoof: Hoof) -> read Leg { @legs[Int(hoof)] }
@@ -120,7 +121,7 @@ pub fn Horse.is_settled(self) -> Bool {
   rhythm.are_settled(@rhythms())
 }
 
-pub fn Horse.change_to(edit self, gait: Gait, steps: Strides) {
+pub fn Horse.change_to(edit self, gait: Gait, grounded_until: Int, steps: Strides) {
   claim @aims_at(gait) and @shifts_within(steps) and @is_on_time() == (old self).is_on_time()
   claim @time() == (old self).time()
   claim every motion: Motion {
@@ -130,6 +131,7 @@ pub fn Horse.change_to(edit self, gait: Gait, steps: Strides) {
   origin = rhythm.gentlest_origin(@rhythms(), gait)
   for hoof in Hoof.all { @legs[Int(hoof)].aim(Goal(gait, hoof, origin), steps) }
   @overlap = support.overlap(gait)
+  @grounded_until = grounded_until
 }
 
 // The clock runs on while the horse stands, and its lifts fall overdue. Turning it back to the
@@ -242,11 +244,11 @@ fn Horse.last_supports(self, speed: Int) -> List<Hoof> {
 }
 
 // The beats past its turn for which a hoof that a halt has fixed will be the horse's last support,
-// if its reach may not last that long. A gait that flies will take over at `next_flight`.
-fn Horse.wait_ahead(self, hoof: Hoof, next_flight: Int, motion: Motion) -> Size {
+// if its reach may not last that long.
+fn Horse.wait_ahead(self, hoof: Hoof, motion: Motion) -> Size {
   leg = @leg(hoof)
   turn = leg.lift_beat() else return 0
-  if not leg.runs_out_before(next_flight, motion) or not @must_stay_down() { return 0 }
+  if not leg.runs_out_before(@grounded_until, motion) or not @must_stay_down() { return 0 }
 
   // A hoof that may fall due in the same millisecond is no relief until it has landed again.
   steps = Hoof.all.filter(other => other != hoof).map(other => @leg(other).step_from(turn))
@@ -263,7 +265,7 @@ fn Horse.wait_ahead(self, hoof: Hoof, next_flight: Int, motion: Motion) -> Size 
 }
 
 // The tempo that a horse needs as it moves off, to lift each hoof before it's out of reach.
-fn Horse.hurried_tempo(self, next_flight: Int, motion: Motion) -> Int {
+fn Horse.hurried_tempo(self, motion: Motion) -> Int {
   proved require @follows(motion)
   claim result >= 0 and @is_quick_enough(min(result, max_tempo), motion)
 
@@ -273,7 +275,7 @@ fn Horse.hurried_tempo(self, next_flight: Int, motion: Motion) -> Int {
       @legs[done].is_quick_enough(@beat, min(tempo, max_tempo), motion)
     }
 
-    wait = @wait_ahead(Hoof.all[i], next_flight, motion)
+    wait = @wait_ahead(Hoof.all[i], motion)
     tempo = max(tempo, leg.hurried_tempo(@beat, wait, motion))
   }
 
@@ -312,7 +314,7 @@ pub fn Horse.outreaches_cycle(self, gait: Gait, speed: Int) -> Bool {
 
 // Every leg follows the quickest tempo that any of them needs, so they keep the gait's pattern. But
 // a cycle sets the tempo alone, and a hoof that runs out of reach lifts early.
-pub fn Horse.tick(edit self, body: Body, gait: Gait, next_flight: Int, speed: Int, motion: Motion) {
+pub fn Horse.tick(edit self, body: Body, gait: Gait, speed: Int, motion: Motion) {
   proved require @follows(motion) and @time() < motion.duration + margin
   proved require speed == motion.speed_at(@time())
   proved require @aims_at(gait) and (speed == 0 or @is_on_time())
@@ -410,7 +412,7 @@ pub fn Horse.tick(edit self, body: Body, gait: Gait, next_flight: Int, speed: In
   }
 
   spec before = self
-  hurried = if speed > 0 { @hurried_tempo(next_flight, motion) } else { 0 }
+  hurried = if speed > 0 { @hurried_tempo(motion) } else { 0 }
   var tempo = max(natural_tempo(body, speed), hurried)
   for i, edit leg in @legs {
     invariant tempo >= hurried

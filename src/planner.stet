@@ -5,8 +5,7 @@ import ./horse { Horse, begins_to_shift, shifts_on }
 import ./motion { Motion, margin }
 import ./rules { Tally }
 import ./scene { Gait, Hoof, Scene }
-import ./selection { Selector }
-import ./support
+import ./selection
 import ./track { HoofState, Track }
 
 // A time in one gait, from `began` until just before `ended`. The legs are still shifting until
@@ -81,18 +80,6 @@ spec fn states_at(tracks: [Track], time: Int, motion: Motion) -> [HoofState] {
   ]
 }
 
-// The times at which the horse will take up a gait that leaves the ground, and then the motion's
-// end.
-fn flights(scene: Scene, motion: Motion) -> List<Int> {
-  var selector = Selector(scene, motion.speed(-margin)), times = List<Int>()
-  for time in 0..=motion.duration {
-    has_changed = selector.follow(time, motion.speed(time))
-    if has_changed and support.flies(scene.gaits[selector.gait]) { times.push(time) }
-  }
-
-  times + [motion.duration + margin]
-}
-
 pub fn plan(scene: Scene) -> Plan {
   // The spells are in the gaits that the speed calls for, and a wobble never flips them.
   claim every spell in result.spells {
@@ -112,13 +99,12 @@ pub fn plan(scene: Scene) -> Plan {
   claim every spell in result.spells { rules.settles(result, spell, scene.transition_strides + 1) }
 
   motion = Motion(scene.speeds)
-  flying = flights(scene, motion)
-  var last_speed = motion.speed(-margin), flown = 0
-  var selector = Selector(scene, last_speed)
-  var horse = Horse(scene.body, scene.gaits[selector.gait], last_speed)
+  stints = selection.stints(scene, motion)
+  var current = 0, last_speed = motion.speed(-margin)
+  var horse = Horse(scene.body, scene.gaits[stints[0].gait], stints[0].grounded_until, last_speed)
   var spells = List<Spell>(), early_lifts = Map<Size, Int>()
   var spell = Spell {
-    gait: selector.gait,
+    gait: stints[0].gait,
     began: -margin,
     ended: -margin,
     settled: -margin,
@@ -128,7 +114,8 @@ pub fn plan(scene: Scene) -> Plan {
   for time in -margin..motion.duration + margin {
     invariant horse.time() == time and horse.follows(motion) and halts_well(horse, motion)
     invariant last_speed == motion.speed_at(max(time - 1, -margin))
-    invariant selector.is_for(scene) and spell.gait == selector.gait
+    invariant 0 <= current < stints.size and spell.gait == stints[current].gait
+    invariant stints[current].began <= time <= stints[current].ended
 
     // The spells so far keep the plan's rules, and so does the one that's under way.
     invariant rules.cover(spells, spell.began)
@@ -139,10 +126,12 @@ pub fn plan(scene: Scene) -> Plan {
 
     spec before = horse
     speed = motion.speed(time)
-    if selector.follow(time, speed) {
-      horse.change_to(scene.gaits[selector.gait], scene.transition_strides)
+    if time == stints[current].ended {
+      current += 1
+      stint = stints[current]
+      horse.change_to(scene.gaits[stint.gait], stint.grounded_until, scene.transition_strides)
       spells.push(spell)
-      spell = Spell { gait: selector.gait, began: time, ended: time }
+      spell = Spell { gait: stint.gait, began: time, ended: time }
     }
 
     if last_speed == 0 and speed > 0 {
@@ -153,7 +142,7 @@ pub fn plan(scene: Scene) -> Plan {
       has_lost_rhythm = spell.settled is not none and not horse.is_settled()
       if has_lost_rhythm or spell.stood is not none {
         spells.push(spell)
-        spell = Spell { gait: selector.gait, began: time, ended: time }
+        spell = Spell { gait: spell.gait, began: time, ended: time }
       }
     }
 
@@ -170,12 +159,11 @@ pub fn plan(scene: Scene) -> Plan {
     // So what the horse claims of a shift holds whenever the caption says "shifting to".
     prove if speed > 0 and spell.settled is none { horse.is_shifting() }
 
-    if 0 <= time < motion.duration and horse.outreaches_cycle(scene.gaits[selector.gait], speed) {
-      if not early_lifts.has(selector.gait) { early_lifts[selector.gait] = time }
+    if 0 <= time < motion.duration and horse.outreaches_cycle(scene.gaits[spell.gait], speed) {
+      if not early_lifts.has(spell.gait) { early_lifts[spell.gait] = time }
     }
 
-    if flying[flown] == time { flown += 1 }
-    horse.tick(scene.body, scene.gaits[selector.gait], flying[flown], speed, motion)
+    horse.tick(scene.body, scene.gaits[spell.gait], speed, motion)
     proof {
       past_stands(spells, so_far, before, horse, scene, motion)
       if spell.settled is none and motion.is_moving(spell.began, time + 1) {

@@ -1,84 +1,87 @@
 // Which gait suits the speed. The horse takes up a gait at its from_speed, and keeps it until the
 // speed is more than a wobble below that. Gaits are named by their place in the scene's list.
+import ./motion { Motion, margin }
 import ./rules
 import ./scene { Scene }
+import ./support
 
-pub data Change { time: Int, speed: Int, from: Size, to: Size }
+// The horse keeps one gait from `began` until just before `ended`. After that, it first takes up a
+// gait that flies at `grounded_until`, which is the motion's end if it never does.
+pub data Stint { gait: Size, began: Int, ended: Int, grounded_until: Int }
 
-pub type Selector {
-  pub readonly from_speeds: List<Size>,
-  pub readonly wobble: Size,
-  pub readonly gait: Size,
-  pub readonly changes: List<Change>,
+// The fastest gait whose from_speed has been reached.
+fn first_gait(scene: Scene, speed: Size) -> Size {
+  claim rules.suits(scene, result, speed)
+
+  scene.gaits.find_last_where(gait => gait.from_speed.units <= speed)
+    else panic("the first gait is from 0")
 }
-  claim @gait < @from_speeds.size
-  claim every i in 1..@changes.size { @changes[i].from == @changes[i - 1].to }
 
-  // The gait never turns back unless the speed has turned back by more than a wobble.
-  claim every i in 1..@changes.size { is_no_flip(@changes[i - 1], @changes[i], @wobble) }
+fn next_gait(scene: Scene, gait: Size, speed: Size) -> Size {
+  proved require gait < scene.gaits.size
+  claim rules.suits(scene, result, speed) and rules.may_change(scene, gait, result, speed)
+  claim (result == gait) == rules.suits(scene, gait, speed)
 
-  claim if @changes.last() is some(last) {
-    last.to == @gait
-      and (if last.to > last.from { last.speed >= @from_speeds[@gait] })
-      and (if last.to < last.from {
-        @gait + 1 < @from_speeds.size and last.speed < @from_speeds[@gait + 1] - @wobble
-      })
+  var next = gait
+  while next + 1 < scene.gaits.size and speed >= scene.gaits[next + 1].from_speed.units {
+    next += 1
   }
 
-spec fn is_no_flip(first: Change, second: Change, wobble: Int) -> Bool {
-  (if first.to > first.from and second.to < second.from { first.speed - second.speed > wobble })
-    and (if first.to < first.from and second.to > second.from {
-      second.speed - first.speed > wobble
+  while next > 0 and speed < scene.gaits[next].from_speed.units - scene.wobble.units { next -= 1 }
+  next
+}
+
+// The stints follow each other from the start of the motion to this time. Each has a gait that
+// suits its speeds, and that the speed called for as it began.
+pub spec fn follow_speed(stints: [Stint], end: Int, scene: Scene, motion: Motion) -> Bool {
+  stints.size > 0
+    and stints[0].began == -margin
+    and stints[stints.size - 1].ended == end
+    and (every stint in stints {
+      stint.began < stint.ended
+        and stint.gait < scene.gaits.size
+        and every time in stint.began..stint.ended {
+          rules.suits(scene, stint.gait, motion.speed_at(time))
+        }
     })
-}
-
-// Whether the horse may stay in this gait at this speed.
-spec fn Selector.suits(self, gait: Int, speed: Int) -> Bool {
-  (gait == 0 or speed >= @from_speeds[gait] - @wobble)
-    and (gait == @from_speeds.size - 1 or speed < @from_speeds[gait + 1])
-}
-
-pub spec fn Selector.is_for(self, scene: Scene) -> Bool {
-  @wobble == scene.wobble.units
-    and @from_speeds.size == scene.gaits.size
-    and every i, gait in scene.gaits { @from_speeds[i] == gait.from_speed.units }
-}
-
-// Starts in the fastest gait whose from_speed has been reached.
-pub fn Selector.new(scene: Scene, speed: Int) -> Selector {
-  claim result.is_for(scene) and result.suits(result.gait, speed)
-
-  from_speeds: List<Size> = scene.gaits.map(gait => Size(gait.from_speed.units))
-  gait = from_speeds.find_last_where(from => from <= speed) else panic("the first gait is from 0")
-  Selector { from_speeds, wobble: scene.wobble.units, gait, changes: [] }
-}
-
-// Returns whether the gait changed.
-pub fn Selector.follow(edit self, time: Int, speed: Int) -> Bool {
-  claim @suits(@gait, speed)
-  claim result == not (old self).suits(old @gait, speed)
-  claim result == (@gait != old @gait)
-  claim @changes
-    == if result {
-      old @changes + [Change { time, speed, from: old @gait, to: @gait }]
-    } else {
-      old @changes
+    and every i in 1..stints.size {
+      (before, stint) = (stints[i - 1], stints[i])
+      stint.began == before.ended
+        and stint.gait != before.gait
+        and rules.may_change(scene, before.gait, stint.gait, motion.speed_at(stint.began))
     }
+}
 
-  claim every scene: Scene {
-    if @is_for(scene) and speed >= 0 {
-      rules.suits(scene, @gait, speed) and rules.may_change(scene, old @gait, @gait, speed)
+// The gaits of the whole ride, in order.
+pub fn stints(scene: Scene, motion: Motion) -> List<Stint> {
+  claim follow_speed(result, motion.duration + margin, scene, motion)
+
+  end = motion.duration + margin
+  var found = List<Stint>(), gait = first_gait(scene, motion.speed(-margin)), began = -margin
+  for time in -margin + 1..end {
+    invariant follow_speed(
+      found + [Stint { gait, began, ended: time, grounded_until: end }],
+      time,
+      scene,
+      motion,
+    )
+
+    next = next_gait(scene, gait, motion.speed(time))
+    if next != gait {
+      found.push(Stint { gait, began, ended: time, grounded_until: end })
+      gait = next
+      began = time
     }
   }
 
-  claim @from_speeds == old @from_speeds and @wobble == old @wobble
+  found.push(Stint { gait, began, ended: end, grounded_until: end })
+  for i in reverse 1..found.size {
+    invariant follow_speed(found, end, scene, motion)
 
-  var gait = @gait
-  while gait + 1 < @from_speeds.size and speed >= @from_speeds[gait + 1] { gait += 1 }
-  while gait > 0 and speed < @from_speeds[gait] - @wobble { gait -= 1 }
-  if gait == @gait { return false }
+    later = found[i]
+    is_flying = support.flies(scene.gaits[later.gait])
+    found[i - 1].grounded_until = if is_flying { later.began } else { later.grounded_until }
+  }
 
-  @changes.push(Change { time, speed, from: @gait, to: gait })
-  @gait = gait
-  true
+  found
 }

@@ -2,10 +2,11 @@ import ./samples { ride }
 
 // The example's gaits begin at 0, 1900, 4600 and 8000 mm/s, and its wobble is 400.
 fn gaits_at(speeds: [Int]) -> List<Int> {
-  var selector = Selector(ride(), speeds[0]), gaits = List<Int>()
-  for time, speed in speeds {
-    _ = selector.follow(time, speed)
-    gaits.push(selector.gait)
+  scene = ride()
+  var gait = first_gait(scene, speeds[0]), gaits = List<Int>()
+  for speed in speeds {
+    gait = next_gait(scene, gait, speed)
+    gaits.push(gait)
   }
 
   gaits
@@ -29,4 +30,16 @@ test "wobbles across a boundary change the gait once at most" (low: Wobble, wobb
   base = each(1900, 4600, 8000) - each(0, 400) - low
   gaits = gaits_at([each(0, 12_000)] + wobbles.map(wobble => base + wobble))[1..]
   expect gaits.chunks_by(gait => gait).size <= 2
+}
+
+test "each stint knows when a gait that flies will next take over" {
+  scene = samples.ride_at([(0, 1), (1, 2), (2, 1), (3, 2), (4, 1)])
+  end = 4000 + margin
+  expect stints(scene, Motion(scene.speeds)) == [
+    Stint { gait: 0, began: -margin, ended: 900, grounded_until: 900 },
+    Stint { gait: 1, began: 900, ended: 1501, grounded_until: 2900 },
+    Stint { gait: 0, began: 1501, ended: 2900, grounded_until: 2900 },
+    Stint { gait: 1, began: 2900, ended: 3501, grounded_until: end },
+    Stint { gait: 0, began: 3501, ended: end, grounded_until: end },
+  ]
 }
