@@ -300,18 +300,6 @@ fn Horse.can_keep_cycle(self) -> Bool {
   @is_settled() and not @legs.any(leg => leg.is_fixed())
 }
 
-// Whether a hoof will lift early in the next millisecond, since the gait's cycle is too long for
-// its reach. One that landed before the cycle took over may have had all of its `down`, and more.
-pub fn Horse.outreaches_cycle(self, gait: Gait, speed: Int) -> Bool {
-  cycle = gait.cycle else return false
-  is_cut_short = gait.footfalls.any(footfall => {
-    down_ms = (footfall.down.units * cycle.frames * 1000).ceil_div(cycle.fps.units)
-    @leg(footfall.hoof).cut_stance(@beat, speed) is some(lasted) and lasted <= down_ms
-  })
-
-  is_cut_short and @can_keep_cycle()
-}
-
 // Every leg follows the quickest tempo that any of them needs, so they keep the gait's pattern. But
 // a cycle sets the tempo alone, and a hoof that runs out of reach lifts early.
 pub fn Horse.tick(edit self, body: Body, gait: Gait, speed: Int, motion: Motion) {

@@ -190,12 +190,6 @@ pub fn Leg.will_be_down(self, beat: Int, speed: Int) -> Bool {
   beat < since.lift and not @would_slide(since, speed)
 }
 
-// How long the hoof has been down, if reach will lift it before its turn in the next millisecond.
-pub fn Leg.cut_stance(self, beat: Int, speed: Int) -> Int? {
-  since = try @planted
-  if beat < since.lift and @would_slide(since, speed) { @time - since.time } else { none }
-}
-
 // What's left at this beat of the first step that doesn't lift before it.
 pub fn Leg.step_from(self, beat: Int) -> Step {
   if @lift_beat() is some(lift) and lift >= beat {
@@ -285,7 +279,8 @@ pub fn Leg.tick(edit self, beat: Int, speed: Int, motion: Motion, is_held: Bool)
 
   if @planted is some(since) {
     if @would_slide(since, speed) or (beat >= since.lift and not is_held) {
-      @track.add(contact(since, @time, @place, @track.reach, motion))
+      ended = contact(since, @time, @place, @track.reach, motion)
+      @track.add(Contact { ..ended, is_cut_short: beat < since.lift })
       @planted = none
     }
   } else if beat >= @rhythm.landing {

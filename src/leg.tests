@@ -26,7 +26,7 @@ test "a hoof lands and lifts on its beats, and stands halfway along its stance" 
 
 test "a hoof lifts early rather than slide, and still lands on its beat" {
   track = track_at(4)
-  expect planted_at(track, 0).lifted == 250
+  expect planted_at(track, 0).lifted == 250 and planted_at(track, 0).is_cut_short
   expect planted_at(track, 1000).landed == 1000
 }
 

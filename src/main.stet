@@ -7,6 +7,7 @@ import ./picture
 import ./planner { Plan }
 import ./scene { Number, Scene }
 import ./sheet
+import ./warnings
 
 const max_panels = 120
 const max_stills = 10_000
@@ -82,7 +83,7 @@ fn may_be_scene(file: Path) -> Bool {
 
 fn plan_and_warn(scene: Scene) -> Plan {
   plan = planner.plan(scene)
-  for gait, time in plan.early_lifts {
+  for gait, time in warnings.early_lifts(scene, plan) {
     name = system.unquoted_line(scene.gaits[gait].name)
     Log.line(
       "horse: {name}: a hoof first runs out of reach and lifts early at {Number.units(time)} s. A shorter cycle would make room."

@@ -33,13 +33,11 @@ pub spec fn Spell.is_in_order(self) -> Bool {
     and (if @stood is some(stood) { @began <= stood < @ended })
 }
 
-// The tracks are in Hoof's order. `early_lifts` has each gait whose cycle lifts a hoof early during
-// the schedule, and when it first does.
+// The tracks are in Hoof's order.
 pub type Plan {
   pub readonly motion: Motion,
   pub readonly spells: List<Spell>,
   pub readonly tracks: List<Track>,
-  pub readonly early_lifts: Map<Size, Int>,
 }
   claim @tracks.size == 4
 
@@ -102,7 +100,7 @@ pub fn plan(scene: Scene) -> Plan {
   stints = selection.stints(scene, motion)
   var current = 0, last_speed = motion.speed(-margin)
   var horse = Horse(scene.body, scene.gaits[stints[0].gait], stints[0].grounded_until, last_speed)
-  var spells = List<Spell>(), early_lifts = Map<Size, Int>()
+  var spells = List<Spell>()
   var spell = Spell {
     gait: stints[0].gait,
     began: -margin,
@@ -159,10 +157,6 @@ pub fn plan(scene: Scene) -> Plan {
     // So what the horse claims of a shift holds whenever the caption says "shifting to".
     prove if speed > 0 and spell.settled is none { horse.is_shifting() }
 
-    if 0 <= time < motion.duration and horse.outreaches_cycle(scene.gaits[spell.gait], speed) {
-      if not early_lifts.has(spell.gait) { early_lifts[spell.gait] = time }
-    }
-
     horse.tick(scene.body, scene.gaits[spell.gait], speed, motion)
     proof {
       past_stands(spells, so_far, before, horse, scene, motion)
@@ -182,5 +176,5 @@ pub fn plan(scene: Scene) -> Plan {
   spells.push(spell)
   tracks = horse.legs.map(leg => leg.final_track(motion))
   proof tracks_agree(tracks, spells, horse, scene, motion)
-  Plan { motion, spells, tracks, early_lifts }
+  Plan { motion, spells, tracks }
 }

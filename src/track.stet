@@ -3,8 +3,15 @@
 import ./motion { Motion }
 
 // The body moves on from `from` to `to` meanwhile. The hoof is straight below its leg when the body
-// is at `place`.
-pub data Contact { landed: Int, lifted: Int, from: Int, to: Int, place: Int }
+// is at `place`. A contact is cut short if reach lifted the hoof before its turn.
+pub data Contact {
+  landed: Int,
+  lifted: Int,
+  from: Int,
+  to: Int,
+  place: Int,
+  is_cut_short: Bool = false,
+}
 
 pub type Footing = planted(Contact) | swinging(left: Contact, next: Contact)
 
