@@ -1,5 +1,5 @@
 // Four legs on one clock, which step through a millisecond together.
-part horse_cycle, horse_footing, horse_order, horse_progress
+part horse_cycle, horse_footing, horse_order, horse_progress, horse_tempo
 
 import ./leg { Leg }
 import ./motion { Motion, margin }
@@ -15,25 +15,6 @@ pub const reach = 375
 // A hoof that had to wait for support hurries to land on its beat, but its swing is never cut to
 // fewer beats than this, or it would seem to snap into place.
 const hurried_swing = stride / 5
-
-// A stopped horse's clock is slower than this, so it can tell landings apart that are two
-// thousandths of a stride from each other.
-const max_resting_tempo = 2 * stride / 1000
-
-// The beats in a millisecond that come naturally at this speed. Animals of all sizes take strides
-// of about 2.1 hip heights times their Froude number to the power 0.3 (after Alexander, 1976). That
-// would hang a slow horse's hoof in the air, so below a slow walk it takes shorter strides instead.
-fn natural_tempo(body: Body, speed: Int) -> Int {
-  claim if speed == 0 { 0 < result <= max_resting_tempo }
-
-  gravity = 9.81
-  hip_height = 0.82 * F64(body.height)
-  froude = max((F64(speed) / 1000).powi(2) / (gravity * hip_height), 0.06)
-  strides_a_second = (gravity / hip_height).sqrt() * froude.pow(0.2) / 2.1
-  fastest = if speed == 0 { max_resting_tempo } else { stride }
-  (strides_a_second * F64(stride / 1000)).round().to_int(1, fastest)
-    else panic("a horse's height limits its tempo")
-}
 
 // The four legs, in Hoof's order, and the clock that they share.
 pub type Horse {
@@ -243,65 +224,7 @@ fn Horse.last_supports(self, speed: Int) -> List<Hoof> {
   Hoof.all.filter(hoof => @is_down(hoof) and @leg(hoof).rhythm.landing - @beat > hurried_swing)
 }
 
-// The beats past its turn for which a hoof that a halt has fixed will be the horse's last support,
-// if its reach may not last that long.
-fn Horse.wait_ahead(self, hoof: Hoof, motion: Motion) -> Size {
-  leg = @leg(hoof)
-  turn = leg.lift_beat() else return 0
-  if not leg.runs_out_before(@grounded_until, motion) or not @must_stay_down() { return 0 }
-
-  // A hoof that may fall due in the same millisecond is no relief until it has landed again.
-  steps = Hoof.all.filter(other => other != hoof).map(other => @leg(other).step_from(turn))
-  var until = leg.rhythm.landing - hurried_swing
-  for step in steps {
-    until = min(until, if step.lift >= turn + max_tempo { step.down } else { step.next })
-  }
-
-  // But it would wait too, and if it has landed since the halt, it has more reach left.
-  is_outlasted = steps.any(
-    step => not step.is_fixed and step.down == turn and step.next - hurried_swing >= until
-  )
-  if is_outlasted { 0 } else { max(until - turn, 0) }
-}
-
-// The tempo that a horse needs as it moves off, to lift each hoof before it's out of reach.
-fn Horse.hurried_tempo(self, motion: Motion) -> Int {
-  proved require @follows(motion)
-  claim result >= 0 and @is_quick_enough(min(result, max_tempo), motion)
-
-  var tempo = 0
-  for i, leg in @legs {
-    invariant every done in 0..i {
-      @legs[done].is_quick_enough(@beat, min(tempo, max_tempo), motion)
-    }
-
-    wait = @wait_ahead(Hoof.all[i], motion)
-    tempo = max(tempo, leg.hurried_tempo(@beat, wait, motion))
-  }
-
-  tempo
-}
-
-// The tempo at which no hoof will run out of reach while its gait still counts on it for support.
-fn Horse.supporting_tempo(self) -> Int {
-  overlap = (@overlap else return 0) * (stride / 1000)
-  var tempo = 0
-  for leg in @legs {
-    if leg.beat_needed(overlap) is some(needed) { tempo = max(tempo, needed - @beat) }
-  }
-
-  tempo
-}
-
-// A hoof that a halt has fixed may need the legs to hurry, so a cycle waits until it has lifted.
-fn Horse.can_keep_cycle(self) -> Bool {
-  claim result == @is_free_to_cycle()
-
-  @is_settled() and not @legs.any(leg => leg.is_fixed())
-}
-
-// Every leg follows the quickest tempo that any of them needs, so they keep the gait's pattern. But
-// a cycle sets the tempo alone, and a hoof that runs out of reach lifts early.
+// Lives through the next millisecond.
 pub fn Horse.tick(edit self, body: Body, gait: Gait, speed: Int, motion: Motion) {
   proved require @follows(motion) and @time() < motion.duration + margin
   proved require speed == motion.speed_at(@time())
@@ -400,40 +323,28 @@ pub fn Horse.tick(edit self, body: Body, gait: Gait, speed: Int, motion: Motion)
   }
 
   spec before = self
-  hurried = if speed > 0 { @hurried_tempo(motion) } else { 0 }
-  var tempo = max(natural_tempo(body, speed), hurried)
+  moving_off = if speed > 0 { @moving_off_tempo(motion) } else { 0 }
   for i, edit leg in @legs {
-    invariant tempo >= hurried
     invariant every done in 0..i { before.legs[done].holds_on(@legs[done], @beat, motion) }
     invariant speed == 0 or every done in 0..i {
       if @legs[done].is_fixed() { before.legs[done].is_fixed() }
     }
 
-    invariant speed > 0 or 0 < tempo <= max_resting_tempo
     invariant speed > 0 or every hoof in held { @legs[Int(hoof)].is_down() }
     invariant every done in 0..i {
       before.legs[done].leads_to(@legs[done], @beat, speed, held.has(Hoof.all[done]))
     }
 
     leg.tick(@beat, speed, motion, is_held: held.has(Hoof.all[i]))
-    tempo = max(tempo, leg.slowest_tempo(speed))
   }
 
-  // This is asked after the legs have stepped, so that even a landing in the first settled
-  // millisecond is a whole cycle before the next.
-  if gait.cycle is some(cycle) and speed > 0 and @can_keep_cycle() {
-    tempo = rhythm.cycle_tempo(cycle, @legs[0].time)
-  } else if speed > 0 {
-    tempo = max(tempo, @supporting_tempo())
-  }
-
-  @beat += min(tempo, max_tempo)
+  @beat += @tempo(body, gait, speed, moving_off)
   proof {
     step_is_recorded(old self, self, motion)
     if speed > 0 {
       waits_enough(before, self, held, gait, speed)
       moves_in_step(before, self, held, speed)
-      hurries_enough(before, self, min(hurried, max_tempo), motion)
+      hurries_enough(before, self, min(moving_off, max_tempo), motion)
       if gait.cycle is some(cycle) and @is_free_to_cycle() {
         comes_round(before, self, speed, cycle)
       }

@@ -213,7 +213,7 @@ pub fn Leg.runs_out_before(self, time: Int, motion: Motion) -> Bool {
 
 // The fewest beats in a millisecond that end this leg's stance as the hoof runs out of reach. That
 // falls inside a millisecond, so the hoof may still lift one early.
-pub fn Leg.slowest_tempo(self, speed: Int) -> Int { (speed * @stance).ceil_div(2 * @track.reach) }
+pub fn Leg.stance_tempo(self, speed: Int) -> Int { (speed * @stance).ceil_div(2 * @track.reach) }
 
 // The earliest beat on which the next millisecond can begin, if the quickest strides are still to
 // lift the hoof at most `overlap` beats early. That's only asked of a step in the gait's rhythm.
@@ -225,10 +225,10 @@ pub fn Leg.beat_needed(self, overlap: Int) -> Int? {
   since.lift - overlap - (deadline - @time) * max_tempo
 }
 
-// A print that a halt has fixed leaves less reach than `slowest_tempo` counts on. These are the
+// A print that a halt has fixed leaves less reach than `stance_tempo` counts on. These are the
 // fewest beats in the next millisecond that keep the clock on course to lift the hoof in time, if
 // it has to `wait` this many beats past its turn.
-pub fn Leg.hurried_tempo(self, beat: Int, wait: Size, motion: Motion) -> Int {
+pub fn Leg.moving_off_tempo(self, beat: Int, wait: Size, motion: Motion) -> Int {
   proved require @follows(motion)
   claim @is_quick_enough(beat, min(result, max_tempo), motion)
 
