@@ -1,5 +1,5 @@
 // Four legs on one clock, which step through a millisecond together.
-part horse_cycle, horse_footing, horse_order, horse_progress, horse_tempo
+part horse_cycle, horse_footing, horse_order, horse_progress, horse_tempo, horse_tick
 
 import ./leg { Leg }
 import ./motion { Motion, margin }
@@ -224,171 +224,88 @@ fn Horse.last_supports(self, speed: Int) -> List<Hoof> {
   Hoof.all.filter(hoof => @is_down(hoof) and @leg(hoof).rhythm.landing - @beat > hurried_swing)
 }
 
-// Lives through the next millisecond.
-pub fn Horse.tick(edit self, body: Body, gait: Gait, speed: Int, motion: Motion) {
-  proved require @follows(motion) and @time() < motion.duration + margin
-  proved require speed == motion.speed_at(@time())
-  proved require @aims_at(gait) and (speed == 0 or @is_on_time())
+// Lives through a millisecond at speed 0, in which the hooves square up as support allows.
+pub fn Horse.tick_stopped(edit self, body: Body, gait: Gait, motion: Motion) {
+  proved require @is_ready(gait, 0, motion)
+  claim @goes_on_from(old self, gait, motion) and @keeps_halt_rules(motion)
 
-  // A stopped horse lifts a hoof only if two others are down, and stay down.
-  claim if speed == 0 and Hoof.all.any(hoof => (old self).is_down(hoof) and not @is_down(hoof)) {
-    Hoof.all.count(hoof => (old self).is_down(hoof) and @is_down(hoof)) >= 2
+  // A halt fixes the print of every hoof that's down.
+  claim @legs.all(leg => leg.is_fixed() == leg.is_down())
+
+  // However it was caught, a horse that stays stopped does square up, and in turn if it can.
+  claim if not (old self).is_square() { @is_nearer_square(old self) }
+  claim if (old self).can_square_in_turn(gait) { @squares_in_turn(gait) }
+
+  held = @supports(gait)
+  @leave_time_to_swing(held)
+  spec beat = @beat
+  step_legs(edit @legs, @beat, 0, held, motion)
+  @beat += @tempo(body, gait, 0)
+  proof {
+    step_is_recorded(old self, self, motion)
+    leans_on(old self, self, held, motion)
+    if not (old self).is_square() { nears_square(old self, self, beat, held, gait) }
+    if (old self).can_square_in_turn(gait) {
+      spreads_out(old self, gait)
+      squares_next(old self, self, beat, held, gait)
+    }
+
+    if (old self).keeps_turns(gait) { beats_give_turns(old self, gait, motion) }
+    if @keeps_turns(gait) { beats_give_turns(self, gait, motion) }
   }
+}
 
-  // A halt fixes the print of every hoof that's down. On moving off, such a hoof stays down until
-  // its turn to lift, unless even the quickest strides would be too slow.
-  claim if speed == 0 { @legs.all(leg => leg.is_fixed() == leg.is_down()) }
-  claim if speed > 0 { @awaits_turns(old self, motion) }
+// Lives through a millisecond on the move.
+pub fn Horse.tick_moving(edit self, body: Body, gait: Gait, speed: Int, motion: Motion) {
+  proved require speed > 0 and @is_ready(gait, speed, motion) and @is_on_time()
+  claim @goes_on_from(old self, gait, motion) and @strides_on_from(old self, gait, speed, motion)
 
-  // On the move, a horse that's shifting to a gait that always has a hoof down stays on the ground.
-  claim if speed > 0 and rules.never_flies(gait) and (old self).is_shifting() {
-    @keeps_footing(old self, speed)
-  }
+  // A hoof that was down in a halt stays down until its turn to lift, unless even the quickest
+  // strides would be too slow.
+  claim @awaits_turns(old self, motion)
+
+  // A horse that's shifting to a gait that always has a hoof down stays on the ground.
+  claim if rules.never_flies(gait) and (old self).is_shifting() { @keeps_footing(old self, speed) }
 
   // A cycle takes over with no landing overdue, and goes on while the horse moves. Each landing
   // falls due exactly a cycle after the one before, and comes in the first millisecond whose cutoff
   // is later.
-  claim if gait.cycle is some(cycle) and speed > 0 {
+  claim if gait.cycle is some(cycle) {
     (if @is_free_to_cycle() { @is_on_cycle(cycle) })
       and (if (old self).is_free_to_cycle() {
         @is_free_to_cycle() and @keeps_cycle(old self, cycle)
       })
   }
 
-  // Only a halt fixes a print, so a hoof that has stepped since doesn't hold a cycle up.
-  claim if speed > 0 {
-    every i in 0..4 {
-      if @legs[i].is_fixed() { (old @legs)[i].is_fixed() }
-    }
-  }
-
-  claim @time() == (old self).time() + 1 and @follows(motion) and @keeps_past(old self, motion)
-  claim if speed == 0 {
-    rules.is_supported(@at(@time() - 2, motion), @at(@time() - 1, motion))
-  }
-
-  claim if speed == 0 {
-    rules.squares_up(@at(@time() - 2, motion), @at(@time() - 1, motion))
-  }
-
-  // However it was caught, a horse that stays stopped does square up.
-  claim if speed == 0 and not (old self).is_square() { @is_nearer_square(old self) }
-
-  claim @is_square() == rules.are_square(@at(@time() - 1, motion))
-  claim if @is_square() { speed == 0 }
-  claim if speed == 0 and rules.are_square(@at(@time() - 2, motion)) { @is_square() }
-
-  claim if speed > 0 { (old self).moves_to(self, speed) }
-  claim every i in 0..4 {
-    @legs[i].rhythm.steps_left <= (old @legs)[i].rhythm.steps_left
-  }
-
-  // Once the legs are in step, they stay so while the horse moves, and land in turn.
-  claim @aims_at(gait) and (speed == 0 or @is_on_time())
-  claim if (old self).has_shifted() { @has_shifted() and @head_start() == (old self).head_start() }
-  claim if speed > 0 and (old self).has_shifted() and (old self).is_in_step() { @is_in_step() }
-
-  claim if (old self).has_shifted()
-      and speed == 0
-      and (old self).squares_in_turn(gait)
-      and not rules.is_crowded(gait) {
-    @squares_in_turn(gait)
-  }
-
-  claim if speed > 0
-      and @is_in_step()
-      and not rules.may_lose_order(gait, @at(@time() - 1, motion)) {
-    @squares_in_turn(gait)
-  } by {
-    stops_in_turn(self, gait, motion)
-  }
-
-  claim if (old self).has_shifted()
-      and ((old self).is_in_step() or (old self).squares_in_turn(gait)) {
-    rules.are_in_turn(gait, @at(@time() - 2, motion), @head_start())
-  } by {
-    beats_give_turns(old self, gait, motion)
-  }
-
-  claim if @has_shifted() and (@is_in_step() or @squares_in_turn(gait)) {
-    rules.are_in_turn(gait, @at(@time() - 1, motion), @head_start())
-  }
-
-  var held = List<Hoof>()
-  if speed == 0 {
-    held = @supports(gait)
-    @leave_time_to_swing(held)
-  } else {
-    held = @last_supports(speed)
-  }
-
-  spec before = self
-  moving_off = if speed > 0 { @moving_off_tempo(motion) } else { 0 }
-  for i, edit leg in @legs {
-    invariant every done in 0..i { before.legs[done].holds_on(@legs[done], @beat, motion) }
-    invariant speed == 0 or every done in 0..i {
-      if @legs[done].is_fixed() { before.legs[done].is_fixed() }
-    }
-
-    invariant speed > 0 or every hoof in held { @legs[Int(hoof)].is_down() }
-    invariant every done in 0..i {
-      before.legs[done].leads_to(@legs[done], @beat, speed, held.has(Hoof.all[done]))
-    }
-
-    leg.tick(@beat, speed, motion, is_held: held.has(Hoof.all[i]))
-  }
-
+  held = @last_supports(speed)
+  moving_off = @moving_off_tempo(motion)
+  step_legs(edit @legs, @beat, speed, held, motion)
   @beat += @tempo(body, gait, speed, moving_off)
   proof {
     step_is_recorded(old self, self, motion)
-    if speed > 0 {
-      waits_enough(before, self, held, gait, speed)
-      moves_in_step(before, self, held, speed)
-      hurries_enough(before, self, min(moving_off, max_tempo), motion)
-      if gait.cycle is some(cycle) and @is_free_to_cycle() {
-        comes_round(before, self, speed, cycle)
-      }
+    waits_enough(old self, self, held, gait, speed)
+    moves_in_step(old self, self, held, speed)
+    hurries_enough(old self, self, min(moving_off, max_tempo), motion)
+    if gait.cycle is some(cycle) and @is_free_to_cycle() {
+      comes_round(old self, self, speed, cycle)
     }
 
-    if speed == 0 { leans_on(old self, self, held, motion) }
-    if speed == 0 and not (old self).is_square() {
-      nears_square(old self, self, before.beat, held, gait)
-    }
-
-    if speed == 0
-        and (old self).has_shifted()
-        and (old self).squares_in_turn(gait)
-        and not rules.is_crowded(gait) {
-      spreads_out(old self, gait)
-      squares_next(old self, self, before.beat, held, gait)
+    if (old self).keeps_turns(gait) { beats_give_turns(old self, gait, motion) }
+    if @keeps_turns(gait) { beats_give_turns(self, gait, motion) }
+    if @is_in_step() and not rules.may_lose_order(gait, @at(@time() - 1, motion)) {
+      stops_in_turn(self, gait, motion)
     }
   }
 }
 
-// If each leg keeps its past, so does the horse.
-proof fn step_is_recorded(before: Horse, after: Horse, motion: Motion) {
-  require before.follows(motion) and after.follows(motion) and after.time() == before.time() + 1
-  require every i in 0..4 {
-    every time: Int {
-      if time < before.time() {
-        after.legs[i].at(time, motion) == before.legs[i].at(time, motion)
-      }
-    }
+// Takes each leg through a millisecond that begins with the clock at `beat`.
+fn step_legs(edit legs: List<Leg>, beat: Int, speed: Int, held: [Hoof], motion: Motion) {
+  proved require legs.size == 4 and every leg in legs { leg.is_ready(speed, motion) }
+  claim legs.size == 4 and every i in 0..4 {
+    (old legs)[i].ticks_to(legs[i], beat, speed, held.has(Hoof.all[i]), motion)
   }
 
-  claim after.keeps_past(before, motion)
-  claim after.at(after.time() - 2, motion) == before.at(before.time() - 1, motion)
-}
-
-// A stopped horse has the support of the hooves that it holds down.
-proof fn leans_on(before: Horse, after: Horse, held: [Hoof], motion: Motion) {
-  require before.follows(motion) and after.follows(motion)
-  require every hoof in held { before.is_down(hoof) and after.is_down(hoof) }
-  require Hoof.all.count(hoof => held.has(hoof)) >= 2
-    or Hoof.all.all(hoof => held.has(hoof) == before.is_down(hoof))
-  claim if Hoof.all.any(hoof => before.is_down(hoof) and not after.is_down(hoof)) {
-    Hoof.all.count(hoof => before.is_down(hoof) and after.is_down(hoof)) >= 2
+  for i, edit leg in legs {
+    leg.tick(beat, speed, motion, is_held: held.has(Hoof.all[i]))
   }
-
-  claim rules.is_supported(before.at(before.time() - 1, motion), after.at(after.time() - 1, motion))
 }

@@ -130,6 +130,31 @@ pub spec fn Leg.follows(self, motion: Motion) -> Bool {
     }
 }
 
+// The leg has come this far by the motion, which has this speed next.
+pub spec fn Leg.is_ready(self, speed: Int, motion: Motion) -> Bool {
+  @follows(motion) and @time < motion.duration + margin and speed == motion.speed_at(@time)
+}
+
+// All that `tick` does. Only a halt fixes a print, and the past stays as it was.
+pub spec fn Leg.ticks_to(
+  self,
+  next: Leg,
+  beat: Int,
+  speed: Int,
+  is_held: Bool,
+  motion: Motion,
+) -> Bool {
+  next.time == @time + 1
+    and next.follows(motion)
+    and @leads_to(next, beat, speed, is_held)
+    and @holds_on(next, beat, motion)
+    and (if speed > 0 and next.is_fixed() { @is_fixed() })
+    and (if speed == 0 and is_held and @is_down() { next.is_down() })
+    and every time: Int {
+      if time < @time { next.at(time, motion) == @at(time, motion) }
+    }
+}
+
 // What the hoof did in a millisecond that it has lived through. Its final track says the same.
 pub spec fn Leg.at(self, time: Int, motion: Motion) -> HoofState {
   opaque
@@ -263,17 +288,8 @@ fn contact(since: Planted, time: Int, place: Int, reach: Size, motion: Motion) -
 // Lives through the next millisecond, which begins with the clock at `beat`. A hoof that's held
 // stays down past its beat.
 pub fn Leg.tick(edit self, beat: Int, speed: Int, motion: Motion, is_held: Bool) {
-  proved require @follows(motion) and @time < motion.duration + margin
-  proved require speed == motion.speed_at(@time)
-  claim @follows(motion) and (old self).leads_to(self, beat, speed, is_held)
-  claim (old self).holds_on(self, beat, motion)
-  claim if speed > 0 and @is_fixed() { (old self).is_fixed() }
-  claim if speed == 0 and is_held and (old self).is_down() { @is_down() }
-
-  claim @time == old @time + 1
-  claim every time: Int {
-    if time < old @time { @at(time, motion) == (old self).at(time, motion) }
-  }
+  proved require @is_ready(speed, motion)
+  claim (old self).ticks_to(self, beat, speed, is_held, motion)
 
   if not 0 <= speed <= 2 * @track.reach { panic("a scene's top speed is limited by its height") }
 

@@ -157,7 +157,12 @@ pub fn plan(scene: Scene) -> Plan {
     // So what the horse claims of a shift holds whenever the caption says "shifting to".
     prove if speed > 0 and spell.settled is none { horse.is_shifting() }
 
-    horse.tick(scene.body, scene.gaits[spell.gait], speed, motion)
+    if speed == 0 {
+      horse.tick_stopped(scene.body, scene.gaits[spell.gait], motion)
+    } else {
+      horse.tick_moving(scene.body, scene.gaits[spell.gait], speed, motion)
+    }
+
     proof {
       past_stands(spells, so_far, before, horse, scene, motion)
       if spell.settled is none and motion.is_moving(spell.began, time + 1) {
