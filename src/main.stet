@@ -3,6 +3,7 @@ import io
 import system
 import ./chart
 import ./film { Choice, Frame }
+import ./overwrite { may_be_scene }
 import ./picture
 import ./planner { Plan }
 import ./scene { Number, Scene }
@@ -11,13 +12,6 @@ import ./warnings
 
 const max_panels = 120
 const max_stills = 10_000
-
-const byte_order_marks: List<List<u8>> = [
-  [0xef, 0xbb, 0xbf],
-  [0xff, 0xfe],
-  [0xfe, 0xff],
-  [0, 0, 0xfe, 0xff],
-]
 
 // Animates a horse that changes gait as its speed changes, as an SVG file or frame by frame.
 data Options {
@@ -45,6 +39,13 @@ Options is cli.Cli {
   step as "--every K"
 }
 
+// What a run writes, once nothing is left to refuse.
+type Output =
+  | animation
+  | chart(frames: List<Frame>)
+  | sheet(frames: List<Frame>)
+  | stills(folder: Path, frames: List<Frame>)
+
 fn refusal(message: LogLine) -> cli.Error { cli.invalid("horse", message) }
 
 fn Options.chosen_frames(self, scene: Scene, limit: Int? = none) -> List<Frame> {
@@ -62,40 +63,9 @@ fn Options.chosen_frames(self, scene: Scene, limit: Int? = none) -> List<Frame> 
   frames
 }
 
-// Whether it's an ordinary file that begins with a brace, after any byte-order mark and white
-// space. This goes by what the file holds, since a pipe doesn't say where its scene came from, and
-// may have changed it on the way.
-fn may_be_scene(file: Path) -> Bool {
-  if io.stat(file)?.kind != :file { return false }
-
-  var reader = io.reader(file)
-  _ = reader.fill(4)
-  mark = byte_order_marks.find_where(it => reader.buffered().starts_with(it))
-  if mark is some(i) { reader.skip(byte_order_marks[i].size) }
-  for chunk in take reader {
-    // UTF-16 and UTF-32 pad each of these characters with zeros.
-    first = chunk.first_where(byte => not byte.is_space() and (byte != 0 or mark is none))
-    if first is some(byte) { return byte == '{' }
-  }
-
-  false
-}
-
-fn plan_and_warn(scene: Scene) -> Plan {
-  plan = planner.plan(scene)
-  for gait, time in warnings.early_lifts(scene, plan) {
-    name = system.unquoted_line(scene.gaits[gait].name)
-    Log.line(
-      "horse: {name}: a hoof first runs out of reach and lifts early at {Number.units(time)} s. A shorter cycle would make room."
-    )
-  }
-
-  plan
-}
-
 fn still_name(frame: Frame) -> Text { "{frame.number.zero_pad(6)}.svg" }
 
-fn save_stills(folder: Path, scene: Scene, frames: [Frame]) {
+fn prepare_stills(folder: Path, frames: [Frame]) {
   // A link is followed only to look for a scene, which is as far as the limits let it lead.
   for name in frames.map(still_name) {
     file: Path = "{folder}/{name}"
@@ -104,33 +74,57 @@ fn save_stills(folder: Path, scene: Scene, frames: [Frame]) {
     }
   }
 
-  // Stills can be made again, and syncing each one would take most of the time.
   io.make_folders(folder)
-  picture.draw_stills(scene, plan_and_warn(scene), frames, (frame, still) => {
-    io.save("{folder}/{still_name(frame)}", still, durable: false)
-  })
 }
 
-fn write(options: Options, scene: Scene) {
-  if options.stills is some(folder) {
-    return save_stills(folder.path(), scene, options.chosen_frames(scene, max_stills))
-  }
-
+// Makes every refusal that needs the scene or the disk. Only then does it make the stills' folder.
+fn prepare(options: Options, scene: Scene) -> Output {
   if options.out is some(file) and may_be_scene(file.path()) {
     fail refusal("--out would overwrite a file that may be a scene, as it begins with \{")
   }
 
-  output = if options.chart {
-    frames = options.chosen_frames(scene)
-    chart.write(scene, plan_and_warn(scene), frames)
+  if options.stills is some(folder) {
+    frames = options.chosen_frames(scene, max_stills)
+    prepare_stills(folder.path(), frames)
+    :stills(folder.path(), frames)
+  } else if options.chart {
+    :chart(options.chosen_frames(scene))
   } else if options.sheet {
-    frames = options.chosen_frames(scene, max_panels)
-    sheet.draw(scene, plan_and_warn(scene), frames)
+    :sheet(options.chosen_frames(scene, max_panels))
   } else {
-    picture.draw(scene, plan_and_warn(scene))
+    :animation
+  }
+}
+
+fn warn(scene: Scene, plan: Plan) {
+  for gait, time in warnings.early_lifts(scene, plan) {
+    name = system.unquoted_line(scene.gaits[gait].name)
+    Log.line(
+      "horse: {name}: a hoof first runs out of reach and lifts early at {Number.units(time)} s. A shorter cycle would make room."
+    )
+  }
+}
+
+// Stills can be made again, and syncing each one would take most of the time.
+fn save_stills(folder: Path, scene: Scene, plan: Plan, frames: [Frame]) {
+  picture.draw_stills(scene, plan, frames, (frame, still) => {
+    io.save("{folder}/{still_name(frame)}", still, durable: false)
+  })
+}
+
+// Refusals come before warnings, and warnings before the output.
+fn write(options: Options, scene: Scene) {
+  output = prepare(options, scene)
+  plan = planner.plan(scene)
+  warn(scene, plan)
+  text = match output {
+    :animation => picture.draw(scene, plan)
+    :chart(frames) => chart.write(scene, plan, frames)
+    :sheet(frames) => sheet.draw(scene, plan, frames)
+    :stills(folder, frames) => return save_stills(folder, scene, plan, frames)
   }
 
-  io.save_or_print(options.out?.path(), add => add(output))
+  io.save_or_print(options.out?.path(), add => add(text))
 }
 
 fn main() -> u8 {
