@@ -1,11 +1,11 @@
 import csv
-import ./film { Choice, Range, Rate, Step }
+import ./film { Choice, Range, Rate, Spacing }
 import ./samples { Sketch, ride_at, with_cycle }
 import ./scene { Cycle }
 
 // The rows, without the header or the last line break.
-fn rows(scene: Scene, rate: Rate = 24, range: Str = "", step: Step = 1) -> Text {
-  frames = Choice { rate, range: Range.read(range), step }.frames(scene.duration())
+fn rows(scene: Scene, rate: Rate = 24, range: Str = "", spacing: Spacing = 1) -> Text {
+  frames = Choice { rate, range: Range.read(range), spacing }.frames(scene.duration())
   header = "frame,time,distance,speed,caption,left_hind,left_fore,right_hind,right_fore,events\n"
   chart = write(scene, planner.plan(scene), frames)
   expect chart.starts_with(header) and chart.ends_with("\n")
@@ -47,7 +47,7 @@ test "a whole step between two rows is listed" {
 }
 
 test "every other frame of a trot, at a rate that isn't whole" {
-  expect rows(trotting(`trot, "working"`), rate: 29.97, range: "31-52", step: 2) == """
+  expect rows(trotting(`trot, "working"`), rate: 29.97, range: "31-52", spacing: 2) == """
     31,1.001,3.503,3.500,\"trot, \"\"working\"\"\",up,down,down,up,
     33,1.067,3.734,3.500,\"trot, \"\"working\"\"\",up,down,down,up,
     35,1.134,3.969,3.500,\"trot, \"\"working\"\"\",up,down,down,up,
@@ -63,7 +63,7 @@ test "every other frame of a trot, at a rate that isn't whole" {
 }
 
 test "a trot stops, and the last frame is just before the end" {
-  expect rows(ride_at([(0, 3.5), (2, 3.5), (3, 0), (4.501, 0)]), step: 12) == """
+  expect rows(ride_at([(0, 3.5), (2, 3.5), (3, 0), (4.501, 0)]), spacing: 12) == """
     1,0.000,0.000,3.500,trot,down,up,up,down,
     13,0.500,1.750,3.500,trot,up,up,up,up,left_hind lifts; right_fore lifts; left_fore lands; right_hind lands; left_fore lifts; right_hind lifts
     25,1.000,3.500,3.500,trot,up,down,down,up,left_hind lands; right_fore lands; left_hind lifts; right_fore lifts; left_fore lands; right_hind lands
@@ -203,7 +203,7 @@ test "a walk keeps its cycle as the speed changes, whatever rate the chart has" 
 
 test "a canter's cycle comes round at a rate that isn't whole" {
   scene = with_cycle(ride_at([(0, 5), (8, 6.2)]), "canter", Cycle { frames: 16, fps: 29.97 })
-  expect rows(scene, rate: 29.97, range: "1-161", step: 16) == """
+  expect rows(scene, rate: 29.97, range: "1-161", spacing: 16) == """
     1,0.000,0.000,5.000,canter,down,up,up,up,
     17,0.533,2.686,5.079,canter,down,up,up,up,left_fore lands; right_hind lands; left_hind lifts; right_fore lands; left_fore lifts; right_hind lifts; right_fore lifts; left_hind lands
     33,1.067,5.419,5.160,canter,down,up,up,up,left_fore lands; right_hind lands; left_hind lifts; right_fore lands; left_fore lifts; right_hind lifts; right_fore lifts; left_hind lands
@@ -324,17 +324,21 @@ type Few = Int where 1 <= it <= 30
 test "any chart lists each footfall that it spans once, in order" (
   sketch: Sketch,
   rate: Rate,
-  step: Few,
+  spacing: Few,
 ) {
   scene = sketch.scenes()[each(0..4)]
-  cells = csv.rows(rows(scene, rate, step: step), ',')
+  cells = csv.rows(rows(scene, rate, spacing: spacing), ',')
   until = (Number.read(cells[cells.size - 1][1]) else panic("it's a time")).units
   listed = cells.map(row => row[9]).filter(events => not events.is_empty())
   expect listed.join("; ") == footfalls(planner.plan(scene), 0, until)
 }
 
-test "a row is the same whichever other frames are chosen" (sketch: Sketch, rate: Rate, step: Few) {
-  all = rows(sketch.scene(), rate, step: step)
+test "a row is the same whichever other frames are chosen" (
+  sketch: Sketch,
+  rate: Rate,
+  spacing: Few,
+) {
+  all = rows(sketch.scene(), rate, spacing: spacing)
   last = all.lines().last() else panic("a ride has a frame")
-  expect rows(sketch.scene(), rate, range: last.cut(',').0, step: step) == last
+  expect rows(sketch.scene(), rate, range: last.cut(',').0, spacing: spacing) == last
 }

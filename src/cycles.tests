@@ -1,5 +1,5 @@
 // Checks finished plans against README.md's words on cycles, without the planner's clock. Exact
-// times are counted in ticks, of which a millisecond has a thousand for each frame a second.
+// times are counted in microframes, of which a millisecond has a thousand for each frame a second.
 import ./planner { Plan, Spell }
 import ./samples { Sketch, ride, ride_at }
 import ./scene { Cycle, Gait, Hoof, Number, Scene }
@@ -30,18 +30,18 @@ fn cycling_spans(plan: Plan, spell: Spell) -> List<Span> {
 // How many of the cycle's frames come before the first that shows this millisecond.
 fn frames_before(cycle: Cycle, time: Int) -> Int { (time * cycle.fps.units).ceil_div(1_000_000) }
 
-// The earliest tick whose footfalls come in this millisecond. It's just after a frame's exact
+// The earliest exact time whose footfalls come in this millisecond. It's just after a frame's exact
 // moment, if that was in the millisecond before.
-fn first_tick(cycle: Cycle, time: Int) -> Int {
+fn first_due(cycle: Cycle, time: Int) -> Int {
   frame = frames_before(cycle, time - 1)
   if frame < frames_before(cycle, time) { frame * 1_000_000 + 1 } else { time * cycle.fps.units }
 }
 
-// Narrows down when a stride can have begun, given that `offset` ticks later came in this
+// Narrows down when a stride can have begun, given that `offset` microframes later came in this
 // millisecond.
 fn Span.narrow(edit self, cycle: Cycle, offset: Int, time: Int) {
-  @start = max(@start, first_tick(cycle, time) - offset)
-  @end = min(@end, first_tick(cycle, time + 1) - offset)
+  @start = max(@start, first_due(cycle, time) - offset)
+  @end = min(@end, first_due(cycle, time + 1) - offset)
 }
 
 fn is_at_full_reach(scene: Scene, plan: Plan, contact: Contact) -> Bool {
@@ -75,7 +75,7 @@ fn check_span(scene: Scene, plan: Plan, spell: Spell, span: Span) {
     contacts = plan.track(footfall.hoof).contacts.filter(it => span.start <= it.landed < span.end)
 
     // The last step of a shift may be a quarter longer than a stride.
-    first = first_tick(cycle, contacts.first()?.landed else span.end)
+    first = first_due(cycle, contacts.first()?.landed else span.end)
     expect first - span.start * millisecond
       <= if span.start == settled { stride * 5 / 4 } else { stride }
     if contacts.is_empty() { continue }
@@ -87,7 +87,7 @@ fn check_span(scene: Scene, plan: Plan, spell: Spell, span: Span) {
     }))
 
     if not is_placed {
-      origin = Span { start: first - lands, end: first_tick(cycle, contacts[0].landed + 1) - lands }
+      origin = Span { start: first - lands, end: first_due(cycle, contacts[0].landed + 1) - lands }
     }
 
     is_placed = true
@@ -97,7 +97,7 @@ fn check_span(scene: Scene, plan: Plan, spell: Spell, span: Span) {
       origin.narrow(cycle, due, contact.landed)
       if waits_until <= contact.lifted < span.end {
         if is_at_full_reach(scene, plan, contact) {
-          expect first_tick(cycle, contact.lifted) < origin.end + due + down
+          expect first_due(cycle, contact.lifted) < origin.end + due + down
         } else {
           origin.narrow(cycle, due + down, contact.lifted)
         }
@@ -106,7 +106,7 @@ fn check_span(scene: Scene, plan: Plan, spell: Spell, span: Span) {
       due += stride
     }
 
-    origin.start = max(origin.start, first_tick(cycle, span.end) - due)
+    origin.start = max(origin.start, first_due(cycle, span.end) - due)
   }
 
   expect origin.start < origin.end

@@ -2,7 +2,9 @@
 import ./scene { Number }
 
 pub type Rate = Number where 1 <= it <= 120, "must be 1 to 120 frames a second"
-pub type Step = Int where it >= 1, "must be at least 1"
+
+// From each chosen frame's number to the next, as --every gives it.
+pub type Spacing = Int where it >= 1, "must be at least 1"
 
 // Both ends are included.
 pub data Range { first: Int, last: Int } where 1 <= first <= last
@@ -23,17 +25,19 @@ pub Range is FromText {
 }
 
 // With no range, it runs through the whole ride.
-pub data Choice { rate: Rate, range: Range?, step: Step }
+pub data Choice { rate: Rate, range: Range?, spacing: Spacing }
 
-// `since` is the time of the frame one step earlier, chosen or not, or 0 if there's none.
+// `since` is the time of the frame that's `spacing` earlier, chosen or not, or 0 if there's none.
 pub data Frame { number: Int, time: Int, since: Int }
 
 pub data PastEnd { last: Int }
 
-// A rate's units are frames in this many milliseconds.
-const kilosecond = 1_000_000
+// Exact times are counted in microframes, which are millionths of a frame. A millisecond has a
+// rate's `units` of them.
+pub const frame_length = 1_000_000
 
-// Frame n shows the millisecond in which (n - 1) / rate seconds falls.
+// Frame n shows the millisecond in which (n - 1) / rate seconds falls. These two have their own
+// million, so that they check `frame_length`.
 pub spec fn shows(rate: Rate, number: Int, time: Int) -> Bool {
   time * rate.units <= (number - 1) * 1_000_000 < (time + 1) * rate.units
 }
@@ -46,7 +50,7 @@ fn time_of(rate: Rate, number: Int) -> Int {
   require number >= 1
   claim shows(rate, number, result)
 
-  (number - 1) * kilosecond / rate.units
+  (number - 1) * frame_length / rate.units
 }
 
 pub fn Choice.frames(self, duration: Int) -> List<Frame> {
@@ -55,12 +59,13 @@ pub fn Choice.frames(self, duration: Int) -> List<Frame> {
   // Only a range that goes past the ride's end is refused.
   claim fails == (@range is some(range) and not is_in_ride(@rate, range.last, duration))
 
-  // It takes every step from the first frame on, and stops only at the range's end or the ride's.
+  // It takes frames `spacing` apart from the first on, and stops only at the range's end or the
+  // ride's.
   claim if succeeds {
     first = @range?.first else 1
-    next = first + result.size * @step
-    (every i, frame in result { frame.number == first + i * @step }) and match @range {
-      some(range) => next - @step <= range.last < next
+    next = first + result.size * @spacing
+    (every i, frame in result { frame.number == first + i * @spacing }) and match @range {
+      some(range) => next - @spacing <= range.last < next
       none => not is_in_ride(@rate, next, duration)
     }
   }
@@ -69,8 +74,8 @@ pub fn Choice.frames(self, duration: Int) -> List<Frame> {
     every frame in result {
       shows(@rate, frame.number, frame.time)
         and 0 <= frame.time < duration
-        and if frame.number > @step {
-          shows(@rate, frame.number - @step, frame.since)
+        and if frame.number > @spacing {
+          shows(@rate, frame.number - @spacing, frame.since)
         } else {
           frame.since == 0
         }
@@ -82,13 +87,13 @@ pub fn Choice.frames(self, duration: Int) -> List<Frame> {
     every i in 1..result.size { result[i].since == result[i - 1].time }
   }
 
-  last = (duration * @rate.units).ceil_div(kilosecond)
+  last = (duration * @rate.units).ceil_div(frame_length)
   range = @range else Range { first: 1, last }
   if range.last > last { fail PastEnd { last } }
 
-  List.filled_by((range.last - range.first) / @step + 1, i => {
-    number = range.first + i * @step
-    since = if number > @step { time_of(@rate, number - @step) } else { 0 }
+  List.filled_by((range.last - range.first) / @spacing + 1, i => {
+    number = range.first + i * @spacing
+    since = if number > @spacing { time_of(@rate, number - @spacing) } else { 0 }
     Frame { number, time: time_of(@rate, number), since }
   })
 }

@@ -1,5 +1,5 @@
-fn choice(rate: Rate, range: Str, step: Step) -> Choice {
-  Choice { rate, range: Range.read(range), step }
+fn choice(rate: Rate, range: Str, spacing: Spacing) -> Choice {
+  Choice { rate, range: Range.read(range), spacing }
 }
 
 test "a range is one frame or two, in order" {
@@ -21,7 +21,7 @@ test "the ride has every frame that comes before its end" {
   expect choice(Number.units(rate), "1-{last + 1}", 1000).frames(duration) fails PastEnd { last }
 }
 
-test "frames keep their numbers, and look back a whole step, or else to the start" {
+test "frames keep their numbers, and look back by their spacing, or else to the start" {
   expect choice(10, "3-12", 4).frames(2000) == [
     Frame { number: 3, time: 200, since: 0 },
     Frame { number: 7, time: 600, since: 200 },
@@ -31,7 +31,7 @@ test "frames keep their numbers, and look back a whole step, or else to the star
   expect choice(10, "6", 4).frames(2000) == [Frame { number: 6, time: 500, since: 100 }]
 }
 
-test "a step may be longer than the ride" {
+test "a spacing may be longer than the ride" {
   expect choice(10, "3-12", Int.max_value()).frames(2000)
     == [Frame { number: 3, time: 200, since: 0 }]
 }

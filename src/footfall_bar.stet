@@ -145,15 +145,15 @@ fn Bar.speed_graph(self, view: View) -> Html {
 }
 
 fn time_axis(view: View) -> Html {
-  var ticks = List<Html>()
+  var seconds = List<Html>()
   for second in view.start.ceil_div(1000)..=view.end / 1000 {
     x = view.x(second * 1000).without_trailing_zeros()
-    ticks.push(
+    seconds.push(
       "<path d='M{x} 36V197' stroke='#fff' opacity='.12'/><text x='{x}' y='210'>{second} s</text>"
     )
   }
 
-  "<g text-anchor='middle'>{ticks}</g>\n"
+  "<g text-anchor='middle'>{seconds}</g>\n"
 }
 
 fn legend() -> Html {

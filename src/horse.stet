@@ -1,6 +1,7 @@
-// Four legs on one clock, which step through a millisecond together.
+// Four legs on one clock, which live through a millisecond together.
 part horse_cycle, horse_footing, horse_order, horse_progress, horse_tempo, horse_tick
 
+import ./film { frame_length }
 import ./leg { Leg }
 import ./motion { Motion, margin }
 import ./rhythm { Goal, Rhythm, max_tempo, stride }
@@ -239,10 +240,10 @@ pub fn Horse.tick_stopped(edit self, body: Body, gait: Gait, motion: Motion) {
   held = @supports(gait)
   @leave_time_to_swing(held)
   spec beat = @beat
-  step_legs(edit @legs, @beat, 0, held, motion)
+  tick_legs(edit @legs, @beat, 0, held, motion)
   @beat += @tempo(body, gait, 0)
   proof {
-    step_is_recorded(old self, self, motion)
+    tick_is_recorded(old self, self, motion)
     leans_on(old self, self, held, motion)
     if not (old self).is_square() { nears_square(old self, self, beat, held, gait) }
     if (old self).can_square_in_turn(gait) {
@@ -279,10 +280,10 @@ pub fn Horse.tick_moving(edit self, body: Body, gait: Gait, speed: Int, motion: 
 
   held = @last_supports(speed)
   moving_off = @moving_off_tempo(motion)
-  step_legs(edit @legs, @beat, speed, held, motion)
+  tick_legs(edit @legs, @beat, speed, held, motion)
   @beat += @tempo(body, gait, speed, moving_off)
   proof {
-    step_is_recorded(old self, self, motion)
+    tick_is_recorded(old self, self, motion)
     waits_enough(old self, self, held, gait, speed)
     moves_in_step(old self, self, held, speed)
     hurries_enough(old self, self, min(moving_off, max_tempo), motion)
@@ -299,7 +300,7 @@ pub fn Horse.tick_moving(edit self, body: Body, gait: Gait, speed: Int, motion: 
 }
 
 // Takes each leg through a millisecond that begins with the clock at `beat`.
-fn step_legs(edit legs: List<Leg>, beat: Int, speed: Int, held: [Hoof], motion: Motion) {
+fn tick_legs(edit legs: List<Leg>, beat: Int, speed: Int, held: [Hoof], motion: Motion) {
   proved require legs.size == 4 and every leg in legs { leg.is_ready(speed, motion) }
   claim legs.size == 4 and every i in 0..4 {
     (old legs)[i].ticks_to(legs[i], beat, speed, held.has(Hoof.all[i]), motion)

@@ -1,4 +1,4 @@
-// Why a cycle's landings never drift. Exact times are in the ticks of `rhythm.cutoff`.
+// Why a cycle's landings never drift. Exact times are in microframes, as in `rhythm.cutoff`.
 part of horse
 
 // The legs have settled, and no hoof is still down from a halt.
@@ -29,7 +29,7 @@ spec fn Horse.keeps_cycle(self, before: Horse, cycle: Cycle) -> Bool {
     due = before.due(hoof, cycle)
     landings = if due < rhythm.cutoff(cycle, before.time()) { 1 } else { 0 }
     @leg(hoof).landings() == before.leg(hoof).landings() + landings
-      and @due(hoof, cycle) == due + landings * cycle.frames * 1_000_000
+      and @due(hoof, cycle) == due + landings * cycle.frames * frame_length
   }
 }
 

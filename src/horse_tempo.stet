@@ -14,8 +14,8 @@ const max_resting_tempo = 2 * stride / 1000
 //   the gait counts on the hoof for support.
 // - `moving_off_tempo` covers a hoof that a halt has fixed, which has less reach left.
 //
-// This is asked after the legs have stepped, so that even a landing in the first settled
-// millisecond is a whole cycle before the next. `moving_off` is from before they stepped.
+// This is asked after the legs have ticked, so that even a landing in the first settled millisecond
+// is a whole cycle before the next. Only `moving_off` is worked out before they tick.
 fn Horse.tempo(self, body: Body, gait: Gait, speed: Int, moving_off: Int = 0) -> Int {
   claim 0 <= result <= max_tempo
   claim if speed == 0 {

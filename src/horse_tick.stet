@@ -66,7 +66,7 @@ pub spec fn Horse.strides_on_from(
 }
 
 // If each leg keeps its past, so does the horse.
-proof fn step_is_recorded(before: Horse, after: Horse, motion: Motion) {
+proof fn tick_is_recorded(before: Horse, after: Horse, motion: Motion) {
   require before.follows(motion) and after.follows(motion) and after.time() == before.time() + 1
   require every i in 0..4 {
     every time: Int {

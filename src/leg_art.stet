@@ -105,7 +105,7 @@ fn light(plan: Plan, hoof: Hoof, reel: Reel) -> Html {
   svg.shown_during(timeline.stances(plan, hoof), plan.motion.duration, spot)
 }
 
-// `carriages` has one for each of the reel's frames. The drawing's x counts from `origin`.
+// `carriages` has one for each of the reel's poses. The drawing's x counts from `origin`.
 pub fn draw(
   body: Body,
   plan: Plan,

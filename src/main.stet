@@ -15,19 +15,19 @@ const max_stills = 10_000
 
 // Animates a horse that changes gait as its speed changes, as an SVG file or frame by frame.
 data Options {
-  scene: cli.FileOrDash,  // the body, gaits and speeds in JSON, or - for standard input
-  out: cli.File?,         // save the output here, and don't print it
-  chart: Bool,            // print CSV, with a row for each frame
-  sheet: Bool,            // print one SVG, with a panel for each frame
-  stills: cli.File?,      // save an SVG of each frame in this folder
-  fps: film.Rate?,        // frames a second, from 1 to 120 (default 24)
-  frames: film.Range?,    // the first and last frames, or just one (default all)
-  step: film.Step?,       // take one frame in K (default 1)
+  scene: cli.FileOrDash,   // the body, gaits and speeds in JSON, or - for standard input
+  out: cli.File?,          // save the output here, and don't print it
+  chart: Bool,             // print CSV, with a row for each frame
+  sheet: Bool,             // print one SVG, with a panel for each frame
+  stills: cli.File?,       // save an SVG of each frame in this folder
+  fps: film.Rate?,         // frames a second, from 1 to 120 (default 24)
+  frames: film.Range?,     // the first and last frames, or just one (default all)
+  spacing: film.Spacing?,  // take one frame in K (default 1)
 }
   where [chart, sheet, stills is not none].count(given => given) <= 1,
     "only one of --chart, --sheet and --stills can be given",
     out is none or stills is none, "--out can't be given with --stills",
-    chart or sheet or stills is not none or (fps is none and frames is none and step is none),
+    chart or sheet or stills is not none or (fps is none and frames is none and spacing is none),
     "--fps, --frames and --every need --chart, --sheet or --stills"
 
 Options is cli.Cli {
@@ -36,7 +36,7 @@ Options is cli.Cli {
   stills as "--stills FOLDER",
   fps as "--fps N",
   frames as "--frames A-B",
-  step as "--every K"
+  spacing as "--every K"
 }
 
 // What a run writes, once nothing is left to refuse.
@@ -49,7 +49,7 @@ type Output =
 fn refusal(message: LogLine) -> cli.Error { cli.invalid("horse", message) }
 
 fn Options.chosen_frames(self, scene: Scene, limit: Int? = none) -> List<Frame> {
-  choice = Choice { rate: @fps else 24, range: @frames, step: @step else 1 }
+  choice = Choice { rate: @fps else 24, range: @frames, spacing: @spacing else 1 }
   frames = choice.frames(scene.duration()) catch e {
     fail refusal("--frames goes past the ride's end, and its last frame is {e.last}")
   }

@@ -44,7 +44,7 @@ fn on_ground(player: Player, ground: Int, element: Int, point: Position, time: I
   (player.on_screen(element, point, time) - corner) / zoom
 }
 
-// The tip of the hoof that's drawn stays on one point of the ground that's drawn, between frames
+// The tip of the hoof that's drawn stays on one point of the ground that's drawn, between poses
 // too.
 fn check_grip(player: Player, hoof: Hoof, down: [(Int, Int)]) {
   pebbles = ground(player)
@@ -119,7 +119,7 @@ fn scheduled_distance(scene: Scene, time: Int) -> F64 {
   meters
 }
 
-// At each of these frames, the ground fills the picture's width and has passed by as far as the
+// At each of these key poses, the ground fills the picture's width and has passed by as far as the
 // schedule says, and the horse is in the middle.
 fn check_camera(scene: Scene, player: Player, times: [Int]) {
   pebbles = ground(player)
@@ -143,7 +143,7 @@ fn check_hooves(scene: Scene) {
   picture = animation(scene)
   player = Player(picture)
   for hoof in Hoof.all {
-    frames = toes(picture, hoof)
+    posed = toes(picture, hoof)
     down = blocks(picture, hoof)
     check_grip(player, hoof, down)
     check_light(player, hoof, down)
@@ -151,13 +151,13 @@ fn check_hooves(scene: Scene) {
     check_joined(scene, player, hoof, down)
     check_camera(scene, player, down.map(((_, end)) => end))
     for i, (start, end) in down {
-      planted = frames.filter(toe => start <= toe.time <= end)
+      planted = posed.filter(toe => start <= toe.time <= end)
       expect planted[0].time == start and planted[planted.size - 1].time == end
       expect planted.all(toe => toe.x == planted[0].x and toe.y == 0)
 
       (next_start, _) = down.get(i + 1) else continue
       expect end < next_start
-      expect frames.any(toe => end < toe.time < next_start and toe.y < 0)
+      expect posed.any(toe => end < toe.time < next_start and toe.y < 0)
     }
   }
 }

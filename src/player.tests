@@ -25,9 +25,9 @@ pub fn whole(text: Str, scale: Int) -> Int {
 }
 
 // Some numbers at each of the times, in milliseconds.
-data Frames { times: List<Int>, values: List<List<F64>> }
+data Keys { times: List<Int>, values: List<List<F64>> }
 
-fn Frames.new(tag: Str, duration: Int) -> Frames {
+fn Keys.new(tag: Str, duration: Int) -> Keys {
   expect attribute(tag, "dur") == "{duration}ms" and attribute(tag, "repeatCount") == "indefinite"
   expect tag.contains(" calcMode='discrete'") == tag.contains("'opacity'")
   expect not tag.contains(" begin=") and not tag.contains(" additive=")
@@ -36,14 +36,14 @@ fn Frames.new(tag: Str, duration: Int) -> Frames {
   values = attribute(tag, "values").split(';').map(numbers)
   expect times.size == values.size and times.is_sorted()
   expect times.first() == 0 and times.last() == duration
-  Frames { times, values }
+  Keys { times, values }
 }
 
-fn Frames.fixed(value: List<F64>, duration: Int) -> Frames {
-  Frames { times: [0, duration], values: [value, value] }
+fn Keys.fixed(value: List<F64>, duration: Int) -> Keys {
+  Keys { times: [0, duration], values: [value, value] }
 }
 
-fn Frames.at(self, time: Int) -> List<F64> {
+fn Keys.at(self, time: Int) -> List<F64> {
   i = @times.partition_point(start => start <= time) - 1
   if @times[i] == time { return @values[i] }
   done = F64(time - @times[i]) / F64(@times[i + 1] - @times[i])
@@ -53,10 +53,10 @@ fn Frames.at(self, time: Int) -> List<F64> {
 }
 
 // One step of a transform, such as a translation, which may stand still.
-data Move { kind: Text, frames: Frames }
+data Move { kind: Text, keys: Keys }
 
 fn Move.apply(self, point: Position, time: Int) -> Position {
-  match (@kind[..], @frames.at(time)[..]) {
+  match (@kind[..], @keys.at(time)[..]) {
     ("translate", [x]) => point + vec2(x, 0.0)
     ("translate", [x, y]) => point + vec2(x, y)
     ("scale", [factor]) => point * factor
@@ -70,7 +70,7 @@ fn still_moves(tag: Str, duration: Int) -> List<Move> {
 
   if not tag.contains(" transform='") { return [] }
   attribute(tag, "transform").trim_suffix(")").split(')').map(step => {
-    Move { kind: step.cut('(').0.trim(), frames: Frames.fixed(numbers(after(step, "(")), duration) }
+    Move { kind: step.cut('(').0.trim(), keys: Keys.fixed(numbers(after(step, "(")), duration) }
   })
 }
 
@@ -79,8 +79,8 @@ data Element {
   source: Text,
   parent: Int?,
   moves: List<Move>,
-  opacity: Frames? = none,
-  points: Frames? = none,
+  opacity: Keys? = none,
+  points: Keys? = none,
 }
 
 // An element is named by its place in the file.
@@ -103,12 +103,10 @@ pub fn Player.new(picture: Str) -> Player {
       edit parent = elements[open[open.size - 1]]
       match attribute(source, "attributeName") {
         "transform" => {
-          parent.moves = [
-            Move { kind: attribute(source, "type"), frames: Frames(source, duration) },
-          ]
+          parent.moves = [Move { kind: attribute(source, "type"), keys: Keys(source, duration) }]
         }
-        "opacity" => parent.opacity = Frames(source, duration)
-        "points" => parent.points = Frames(source, duration)
+        "opacity" => parent.opacity = Keys(source, duration)
+        "points" => parent.points = Keys(source, duration)
         else => panic("the player doesn't know this animation")
       }
     } else {
@@ -201,7 +199,7 @@ pub fn Player.path_corners(self, path: Int, time: Int) -> (Position, Position) {
 // A polygon's corners on the screen.
 pub fn Player.outline(self, polygon: Int, time: Int) -> List<Position> {
   element = @elements[polygon]
-  points = element.points else Frames.fixed(numbers(attribute(element.source, "points")), @duration)
+  points = element.points else Keys.fixed(numbers(attribute(element.source, "points")), @duration)
   points.at(time).chunks(2).map(pair => @on_screen(polygon, vec2(pair[0], pair[1]), time))
 }
 
@@ -245,7 +243,7 @@ pub fn Player.bounds(self, group: Str, time: Int) -> (Position, Position) {
   (low, high)
 }
 
-test "a point goes through each group's transform, on straight lines between frames" {
+test "a point goes through each group's transform, on straight lines between keys" {
   player = Player(
     "<svg><g transform='translate(100) scale(2)'><g transform='translate(7,7)'>"
       + "<animateTransform attributeName='transform' type='translate' dur='40ms' "

@@ -2,7 +2,7 @@
 //
 // All four legs follow one clock, which counts beats and not time, so the planner can quicken the
 // stride without disturbing the order of the footfalls.
-import ./film
+import ./film { frame_length }
 import ./scene { Cycle, Gait, Hoof, Strides }
 
 pub const stride = 1_000_000  // in beats
@@ -14,7 +14,7 @@ pub type Stance = Int where stride / 20 <= it <= stride / 20 * 19
 // shorter either.
 pub const shortest_swing = stride / 20 * 3 / 4
 
-// A swing needs two milliseconds, to have a frame in the air. If this is too slow for a leg's
+// A swing needs two milliseconds, to have a pose in the air. If this is too slow for a leg's
 // reach, its hoof lifts early.
 pub const max_tempo = shortest_swing / 2
 
@@ -38,12 +38,12 @@ fn beats(share: scene.Number) -> Int { share.units * (stride / 1000) }
 
 // What falls due before this exact time has come by the end of this millisecond. If a frame at the
 // cycle's rate falls in it, what's due after that frame's moment waits for the next. Exact times
-// are counted in ticks, so that a millisecond has `fps.units` of them, and a frame has a million.
+// are counted in microframes, of which a millisecond has `fps.units`.
 pub spec fn cutoff(cycle: Cycle, time: Int) -> Int {
   opaque
 
   end = (time + 1) * cycle.fps.units
-  latest_frame = (end - 1).floor_div(1_000_000) * 1_000_000
+  latest_frame = (end - 1).floor_div(frame_length) * frame_length
   if latest_frame >= time * cycle.fps.units { latest_frame + 1 } else { end }
 }
 
@@ -59,12 +59,12 @@ pub proof fn falls_due(cycle: Cycle, time: Int, beat: Int) {
 }
 
 // The last beat that comes in this millisecond, on a clock that keeps to the cycle and begins a
-// stride at 0 s. Each beat takes `frames` ticks. A frame shows its whole millisecond, so that one
-// stops at the frame's exact moment.
+// stride at 0 s. Each beat takes `frames` microframes. A frame shows its whole millisecond, so that
+// one stops at the frame's exact moment.
 pub fn cycle_beat(cycle: Cycle, time: Int) -> Int {
   claim result == last_due(cycle, time)
 
-  next_frame = (time * cycle.fps.units).ceil_div(1_000_000) * 1_000_000
+  next_frame = (time * cycle.fps.units).ceil_div(frame_length) * frame_length
   min(next_frame, (time + 1) * cycle.fps.units - 1).floor_div(cycle.frames)
 }
 
@@ -81,7 +81,7 @@ pub proof fn frames_come_round(cycle: Cycle, number: Int, time: Int, later: Int)
 
 proof fn stops_at_frame(cycle: Cycle, number: Int, time: Int) {
   require film.shows(cycle.fps, number, time)
-  claim cutoff(cycle, time) == (number - 1) * 1_000_000 + 1
+  claim cutoff(cycle, time) == (number - 1) * frame_length + 1
 }
 
 // The beats that come in this millisecond. They vary, so that rounding never adds up.

@@ -71,8 +71,8 @@ pub fn least_support(gait: Gait) -> Int {
 pub type Percent = Int where 0 <= it <= 100
 pub type Pause = Int where 1 <= it <= 4000
 pub type Leap = Int where 1 <= it <= 4000
-pub data Step { lands: Lands, down: Down }
-pub data GaitSketch { above_last: Leap, steps: [Step; 4] }
+pub data Timing { lands: Lands, down: Down }
+pub data GaitSketch { above_last: Leap, timings: [Timing; 4] }
 pub data Stretch { lasts: Pause, effort: Percent }
 pub data CycleSketch { fps: Rate, length: Percent }
 
@@ -88,7 +88,7 @@ pub data Sketch {
 
 fn GaitSketch.gait(self, from_speed: Int) -> Gait {
   footfalls = Hoof.all.map(hoof => {
-    Footfall { hoof, lands: @steps[Int(hoof)].lands, down: @steps[Int(hoof)].down }
+    Footfall { hoof, lands: @timings[Int(hoof)].lands, down: @timings[Int(hoof)].down }
   })
 
   Gait {

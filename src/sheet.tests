@@ -26,7 +26,7 @@ fn lit_hooves(panel: Player) -> List<Hoof> {
 }
 
 test "fourteen frames of a gallop go in rows of 6, 6 and 2" {
-  frames = Choice { rate: 24, range: Range.read("1-14"), step: 1 }.frames(1000)
+  frames = Choice { rate: 24, range: Range.read("1-14"), spacing: 1 }.frames(1000)
   galloping = ride_at([(0, 12), (1, 12)])
   sheet = draw(galloping, planner.plan(galloping), frames)
   expect not sheet.contains("<animate") and sheet.count("<pattern") == 1
@@ -44,7 +44,7 @@ test "fourteen frames of a gallop go in rows of 6, 6 and 2" {
 // each side in one of them.
 fn check_crop(scene: Scene) {
   frames =
-    Choice { rate: 120, range: none, step: scene.duration() / 150 + 1 }.frames(scene.duration())
+    Choice { rate: 120, range: none, spacing: scene.duration() / 150 + 1 }.frames(scene.duration())
   sheet = draw(scene, planner.plan(scene), frames)
   whole = Player(sheet)
   clip = whole.first("id='crop'", "rect")
@@ -149,8 +149,8 @@ fn check_agreement(scene: Scene, frames: [Frame]) {
 
 test "chart, sheet, still and animation agree on any frame" (sketch: Sketch, rate: Rate) {
   scene = sketch.scenes()[each(0, 1, 3)]
-  step = Choice { rate, range: none, step: 1 }.frames(scene.duration()).size / 12 + 1
-  check_agreement(scene, Choice { rate, range: none, step }.frames(scene.duration()))
+  spacing = Choice { rate, range: none, spacing: 1 }.frames(scene.duration()).size / 12 + 1
+  check_agreement(scene, Choice { rate, range: none, spacing }.frames(scene.duration()))
 }
 
 test "they agree in the very millisecond of a landing, a lift or a new caption, and the one before" {

@@ -4,7 +4,7 @@ import vectors { vec2 }
 import ./carriage { heights }
 import ./film { Frame }
 import ./footfall_bar { width }
-import ./frames
+import ./poses
 import ./horse_art
 import ./limb { drawn }
 import ./planner { Plan }
@@ -19,7 +19,7 @@ const ground = 380
 pub const sky = "#e3f0f7"
 pub const ink = "#33435a"
 
-// How far the camera has moved on at each frame, for a layer that passes `slowness` times slower
+// How far the camera has moved on at each pose, for a layer that passes `slowness` times slower
 // than the ground.
 fn pan(body: Body, plan: Plan, reel: Reel, slowness: Int) -> List<Point> {
   reel.times.map(time => drawn(vec2(-heights(body, plan.motion.place(time) / slowness), 0.0)))
@@ -74,7 +74,7 @@ fn field(body: Body, plan: Plan, reel: Reel, labels: [Html]) -> Html {
 }
 
 pub fn draw(scene: Scene, plan: Plan) -> Html {
-  field(scene.body, plan, Reel(frames.key_times(plan)), captions(scene, plan))
+  field(scene.body, plan, Reel(poses.key_times(plan)), captions(scene, plan))
 }
 
 // The number goes below the caption, which may be of any length.

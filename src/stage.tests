@@ -21,11 +21,11 @@ fn tile(player: Player, layer: Str, time: Int) -> (F64, F64) {
 
 fn is_whole(tiles: F64) -> Bool { tiles.is_near(tiles.round(), 1e-6) }
 
-// At a key frame, the animation has nothing to guess, so the two have to be just the same.
+// At a key pose, the animation has nothing to guess, so the two have to be just the same.
 fn check_matches_animation(scene: Scene) {
   plan = planner.plan(scene)
   moving = Player("<svg>{draw(scene, plan).xml()}</svg>")
-  times = frames.key_times(plan)
+  times = poses.key_times(plan)
   for i in 0..times.size - 1 by times.size / 8 + 1 {
     time = times[i]
     fixed = posed(scene, plan, time)

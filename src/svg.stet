@@ -6,8 +6,8 @@ pub data Point { x: Int, y: Int }
 // Chromium cuts a longer translation down to this.
 const max_length = 33_554_428
 
-// The moments of an animation's key frames, in milliseconds. A player draws straight lines between
-// their values, so what's equal in two frames stays exactly still between them.
+// The moments of an animation's key poses, in milliseconds. A player draws straight lines between
+// their values, so what's equal in two poses stays exactly still between them.
 pub type Reel { pub readonly times: List<Int>, duration: Int, key_times: Text }
 
 pub fn Reel.new(take times: List<Int>) -> Reel {
@@ -19,7 +19,7 @@ pub fn Reel.new(take times: List<Int>) -> Reel {
   Reel { times, duration, key_times }
 }
 
-// A reel of one frame draws the same shapes, but nothing moves.
+// A reel of one pose draws the same shapes, but nothing moves.
 pub fn Reel.still(time: Int) -> Reel { Reel { times: [time], duration: 0, key_times: "" } }
 
 pub fn Reel.is_still(self) -> Bool { @times.size == 1 }
@@ -36,7 +36,7 @@ fn Reel.animation(self, element: Str, values: [Text]) -> Html {
 
 fn Point.pair(self) -> Text { "{@x},{@y}" }
 
-// Each of these takes a value for each frame. The first is also drawn where nothing plays.
+// Each of these takes a value for each pose. The first is also drawn where nothing plays.
 pub fn Reel.moving(self, points: [Point], content: Html) -> Html {
   // A movement that's too long is made in two halves, one inside the other.
   if points.any(point => point.x.abs() > max_length) {
@@ -112,7 +112,7 @@ pub fn blob(points: [Point]) -> Html {
   "<path d='{path}Z'/>"
 }
 
-test "a movement loops through its frames" {
+test "a movement loops through its poses" {
   points = [Point { x: 1, y: 2 }, Point { x: 1, y: 2 }, Point { x: -3, y: 4 }]
   expect Reel([0, 10, 30]).moving(points, "<circle r='1'></circle>").xml()
     == "<g transform='translate(1,2)'><animateTransform attributeName='transform' type='translate' "

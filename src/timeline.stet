@@ -22,6 +22,8 @@ pub fn stances(plan: Plan, hoof: Hoof) -> List<Span> {
   plan.track(hoof).contacts.filter_map(contact => visible(plan, contact.landed, contact.lifted))
 }
 
+// Whether the hoof is down for this whole millisecond, which it isn't in the one that it lifts in.
+// `Track.footing` is about the millisecond's first instant, when the toe is still on its print.
 pub fn is_down(plan: Plan, hoof: Hoof, time: Int) -> Bool {
   // This is what `stances` claims too, so a frame agrees with the animation.
   claim result == plan.tracks[Int(hoof)].at(time, plan.motion).is_down

@@ -35,3 +35,12 @@ test "the caption is standing exactly when the horse is stopped and square" (ske
     }
   }
 }
+
+test "a hoof is up in the millisecond of its lift, though it begins that on its print" {
+  plan = planner.plan(ride_at([(0, 1.4), (3, 1.4)]))
+  track = plan.track(:left_hind)
+  contact = track.contacts[track.landings_by(0)]
+  expect is_down(plan, :left_hind, contact.lifted - 1)
+    and not is_down(plan, :left_hind, contact.lifted)
+  expect track.footing(contact.lifted) == :planted(contact)
+}

@@ -63,7 +63,10 @@ pub fn Track.landings_by(self, time: Int) -> Size {
   @contacts.partition_point(contact => contact.landed <= time)
 }
 
-// The time has to be between the first landing and the last lift.
+// Where the hoof is at the instant that this millisecond begins, which is what a pose shows. At the
+// instant of a lift the toe is still on its print, or a player would move it off too soon. But the
+// hoof is up for that millisecond, so to ask whether it's down, use `timeline.is_down`. The time
+// has to be between the first landing and the last lift.
 pub fn Track.footing(self, time: Int) -> Footing {
   claim every contact in @contacts {
     if contact.landed <= time <= contact.lifted { result == :planted(contact) }

@@ -1,9 +1,9 @@
-// Chooses the moments at which the horse is posed.
+// Chooses the moments of the animation's key poses, between which a player draws straight lines.
 import ./planner { Plan }
 
 const max_gap = 25  // milliseconds
 
-// Every landing and lift is a key frame, or a player would start to move a hoof while it's down.
+// Every landing and lift is a key pose, or a player would start to move a hoof while it's down.
 // So is the middle of every swing, or a quick one would skim along the ground.
 pub fn key_times(plan: Plan) -> List<Int> {
   duration = plan.motion.duration
