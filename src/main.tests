@@ -2,6 +2,7 @@
 import json
 import server/scenarios { CommandResult, read_file, read_file_bytes, run_command, write_file }
 import ./cycles
+import ./drawing { lit_hooves }
 import ./player { Player }
 import ./samples { Sketch, ride_json }
 import ./scene { Cycle, Hoof, Number, Scene }
@@ -152,10 +153,6 @@ fn saved_still(name: Str) -> Player { Player(read_file(name) else panic("{name} 
 
 fn labels(still: Player) -> List<Text> {
   still.all("font-size='24'", "text").map(label => still.text(label))
-}
-
-fn lit_hooves(still: Player) -> List<Hoof> {
-  Hoof.all.filter(hoof => not still.all("class='{hoof.name} leg'", "ellipse").is_empty())
 }
 
 test "stills are saved by number in a new folder, and nothing is printed" with scenarios {

@@ -1,5 +1,6 @@
 // These read the finished SVG back, as a player would. Only `check_shows_plan` uses the planner.
 import vectors { vec2 }
+import ./drawing { ground, horn, on_ground, origin }
 import ./player { Player, Position, after, attribute, whole }
 import ./samples { Sketch, ride }
 import ./scenery
@@ -33,27 +34,16 @@ fn toes(picture: Str, hoof: Hoof) -> List<Toe> {
   })
 }
 
-const origin: Position = vec2(0.0, 0.0)
-
-fn ground(player: Player) -> Int { player.first("url(#ground)", "path") }
-
-// Where a point of the element is among the ground's pebbles, in thousandths of the horse's height.
-fn on_ground(player: Player, ground: Int, element: Int, point: Position, time: Int) -> Position {
-  corner = player.on_screen(ground, origin, time)
-  zoom = (player.on_screen(ground, vec2(1e6, 0.0), time) - corner).x / 1e6
-  (player.on_screen(element, point, time) - corner) / zoom
-}
-
 // The tip of the hoof that's drawn stays on one point of the ground that's drawn, between poses
 // too.
 fn check_grip(player: Player, hoof: Hoof, down: [(Int, Int)]) {
   pebbles = ground(player)
-  horn = player.first("class='{hoof.name} leg'", "path d='M0 0H")
+  toe = horn(player, hoof)
   for (start, end) in down {
-    print = on_ground(player, pebbles, horn, origin, start)
+    print = on_ground(player, pebbles, toe, start)
     expect print.y.abs() < 1e-6
     for time in reverse start + 1..=end by 37 {
-      expect (on_ground(player, pebbles, horn, origin, time) - print).length() < 1e-6
+      expect (on_ground(player, pebbles, toe, time) - print).length() < 1e-6
     }
   }
 }
@@ -61,11 +51,11 @@ fn check_grip(player: Player, hoof: Hoof, down: [(Int, Int)]) {
 // The light is below its own hoof, in its row's color, for exactly the times in that row.
 fn check_light(player: Player, hoof: Hoof, down: [(Int, Int)]) {
   light = player.first("class='{hoof.name} leg'", "ellipse")
-  horn = player.first("class='{hoof.name} leg'", "path d='M0 0H")
+  toe = horn(player, hoof)
   expect player.showings(light) == down
   expect player.fill(light) == player.fill(player.first("font-size='12'", ">{hoof.label}"))
   for (start, _) in down {
-    apart = player.on_screen(light, origin, start) - player.on_screen(horn, origin, start)
+    apart = player.on_screen(light, origin, start) - player.on_screen(toe, origin, start)
     expect apart.length() < 1e-6
   }
 }
@@ -124,7 +114,7 @@ fn scheduled_distance(scene: Scene, time: Int) -> F64 {
 fn check_camera(scene: Scene, player: Player, times: [Int]) {
   pebbles = ground(player)
   trunk = player.first("g stroke='none'>", "path")
-  start = on_ground(player, pebbles, trunk, origin, 0)
+  start = on_ground(player, pebbles, trunk, 0)
   height = F64(scene.body.height)
   top_speed = F64(scene.speeds.map(point => point.speed).max() else panic("there are points"))
   for time in times {
@@ -134,7 +124,7 @@ fn check_camera(scene: Scene, player: Player, times: [Int]) {
 
     // Speeds are whole mm/s, that hold for a millisecond, and both places are rounded.
     slack = (F64(time) / 1000 + top_speed / 2 + height) / 1000
-    meters = (on_ground(player, pebbles, trunk, origin, time) - start).x * height / 1000
+    meters = (on_ground(player, pebbles, trunk, time) - start).x * height / 1000
     expect (meters - scheduled_distance(scene, time)).abs() <= slack
   }
 }

@@ -1,13 +1,12 @@
 import csv
 import vectors { vec2 }
 import ./chart
+import ./drawing { ground, horn, lit_hooves, on_ground, origin }
 import ./film { Choice, Range, Rate }
 import ./picture
 import ./player { Player, Position, attribute }
 import ./samples { Sketch, ride_at }
 import ./scene { Hoof }
-
-const origin: Position = vec2(0.0, 0.0)
 
 // Each panel by itself, in the file's order, and still where it is on the sheet.
 fn panels(sheet: Str) -> List<Player> {
@@ -20,10 +19,6 @@ fn panels(sheet: Str) -> List<Player> {
 fn corner(panel: Player) -> Position { panel.on_screen(panel.first("panel", "rect"), origin, 0) }
 
 fn labels(panel: Player) -> List<Text> { panel.all("panel", "text").map(it => panel.text(it)) }
-
-fn lit_hooves(panel: Player) -> List<Hoof> {
-  Hoof.all.filter(hoof => not panel.all("class='{hoof.name} leg'", "ellipse").is_empty())
-}
 
 test "fourteen frames of a gallop go in rows of 6, 6 and 2" {
   frames = Choice { rate: 24, range: Range.read("1-14"), spacing: 1 }.frames(1000)
@@ -53,7 +48,7 @@ fn check_crop(scene: Scene) {
 
   var before = vec2(1e9, 1e9), beyond = vec2(1e9, 1e9), zooms = Set<Text>()
   for panel in panels(sheet) {
-    pebbles = panel.first("url(#ground)", "path")
+    pebbles = ground(panel)
     zoom = (panel.on_screen(pebbles, vec2(1.0, 0.0), 0) - panel.on_screen(pebbles, origin, 0)).x
     zooms.add(zoom.to_fixed(7))
 
@@ -113,11 +108,8 @@ fn hooves_on_bar(still: Player) -> List<Hoof> {
 
 // Where a hoof is among the pebbles, which repeat every 2,300 units.
 fn spot(picture: Player, hoof: Hoof) -> Int {
-  pebbles = picture.first("url(#ground)", "path")
-  start = picture.on_screen(pebbles, origin, 0).x
-  unit = picture.on_screen(pebbles, vec2(1.0, 0.0), 0).x - start
-  toe = picture.on_screen(picture.first("class='{hoof.name} leg'", "path d='M0 0H"), origin, 0)
-  (((toe.x - start) / unit).round().to_int() else panic("it's finite")).floor_mod(2300)
+  toe = on_ground(picture, ground(picture), horn(picture, hoof), 0)
+  (toe.x.round().to_int() else panic("it's finite")).floor_mod(2300)
 }
 
 fn check_agreement(scene: Scene, frames: [Frame]) {

@@ -1,9 +1,8 @@
 // These compare stills with the animation, by playing both.
+import ./drawing { horn, lit_hooves, on_ground, origin }
 import ./player { Player, Position }
 import ./samples { Sketch, ride, ride_at }
 import ./scene { Hoof }
-
-const zero: Position = vec2(0.0, 0.0)
 
 fn posed(scene: Scene, plan: Plan, time: Int) -> Player {
   picture = still(scene.body, plan, Frame { number: 1, time, since: 0 }, "walk").xml()
@@ -15,7 +14,7 @@ fn posed(scene: Scene, plan: Plan, time: Int) -> Player {
 fn tile(player: Player, layer: Str, time: Int) -> (F64, F64) {
   strip = player.first("url(#{layer})", "path")
   period = player.measure(player.first("svg", "pattern id='{layer}'"), "width")
-  corner = player.on_screen(strip, zero, time).x
+  corner = player.on_screen(strip, origin, time).x
   (corner, player.on_screen(strip, vec2(period, 0.0), time).x - corner)
 }
 
@@ -66,16 +65,18 @@ fn check_grip(scene: Scene, start: Int, end: Int) {
   var prints: [F64?; 4] = [none; 4]
   for time in start..end {
     player = posed(scene, plan, time)
-    (corner, period) = tile(player, "ground", time)
+    pebbles = drawing.ground(player)
+    period = player.measure(player.first("svg", "pattern id='ground'"), "width")
+    lit = lit_hooves(player)
     for hoof in Hoof.all {
-      leg = "class='{hoof.name} leg'"
-      is_lit = not player.all(leg, "ellipse").is_empty()
+      is_lit = lit.has(hoof)
       expect is_lit == plan.track(hoof).contacts.any(it => it.landed <= time < it.lifted)
 
-      toe = player.on_screen(player.first(leg, "path d='M0 0H"), zero, time)
-      spot = (toe.x - corner) / period
+      toe = horn(player, hoof)
+      spot = on_ground(player, pebbles, toe, time).x / period
       if is_lit {
-        expect toe.y == 380 and is_whole(spot - (prints[Int(hoof)] else spot))
+        expect player.on_screen(toe, origin, time).y == 380
+        expect is_whole(spot - (prints[Int(hoof)] else spot))
       }
 
       prints[Int(hoof)] = if is_lit { spot } else { none }
