@@ -326,7 +326,7 @@ test "any chart lists each footfall that it spans once, in order" (
   rate: Rate,
   spacing: Few,
 ) {
-  scene = sketch.scenes()[each(0..4)]
+  scene = sketch.scene_of(each(:as_drawn, :halting, :settled, :cycled))
   cells = csv.rows(rows(scene, rate, spacing: spacing), ',')
   until = (Number.read(cells[cells.size - 1][1]) else panic("it's a time")).units
   listed = cells.map(row => row[9]).filter(events => not events.is_empty())

@@ -156,7 +156,7 @@ pub fn slowed(scene: Scene) -> Scene {
 test "in any scene, each landing and lift of a cycle comes as it falls due, and on its frame" (
   sketch: Sketch,
 ) {
-  for scene in sketch.scenes()[..3] { check_cycles(sketch.cycled(slowed(scene))) }
+  for scene in sketch.scenes_without_cycles() { check_cycles(sketch.cycled(slowed(scene))) }
 }
 
 test "a horse that keeps stopping and starting takes up its cycle each time" (

@@ -401,7 +401,7 @@ test "in any scene, just the gaits whose cycles lift a hoof early get a line, wi
   sketch: Sketch,
 ) with scenarios {
   with_tool(() => {
-    for drawn in sketch.scenes()[..3] {
+    for drawn in sketch.scenes_without_cycles() {
       scene = sketch.cycled(cycles.slowed(drawn))
       plan = planner.plan(scene)
       run = run_command("- --chart --frames 1", input: json.encode(scene))

@@ -142,12 +142,23 @@ fn Sketch.halting_scene(self) -> Scene {
   Scene { ..moving, speeds }
 }
 
-// The ride as drawn, with halts, and with halts in its first gait alone, so that it stops settled.
-// Then come the first and the last again, with cycles.
-pub fn Sketch.scenes(self) -> List<Scene> {
-  halting = @halting_scene()
-  settled = Scene { ..halting, gaits: [halting.gaits[0]] }
-  [@scene(), halting, settled, @cycled(@scene()), @cycled(settled)]
+// A settled ride halts in its first gait alone, so that it stops settled.
+pub type Kind = as_drawn | halting | settled | cycled | cycled_settled
+
+pub fn Sketch.scene_of(self, kind: Kind) -> Scene {
+  match kind {
+    :as_drawn => @scene()
+    :halting => @halting_scene()
+    :settled => Scene { ..@halting_scene(), gaits: [@scene().gaits[0]] }
+    :cycled => @cycled(@scene())
+    :cycled_settled => @cycled(@scene_of(:settled))
+  }
+}
+
+pub fn Sketch.scenes(self) -> List<Scene> { Kind.all.map(kind => @scene_of(kind)) }
+
+pub fn Sketch.scenes_without_cycles(self) -> List<Scene> {
+  [@scene_of(:as_drawn), @scene_of(:halting), @scene_of(:settled)]
 }
 
 fn between(edit rng: random.Rng, low: Int, high: Int) -> Int { low + rng.below(high - low + 1) }

@@ -140,7 +140,7 @@ fn check_agreement(scene: Scene, frames: [Frame]) {
 }
 
 test "chart, sheet, still and animation agree on any frame" (sketch: Sketch, rate: Rate) {
-  scene = sketch.scenes()[each(0, 1, 3)]
+  scene = sketch.scene_of(each(:as_drawn, :halting, :cycled))
   spacing = Choice { rate, range: none, spacing: 1 }.frames(scene.duration()).size / 12 + 1
   check_agreement(scene, Choice { rate, range: none, spacing }.frames(scene.duration()))
 }

@@ -90,6 +90,6 @@ test "from still to still, a planted hoof stays on its spot, however far the rid
 }
 
 test "from still to still in any scene, a planted hoof stays on its spot" (sketch: Sketch) {
-  scene = sketch.scenes()[each(0, 1)]
+  scene = sketch.scene_of(each(:as_drawn, :halting))
   check_grip(scene, max(scene.duration() - 100, 0), scene.duration())
 }
