@@ -1,8 +1,10 @@
-// Checks finished plans against README.md's words on cycles, without the planner's clock. Exact
+// Checks finished rides against README.md's words on cycles, without the planner's clock. Exact
 // times are counted in microframes, of which a millisecond has a thousand for each frame a second.
-import ./planner { Plan, Spell }
+import ./drawing { animation, blocks, captions }
+import ./picture { check_hooves }
+import ./planner { Plan, Spell, landings }
 import ./samples { Sketch, ride, ride_at }
-import ./scene { Cycle, Gait, Hoof, Number, Scene }
+import ./scene { Cycle, Footfall, Gait, Hoof, Number, Scene }
 import ./track { Contact }
 
 // From `start` until just before `end`.
@@ -182,4 +184,60 @@ test "a cycle doesn't drift in an hour of changing speed, even where its hooves 
   swaying =
     ride_at(List.filled_by(361, i => (Number.units(i * 10_000), Number.units(8000 + i % 7 * 4000))))
   check_cycles(samples.with_cycle(swaying, "gallop", Cycle { frames: 11, fps: 23.977 }))
+}
+
+test "between a start and a stop, a trot with a cycle of 15 frames lands each hoof every 625 ms" {
+  there_and_back = samples.ride_at([
+    (0, 0),
+    (1, 0),
+    (3, 1.5),
+    (5, 1.5),
+    (7, 3),
+    (12, 3.8),
+    (15, 1.2),
+    (19, 1.2),
+    (21, 0),
+    (24, 0),
+  ])
+
+  scene = samples.with_cycle(there_and_back, "trot", Cycle { frames: 15 })
+  picture = animation(scene)
+  shown = captions(picture)
+  expect shown.map(((_, text)) => text).join(", ")
+    == "standing, walk, shifting to trot, trot, shifting to walk, walk, standing"
+  for hoof in Hoof.all {
+    down = blocks(picture, hoof).filter(((landed, _)) => shown[3].0 <= landed < shown[4].0)
+    expect down.size >= 10
+    for i in 1..down.size { expect down[i].0 - down[i - 1].0 == 625 }
+  }
+
+  check_hooves(scene)
+}
+
+test "a cycle that's too long for the speed lifts each hoof at full reach, and lands it on time" {
+  scene = samples.with_cycle(ride_at([(0, 4), (9, 4)]), "trot", Cycle { frames: 48 })
+  contacts = planner.plan(scene).track(each(Hoof.all)).contacts.filter(it => 0 <= it.landed < 8000)
+  expect contacts.size == 4
+  for i, contact in contacts {
+    expect contact.landed == contacts[0].landed + 2000 * i
+    expect contact.to - contact.from == 1_200_000
+  }
+}
+
+// The strides before the cycle are over thirty times as quick. A change that comes between two
+// close landings settles just as the second comes round.
+test "a landing just after a gait settles is a whole cycle before the next" {
+  var footfalls = samples.pronk().footfalls.map(footfall => Footfall { ..footfall, down: 0.95 })
+  footfalls[3].lands = 0.018
+  gaits: List<Gait> = [
+    Gait { name: "quick", from_speed: 0, footfalls },
+    Gait { name: "slow", from_speed: 32, footfalls, cycle: Cycle { frames: 48 } },
+  ]
+
+  change = Number.units(each(100..160))
+  racing = ride_at([(0, 31.9), (change, 31.9), (change + 0.001, 32), (5, 32)])
+  planned = planner.plan(Scene { ..racing, gaits })
+  settled = planned.spells[1].settled else panic("there's time to settle")
+  times = landings(planned, :right_fore, settled - 1, 5000)
+  expect times[1] - times[0] == 2000
 }

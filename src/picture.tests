@@ -1,23 +1,12 @@
 // These read the finished SVG back, as a player would. Only `check_shows_plan` uses the planner.
 import vectors { vec2 }
-import ./drawing { ground, horn, on_ground, origin }
+import ./drawing { animation, blocks, captions, ground, horn, on_ground, origin }
 import ./player { Player, Position, after, attribute, whole }
 import ./samples { Sketch, ride }
 import ./scenery
 import ./svg { Point, Reel }
 import ./timeline
 import ./scene { Cycle, Footfall, Gait, Hoof, Number, Seconds, Speed }
-
-fn animation(scene: Scene) -> Text { draw(scene, planner.plan(scene)) }
-
-// The times from which and until which the footfall bar shows the hoof as down.
-fn blocks(picture: Str, hoof: Hoof) -> List<(Int, Int)> {
-  row = after(picture, "class='{hoof.name} row'").cut_text("</g>").0
-  row.split_text("<rect").list()[1..].map(block => {
-    start = whole(attribute(block, "x"), 5)
-    (start, start + whole(attribute(block, "width"), 5))
-  })
-}
 
 data Toe { time: Int, x: Int, y: Int }
 
@@ -129,7 +118,7 @@ fn check_camera(scene: Scene, player: Player, times: [Int]) {
   }
 }
 
-fn check_hooves(scene: Scene) {
+pub fn check_hooves(scene: Scene) {
   picture = animation(scene)
   player = Player(picture)
   for hoof in Hoof.all {
@@ -231,27 +220,6 @@ test "a horse at rest stands square, however briskly it then moves off" {
   at_rest = animation(samples.ride_at([(0, 0), (3, 0)]))
   trotting_off = animation(samples.ride_at([(0, 0), (2, 0), (3, 3.5)]))
   for hoof in Hoof.all { expect toes(trotting_off, hoof)[0] == toes(at_rest, hoof)[0] }
-}
-
-// Each of the bar's captions, with the time from which it's shown. The stage has to agree.
-fn captions(picture: Str) -> List<(Int, Text)> {
-  row = after(picture, "<g fill='#f2f5f9'>").cut('\n').0
-  on_bar: List<(Int, Text)> = row.split_text("<rect").list()[1..].map(block => {
-    (whole(attribute(block, "x"), 5), after(block, "y='27'>").cut('<').0)
-  })
-
-  var on_stage = List<(Int, Text)>()
-  for line in after(picture, "<g font-size='24'").cut('\n').0.split_text("<animate").list()[1..] {
-    duration = whole(attribute(line, "dur").trim_suffix("ms"), 1)
-    times = attribute(line, "keyTimes").split(';').list()
-    text = after(line, "y='44'>").cut('<').0
-    for i, opacity in attribute(line, "values").split(';').list() {
-      if opacity == "1" { on_stage.push((whole(times[i], duration), text)) }
-    }
-  }
-
-  expect on_stage.sorted() == on_bar
-  on_bar
 }
 
 // The proofs stop at the plan's tracks and captions, so those have to be just what's drawn.
@@ -448,32 +416,4 @@ test "a trot whose pairs lift just as the others land is always on two hooves" {
 test "a walk that lifts each hoof just as another lands is always on three" {
   scene = samples.with_down(samples.ride_at([(0, 0), (1, 0), (3, 1.8), (20, 1.8)]), "walk", 0.75)
   expect fewest_down(animation(scene), 0, 20_000) == 3
-}
-
-test "between a start and a stop, a trot with a cycle of 15 frames lands each hoof every 625 ms" {
-  there_and_back = samples.ride_at([
-    (0, 0),
-    (1, 0),
-    (3, 1.5),
-    (5, 1.5),
-    (7, 3),
-    (12, 3.8),
-    (15, 1.2),
-    (19, 1.2),
-    (21, 0),
-    (24, 0),
-  ])
-
-  scene = samples.with_cycle(there_and_back, "trot", Cycle { frames: 15 })
-  picture = animation(scene)
-  shown = captions(picture)
-  expect shown.map(((_, text)) => text).join(", ")
-    == "standing, walk, shifting to trot, trot, shifting to walk, walk, standing"
-  for hoof in Hoof.all {
-    down = blocks(picture, hoof).filter(((landed, _)) => shown[3].0 <= landed < shown[4].0)
-    expect down.size >= 10
-    for i in 1..down.size { expect down[i].0 - down[i - 1].0 == 625 }
-  }
-
-  check_hooves(scene)
 }

@@ -7,7 +7,7 @@ fn gait_names(scene: Scene) -> Text {
 }
 
 // The times at which a hoof lands after `from` and before `to`.
-fn landings(plan: Plan, hoof: Hoof, from: Int, to: Int) -> List<Int> {
+pub fn landings(plan: Plan, hoof: Hoof, from: Int, to: Int) -> List<Int> {
   plan.track(hoof).contacts.map(contact => contact.landed).filter(time => from < time < to)
 }
 
@@ -319,32 +319,4 @@ test "a hoof stops waiting with a fifth of a stride left to swing" {
 test "a hoof stops waiting when its leg can reach no farther" {
   (left, _) = takeoff_from_pronk(4)
   expect left.to - left.from == 1_200_000
-}
-
-test "a cycle that's too long for the speed lifts each hoof at full reach, and lands it on time" {
-  scene = with_cycle(ride_at([(0, 4), (9, 4)]), "trot", Cycle { frames: 48 })
-  contacts = plan(scene).track(each(Hoof.all)).contacts.filter(it => 0 <= it.landed < 8000)
-  expect contacts.size == 4
-  for i, contact in contacts {
-    expect contact.landed == contacts[0].landed + 2000 * i
-    expect contact.to - contact.from == 1_200_000
-  }
-}
-
-// The strides before the cycle are over thirty times as quick. A change that comes between two
-// close landings settles just as the second comes round.
-test "a landing just after a gait settles is a whole cycle before the next" {
-  var footfalls = samples.pronk().footfalls.map(footfall => Footfall { ..footfall, down: 0.95 })
-  footfalls[3].lands = 0.018
-  gaits: List<Gait> = [
-    Gait { name: "quick", from_speed: 0, footfalls },
-    Gait { name: "slow", from_speed: 32, footfalls, cycle: Cycle { frames: 48 } },
-  ]
-
-  change = Number.units(each(100..160))
-  racing = ride_at([(0, 31.9), (change, 31.9), (change + 0.001, 32), (5, 32)])
-  planned = plan(Scene { ..racing, gaits })
-  settled = planned.spells[1].settled else panic("there's time to settle")
-  times = landings(planned, :right_fore, settled - 1, 5000)
-  expect times[1] - times[0] == 2000
 }
