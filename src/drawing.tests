@@ -58,3 +58,11 @@ pub fn captions(picture: Str) -> List<(Int, Text)> {
   expect on_stage.sorted() == on_bar
   on_bar
 }
+
+pub fn landing_order(picture: Str, from: Int) -> Text {
+  landings =
+    Hoof.all.flat_map(hoof => blocks(picture, hoof).map(((start, _)) => (start, hoof.label)))
+  landings.filter(((time, _)) => time > from).sorted().map(((_, label)) => label).join(", ")
+}
+
+pub const walking = "left hind, left fore, right hind, right fore, ".repeat(10)

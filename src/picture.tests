@@ -1,16 +1,18 @@
 // These read the finished SVG back, as a player would. Only `check_shows_plan` uses the planner.
 import vectors { vec2 }
-import ./drawing { animation, blocks, captions, ground, horn, on_ground, origin }
+import ./drawing {
+  animation, blocks, captions, ground, horn, landing_order, on_ground, origin, walking,
+}
 import ./player { Player, Position, after, attribute, whole }
-import ./samples { Sketch, ride }
+import ./samples { Sketch, ride, starting }
 import ./scenery
 import ./svg { Point, Reel }
 import ./timeline
 import ./scene { Cycle, Footfall, Gait, Hoof, Number, Seconds, Speed }
 
-data Toe { time: Int, x: Int, y: Int }
+pub data Toe { time: Int, x: Int, y: Int }
 
-fn toes(picture: Str, hoof: Hoof) -> List<Toe> {
+pub fn toes(picture: Str, hoof: Hoof) -> List<Toe> {
   leg = after(picture, "class='{hoof.name} leg'")
   duration = whole(attribute(leg, "dur").trim_suffix("ms"), 1)
   times = attribute(leg, "keyTimes").split(';').list()
@@ -216,12 +218,6 @@ test "a horse that stops from a pronk squares up two hooves at a time" {
   check_stays_grounded(samples.pronk_to_a_stop(), 3000)
 }
 
-test "a horse at rest stands square, however briskly it then moves off" {
-  at_rest = animation(samples.ride_at([(0, 0), (3, 0)]))
-  trotting_off = animation(samples.ride_at([(0, 0), (2, 0), (3, 3.5)]))
-  for hoof in Hoof.all { expect toes(trotting_off, hoof)[0] == toes(at_rest, hoof)[0] }
-}
-
 // The proofs stop at the plan's tracks and captions, so those have to be just what's drawn.
 fn check_shows_plan(scene: Scene) {
   picture = animation(scene)
@@ -247,45 +243,6 @@ test "any scene shows its plan's footfalls and captions" (sketch: Sketch) {
   for scene in sketch.scenes() { check_shows_plan(scene) }
 }
 
-fn landing_order(picture: Str, from: Int) -> Text {
-  landings =
-    Hoof.all.flat_map(hoof => blocks(picture, hoof).map(((start, _)) => (start, hoof.label)))
-  landings.filter(((time, _)) => time > from).sorted().map(((_, label)) => label).join(", ")
-}
-
-const walking = "left hind, left fore, right hind, right fore, ".repeat(10)
-
-test "a horse that stops from a trot, a gallop or a pronk is standing once it has squared up" {
-  expect captions(animation(samples.trot_to_a_stop()))
-    == [(0, "trot"), (2572, "shifting to walk"), (3857, "standing")]
-  expect captions(animation(samples.gallop_to_a_stop())).last() == (7060, "standing")
-  expect captions(animation(samples.pronk_to_a_stop())) == [(0, "pronk"), (4431, "standing")]
-}
-
-test "a horse that stops from a walk keeps its order, and then is standing" {
-  picture = animation(samples.ride_at([(0, 1.4), (2, 1.4), (3, 0), (12, 0)]))
-  expect captions(picture) == [(0, "walk"), (4063, "standing")]
-  expect walking.contains(landing_order(picture, 0))
-}
-
-test "a horse at rest throughout is standing on all four hooves" {
-  picture = animation(samples.ride_at([(0, 0), (5, 0)]))
-  expect captions(picture) == [(0, "standing")]
-  expect Hoof.all.all(hoof => blocks(picture, hoof) == [(0, 5000)])
-}
-
-test "a standing horse that stopped from a trot is shifting to walk as it moves off" {
-  picture = animation(samples.ride_at([(0, 3.5), (2, 3.5), (3, 0), (8, 0), (9, 1.4), (20, 1.4)]))
-  expect captions(picture)[2..]
-    == [(3857, "standing"), (8001, "shifting to walk"), (10_522, "walk")]
-  expect walking.contains(landing_order(picture, 10_521))
-}
-
-test "a standing horse whose legs are in the walk's rhythm moves straight off in it" {
-  picture = animation(samples.ride_at([(0, 0), (1, 0), (2, 1.4), (3, 0), (6, 0), (7, 1.4)]))
-  expect captions(picture).map(((_, text)) => text).join(", ") == "standing, walk, standing, walk"
-}
-
 // The fewest hooves that the bar shows as down at once, from `from` until just before `to`.
 fn fewest_down(picture: Str, from: Int, to: Int) -> Int {
   down = Hoof.all.flat_map(hoof => blocks(picture, hoof))
@@ -297,13 +254,8 @@ fn fewest_down(picture: Str, from: Int, to: Int) -> Int {
   fewest
 }
 
-// The horse stands until 1 s, and has reached this speed by this time.
-fn start(time: Seconds, speed: Speed) -> Scene {
-  samples.ride_at([(0, 0), (1, 0), (time, speed), (8, speed)])
-}
-
 test "a brisk start walks in order, on at least two hooves" {
-  scene = each(start(1.5, 1.4), start(1.1, 1.8))
+  scene = each(starting(1.5, 1.4), starting(1.1, 1.8))
   picture = animation(scene)
   expect captions(picture) == [(0, "standing"), (1001, "walk")]
   expect walking.starts_with(landing_order(picture, 0))
@@ -314,29 +266,6 @@ test "a brisk start walks in order, on at least two hooves" {
 test "a walk that moves on briskly before it has squared up stays on at least two hooves" {
   scene = samples.ride_at([(0, 1.4), (2, 1.4), (2.1, 0), (2.15, 0), (2.25, 1.8), (4, 1.8)])
   expect fewest_down(animation(scene), 0, 4000) == 2
-}
-
-test "after a brisk start, the strides are as long as ever" {
-  down = blocks(animation(start(1.1, 1.8)), each(Hoof.all)).filter(((landed, _)) => landed >= 3000)
-  expect down.size >= 4
-  for i in 1..down.size { expect down[i].0 - down[i - 1].0 is 1012 | 1013 }
-}
-
-test "a gentle start isn't hurried" {
-  picture = animation(start(3, 1.5))
-  expect Hoof.all.map(hoof => copy blocks(picture, hoof)[..4]) == [
-    [(0, 1002), (1515, 2345), (2801, 3480), (3894, 4568)],
-    [(0, 1339), (1852, 2651), (3077, 3752), (4166, 4840)],
-    [(0, 1676), (2188, 2935), (3349, 4024), (4438, 5112)],
-    [(0, 2013), (2507, 3208), (3621, 4296), (4710, 5384)],
-  ]
-}
-
-test "a start that's too sudden for any stride is a gallop, with no slide or stretched leg" {
-  scene = samples.ride_at([(0, 0), (1, 0), (1.001, 32), (5, 32)])
-  expect captions(animation(scene)).map(((_, text)) => text).join(", ")
-    == "standing, shifting to gallop, gallop"
-  check_hooves(scene)
 }
 
 fn trot_to_a_crawl() -> Scene { samples.ride_at([(0, 3.5), (2, 3.5), (3, 0.1), (12, 0.1)]) }

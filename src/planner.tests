@@ -12,7 +12,7 @@ pub fn landings(plan: Plan, hoof: Hoof, from: Int, to: Int) -> List<Int> {
 }
 
 // Whether the landings can be read off in time as the gait's list, over and over, from some hoof.
-fn land_in_order(plan: Plan, gait: Gait, from: Int, to: Int) -> Bool {
+pub fn land_in_order(plan: Plan, gait: Gait, from: Int, to: Int) -> Bool {
   times = gait.footfalls.map(footfall => landings(plan, footfall.hoof, from, to))
   total = times.sum(each_hoof => each_hoof.size)
   any first in 0..4 {
@@ -46,7 +46,7 @@ fn check_order(plan: Plan, gait: Gait, settled: Int, end: Int) {
   expect land_in_order(plan, gait, from, end)
 }
 
-fn check_rules(scene: Scene) {
+pub fn check_rules(scene: Scene) {
   planned = plan(scene)
   motion = planned.motion
   for track in planned.tracks {
@@ -102,25 +102,6 @@ test "in any scene, a stopped horse lifts a hoof only while two others stay down
   }
 }
 
-test "in any scene, a stopped horse squares up, and stays so until it moves off" (sketch: Sketch) {
-  for scene in sketch.scenes() {
-    planned = plan(scene)
-    motion = planned.motion
-    for track in planned.tracks {
-      last = track.contacts[track.contacts.size - 1]
-      if motion.speed(motion.duration) == 0 {
-        expect last.place == motion.place(motion.duration)
-        expect last.lifted == motion.duration + margin
-      }
-
-      for contact in track.contacts.filter(it => motion.speed(it.landed) == 0) {
-        expect contact.place == motion.place(contact.landed)
-        expect contact == last or motion.place(contact.lifted + 1) > motion.place(contact.landed)
-      }
-    }
-  }
-}
-
 // No lift is two strides off, so at three heights a second the quickest strides are quick enough.
 test "any gait moves off from standing with as many hooves down as it ever has" (sketch: Sketch) {
   height = sketch.body.height.units
@@ -141,21 +122,6 @@ test "any gait moves off from standing with as many hooves down as it ever has" 
   }
 }
 
-// When the hooves that stood square first lift, if the horse begins to move off at 0.
-fn first_lifts(plan: Plan) -> List<Int> {
-  plan.tracks.map(track => {
-    :planted(contact) = track.footing(0) else panic("the horse is standing")
-    contact.lifted
-  })
-}
-
-test "a horse that moves off hurries just enough to lift its last hoof as the reach runs out" {
-  speed: Speed = each(1.4, 1.8)
-  planned = plan(ride_at([(0, 0), (each(0.001, 0.1, 0.5), speed), (3, speed)]))
-  last = first_lifts(planned)[3]
-  expect planned.motion.place(last) <= 600_000 < planned.motion.place(last + 1)
-}
-
 // The stance in which the right fore stood square, and the left hind's first after moving off.
 fn handover(time: scene.Seconds, speed: Speed) -> (Contact, Contact) {
   planned = plan(samples.walking_on(time, speed))
@@ -171,19 +137,6 @@ test "a horse that walks on hurries just enough for a hoof to land as the last r
 test "a horse that will be shifting to a trot by then doesn't hurry to stay on the ground" {
   (stood, next) = handover(10.5, 2.2)
   expect (stood.lifted, next.landed) == (10_523, 10_613)
-}
-
-test "a lurch that's over before a leg runs out of reach isn't hurried" {
-  planned = plan(ride_at([(0, 0), (0.001, 1.8), (0.1, 1.8), (0.2, 0.2), (3, 0.2)]))
-  expect first_lifts(planned) == [1, 295, 632, 969]
-}
-
-test "a start that only the quickest strides can keep up with still lifts each hoof in its turn" {
-  scene = ride_at([(0, 0), (0.001, 0.001), (0.05, 0.001), (0.051, 32), (1, 32)])
-  planned = plan(Scene { ..scene, gaits: [scene.gaits[0]] })
-
-  // The right fore lifts after the left fore has landed again.
-  expect first_lifts(planned)[3] > landings(planned, :left_fore, 0, 1000)[0]
 }
 
 test "a settled horse keeps its gait's timing, even where it has to hurry" {
@@ -218,65 +171,6 @@ test "wobbles at a boundary don't flip the gait" {
   scene = ride_at([(0, 1.7), (1, 2.1), (2, 1.7), (3, 2.1), (4, 1.7), (5, 2.1), (6, 1.7)])
   expect gait_names(scene) == "walk trot"
   expect gait_names(Scene { ..scene, wobble: 0 }) == "walk trot walk trot walk trot walk"
-}
-
-test "a halted horse stands on all four hooves, and moves off in order" {
-  scene = ride_at([(0, 1.4), (1, 0), (each(1.001, 1.4, 2, 2.5, 6, 6.3), 0), (7, 1.4), (10, 1.4)])
-  check_rules(scene)
-  if scene.speeds[2].time >= 6 {
-    for track in plan(scene).tracks {
-      expect track.footing(2500) is :planted(contact) and contact.lifted >= 6000
-    }
-  }
-}
-
-test "each of the example's gaits keeps its order across a halt, wherever that falls in a stride" {
-  gait = Gait { ..ride().gaits[each(0..4)], from_speed: 0 }
-  stop = Number.units(1000 + 170 * each(0..7))
-  start = stop + each(0.001, 0.3, 0.7, 3)
-  planned = plan(Scene { ..ride_at([(0, 1.4), (stop, 0), (start, 0), (7, 1.4)]), gaits: [gait] })
-  expect land_in_order(planned, gait, 0, 7000)
-}
-
-test "a pronk squares up in its listed order, and a hoof that waited still has time to swing" {
-  gait = Gait { ..samples.pronk(), footfalls: samples.pronk().footfalls.reversed() }
-  planned = plan(Scene { ..samples.pronk_to_a_stop(), gaits: [gait] })
-  expect land_in_order(planned, gait, 0, 12_000)
-  expect planned.track(:left_hind).footing(4200) is :swinging(left, next)
-    and (left.lifted, next.landed) == (4161, 4431)
-}
-
-test "a pronk that moves off half squared up isn't settled until the other pair has landed" {
-  scene = ride_at([(0, 2), (2, 2), (3, 0), (4.2, 0), (5, 2), (9, 2)])
-  planned = plan(Scene { ..scene, gaits: [samples.pronk()] })
-  expect planned.spells[1].began == 4201
-  expect planned.spells[1].settled == landings(planned, :right_fore, 4200, 9000)[0] + 1
-}
-
-// The left fore's last shifting step squares it up, so it sits out the landing that the others
-// share.
-test "a transition whose last step falls in a halt doesn't settle out of order" {
-  scramble: List<Footfall> = [
-    Footfall { hoof: :right_hind, lands: 0, down: 0.848 },
-    Footfall { hoof: :right_fore, lands: 0, down: 0.05 },
-    Footfall { hoof: :left_fore, lands: 0.265, down: 0.05 },
-    Footfall { hoof: :left_hind, lands: 0.589, down: 0.05 },
-  ]
-
-  pronk = Hoof.all.map(hoof => Footfall { hoof, lands: 0, down: 0.05 })
-  gaits: List<Gait> = [
-    Gait { name: "pronk", from_speed: 0, footfalls: pronk },
-    Gait { name: "scramble", from_speed: 0.42, footfalls: scramble },
-  ]
-
-  scene = ride_at([(0, 1.089), (0.812, 0), (0.813, 0), (1.043, 0.001), (1.552, 0), (5, 0)])
-  check_rules(Scene {
-    ..scene,
-    body: Body { height: 0.5 },
-    gaits,
-    wobble: 0,
-    transition_strides: 2,
-  })
 }
 
 test "a pony takes quicker strides than a horse" {

@@ -43,6 +43,11 @@ pub fn trot_to_a_stop() -> Scene { ride_at([(0, 3.5), (2, 3.5), (3, 0), (12, 0)]
 
 pub fn gallop_to_a_stop() -> Scene { ride_at([(0, 12), (3, 12), (6, 0), (12, 0)]) }
 
+// The horse stands until 1 s, and has reached this speed by this time.
+pub fn starting(time: Seconds, speed: Speed) -> Scene {
+  ride_at([(0, 0), (1, 0), (time, speed), (8, speed)])
+}
+
 // The horse stops too soon to finish shifting, stands until 10 s, and has this speed by this time.
 pub fn walking_on(time: Seconds, speed: Speed) -> Scene {
   ride_at([(0, 12), (2.5, 12), (3, 0), (10, 0), (time, speed), (15, speed)])
