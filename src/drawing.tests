@@ -66,3 +66,14 @@ pub fn landing_order(picture: Str, from: Int) -> Text {
 }
 
 pub const walking = "left hind, left fore, right hind, right fore, ".repeat(10)
+
+// The fewest hooves that the bar shows as down at once, from `from` until just before `to`.
+pub fn fewest_on_bar(picture: Str, from: Int, to: Int) -> Int {
+  down = Hoof.all.flat_map(hoof => blocks(picture, hoof))
+  var fewest = 4
+  for time in from..to {
+    fewest = min(fewest, down.count(((start, end)) => start <= time < end))
+  }
+
+  fewest
+}

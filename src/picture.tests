@@ -1,14 +1,12 @@
-// These read the finished SVG back, as a player would. Only `check_shows_plan` uses the planner.
+// These read the finished animation back, as a player would, and check that it's drawn truly.
 import vectors { vec2 }
-import ./drawing {
-  animation, blocks, captions, ground, horn, landing_order, on_ground, origin, walking,
-}
-import ./player { Player, Position, after, attribute, whole }
-import ./samples { Sketch, ride, starting }
+import ./drawing { animation, blocks, captions, ground, horn, on_ground, origin }
+import ./player { Player, after, attribute, whole }
+import ./samples { Sketch, ride }
+import ./scene { Footfall, Gait, Hoof, Number }
 import ./scenery
 import ./svg { Point, Reel }
 import ./timeline
-import ./scene { Cycle, Footfall, Gait, Hoof, Number, Seconds, Speed }
 
 pub data Toe { time: Int, x: Int, y: Int }
 
@@ -194,30 +192,6 @@ test "the briefest swings, in a large shift at the top speed, still leave the gr
   check_hooves(Scene { ..racing, gaits, transition_strides: 2 })
 }
 
-// The scene's speed is 0 from `stop` until it ends, at 12 s.
-fn check_stays_grounded(scene: Scene, stop: Int) {
-  picture = animation(scene)
-  down = Hoof.all.flat_map(hoof => blocks(picture, hoof))
-  for time in stop..12_000 { expect down.any(((start, end)) => start <= time < end) }
-  for (_, lift) in down {
-    if stop <= lift < 12_000 { expect down.count(((start, end)) => start < lift < end) >= 2 }
-  }
-
-  expect down.count(((start, end)) => start <= stop + 3000 and end == 12_000) == 4
-}
-
-test "a horse that stops from a trot stays on the ground" {
-  check_stays_grounded(samples.trot_to_a_stop(), 3000)
-}
-
-test "a horse that stops from a gallop stays on the ground" {
-  check_stays_grounded(samples.gallop_to_a_stop(), 6000)
-}
-
-test "a horse that stops from a pronk squares up two hooves at a time" {
-  check_stays_grounded(samples.pronk_to_a_stop(), 3000)
-}
-
 // The proofs stop at the plan's tracks and captions, so those have to be just what's drawn.
 fn check_shows_plan(scene: Scene) {
   picture = animation(scene)
@@ -241,108 +215,4 @@ test "the example shows its plan's footfalls and captions" { check_shows_plan(ri
 
 test "any scene shows its plan's footfalls and captions" (sketch: Sketch) {
   for scene in sketch.scenes() { check_shows_plan(scene) }
-}
-
-// The fewest hooves that the bar shows as down at once, from `from` until just before `to`.
-fn fewest_down(picture: Str, from: Int, to: Int) -> Int {
-  down = Hoof.all.flat_map(hoof => blocks(picture, hoof))
-  var fewest = 4
-  for time in from..to {
-    fewest = min(fewest, down.count(((start, end)) => start <= time < end))
-  }
-
-  fewest
-}
-
-test "a brisk start walks in order, on at least two hooves" {
-  scene = each(starting(1.5, 1.4), starting(1.1, 1.8))
-  picture = animation(scene)
-  expect captions(picture) == [(0, "standing"), (1001, "walk")]
-  expect walking.starts_with(landing_order(picture, 0))
-  expect fewest_down(picture, 0, 8000) == 2
-  check_hooves(scene)
-}
-
-test "a walk that moves on briskly before it has squared up stays on at least two hooves" {
-  scene = samples.ride_at([(0, 1.4), (2, 1.4), (2.1, 0), (2.15, 0), (2.25, 1.8), (4, 1.8)])
-  expect fewest_down(animation(scene), 0, 4000) == 2
-}
-
-fn trot_to_a_crawl() -> Scene { samples.ride_at([(0, 3.5), (2, 3.5), (3, 0.1), (12, 0.1)]) }
-
-test "a horse that slows from a trot to a crawl keeps a hoof down, and lands on its beats" {
-  picture = animation(trot_to_a_crawl())
-  expect captions(picture) == [(0, "trot"), (2589, "shifting to walk"), (6656, "walk")]
-  expect Hoof.all.map(hoof => blocks(picture, hoof).map(((landed, _)) => landed)) == [
-    [0, 534, 1310, 2087, 3174, 4578, 5982, 7385, 8733, 10_081, 11_429],
-    [146, 922, 1698, 2537, 3848, 5139, 6431, 7722, 9070, 10_418, 11_766],
-    [146, 922, 1698, 2537, 3848, 5252, 6655, 8059, 9407, 10_755],
-    [0, 534, 1310, 2087, 3174, 4465, 5757, 7049, 8396, 9744, 11_092],
-  ]
-
-  expect fewest_down(picture, 2589, 12_000) >= 1
-  check_hooves(trot_to_a_crawl())
-}
-
-test "hooves that are due to lift together wait together, until another lands" {
-  expect blocks(animation(trot_to_a_crawl()), each(:left_fore, :right_hind))[3] == (2537, 3174)
-}
-
-test "a horse that slows from a trot to a stop keeps a hoof down" {
-  picture = animation(samples.ride_at([(0, 3.5), (2, 3.5), (4, 0), (12, 0)]))
-  expect fewest_down(picture, 3144, 12_000) >= 1
-}
-
-test "a horse that stops from a trot, and walks on briskly, keeps a hoof down" {
-  picture = animation(samples.ride_at([(0, 3.5), (2, 3.5), (3, 0), (7, 0), (7.25, 1.4), (12, 1.4)]))
-  expect fewest_down(picture, 3000, 12_000) >= 1
-}
-
-test "a horse that stops from a gallop, and walks on briskly, keeps a hoof down" {
-  scene = samples.walking_on(10.5, 1.4)
-  expect fewest_down(animation(scene), 10_000, 15_000) >= 1
-  check_hooves(scene)
-}
-
-test "a horse that stops from a gallop, and walks on gently, isn't hurried" {
-  picture = animation(samples.walking_on(12, 1.4))
-  expect Hoof.all.map(hoof => blocks(picture, hoof).filter(it => 10_000 < it.1 < 12_500)) == [
-    [(3098, 10_002), (10_844, 11_460)],
-    [(3543, 10_435), (11_253, 11_813)],
-    [(3287, 10_247), (11_194, 11_845)],
-    [(3772, 10_844), (11_611, 12_189)],
-  ]
-}
-
-test "no hoof waits in a shift from a canter to a trot, which leaves the ground anyway" {
-  picture = animation(samples.ride_at([(0, 6), (2, 6), (4, 3.5), (10, 3.5)]))
-  expect captions(picture) == [(0, "canter"), (3441, "shifting to trot"), (5497, "trot")]
-  expect Hoof.all.map(hoof => copy blocks(picture, hoof)[5..10]) == [
-    [(3329, 3545), (4074, 4311), (4785, 5046), (5496, 5780), (6207, 6517)],
-    [(3509, 3755), (4268, 4552), (5043, 5354), (5819, 6130), (6595, 6905)],
-    [(3509, 3755), (4268, 4552), (5043, 5354), (5819, 6130), (6595, 6905)],
-    [(3693, 3966), (4526, 4834), (5367, 5703), (6207, 6517), (6983, 7293)],
-  ]
-}
-
-test "the last steps of a shift don't leave the ground either, once the caption has changed" {
-  slowing = samples.ride_at([(0, 3.5), (2, 3.5), (3, 1), (12, 1)])
-
-  // Each hoof of this walk lifts just as the next one lands.
-  var gaits: List<Gait> = slowing.gaits
-  for edit footfall in gaits[0].footfalls { footfall.down = 0.25 }
-  picture = animation(Scene { ..slowing, gaits })
-  (settled, name) = captions(picture)[2]
-  expect name == "walk" and fewest_down(picture, settled, 12_000) == 1
-}
-
-test "a trot whose pairs lift just as the others land is always on two hooves" {
-  speed: Speed = each(3.3, 4.5)
-  scene = samples.with_down(samples.ride_at([(0, speed), (20, speed)]), "trot", each(0.5, 0.501))
-  expect fewest_down(animation(scene), 0, 20_000) == 2
-}
-
-test "a walk that lifts each hoof just as another lands is always on three" {
-  scene = samples.with_down(samples.ride_at([(0, 0), (1, 0), (3, 1.8), (20, 1.8)]), "walk", 0.75)
-  expect fewest_down(animation(scene), 0, 20_000) == 3
 }

@@ -1,6 +1,7 @@
-import ./samples { Sketch, ride, ride_at, with_cycle }
-import ./track { Contact }
-import ./scene { Body, Cycle, Footfall, Gait, Number, Speed }
+// Which gaits a ride takes up, and their order and timing. Halts, support and cycles have files of
+// their own.
+import ./samples { Sketch, ride, ride_at }
+import ./scene { Body, Speed }
 
 fn gait_names(scene: Scene) -> Text {
   plan(scene).spells.map(spell => scene.gaits[spell.gait].name).join(" ")
@@ -89,56 +90,6 @@ test "a horse that keeps stopping and starting lands in order once settled" (see
   for ride in 0..4 { check_rules(samples.stop_and_go(u64(seed) * 4 + u64(ride))) }
 }
 
-test "in any scene, a stopped horse lifts a hoof only while two others stay down" (sketch: Sketch) {
-  for scene in sketch.scenes() {
-    planned = plan(scene)
-    motion = planned.motion
-    contacts = planned.tracks.flat_map(track => track.contacts)
-    for lift in contacts.map(contact => contact.lifted) {
-      if lift <= motion.duration and motion.speed(lift) == 0 {
-        expect contacts.count(other => other.landed < lift < other.lifted) >= 2
-      }
-    }
-  }
-}
-
-// No lift is two strides off, so at three heights a second the quickest strides are quick enough.
-test "any gait moves off from standing with as many hooves down as it ever has" (sketch: Sketch) {
-  height = sketch.body.height.units
-  speed = Number.units(max(3 * height * sketch.first_effort / 100, 1))
-  ramp = Number.units(sketch.stretches[0].lasts)
-  speeds = ride_at([(0, 0), (ramp, speed), (5, speed)]).speeds
-  for drawn in sketch.scene().gaits + ride().gaits {
-    gait = Gait { ..drawn, from_speed: 0 }
-    planned = plan(Scene { body: sketch.body, gaits: [gait], speeds })
-    settled = planned.spells[1].settled else continue
-    if settled > planned.spells[1].began { continue }
-
-    least = samples.least_support(gait)
-    contacts = planned.tracks.flat_map(track => track.contacts)
-    for lift in contacts.map(contact => contact.lifted).filter(time => 0 < time < 5000) {
-      expect contacts.count(other => other.landed <= lift < other.lifted) >= least
-    }
-  }
-}
-
-// The stance in which the right fore stood square, and the left hind's first after moving off.
-fn handover(time: scene.Seconds, speed: Speed) -> (Contact, Contact) {
-  planned = plan(samples.walking_on(time, speed))
-  (fore, hind) = (planned.track(:right_fore), planned.track(:left_hind))
-  (fore.contacts[fore.landings_by(10_000) - 1], hind.contacts[hind.landings_by(10_000)])
-}
-
-test "a horse that walks on hurries just enough for a hoof to land as the last runs out of reach" {
-  (stood, next) = handover(each(10.001, 10.1, 10.5), each(1.4, 1.8))
-  expect next.landed == stood.lifted and 598_000 < stood.to - stood.place <= 600_000
-}
-
-test "a horse that will be shifting to a trot by then doesn't hurry to stay on the ground" {
-  (stood, next) = handover(10.5, 2.2)
-  expect (stood.lifted, next.landed) == (10_523, 10_613)
-}
-
 test "a settled horse keeps its gait's timing, even where it has to hurry" {
   speed: Speed = each(1.4, 3, 6, 12, 32)
   scene = ride_at([(0, each(0.5, 7)), (0.1, speed), (12, speed)])
@@ -178,39 +129,4 @@ test "a pony takes quicker strides than a horse" {
   pony = Scene { ..horse, body: Body { height: 1 } }
   expect landings(plan(horse), :left_hind, 0, 10_000).size == 12
   expect landings(plan(pony), :left_hind, 0, 10_000).size == 17
-}
-
-// From a pronk, a shift of a hundred strides begins with a long gap in each. Returns the stance
-// that ends in one of those gaps, and the hoof's next.
-fn takeoff_from_pronk(speed: Speed) -> (Contact, Contact) {
-  footfalls = samples.pronk().footfalls.map(footfall => Footfall { ..footfall, down: 0.3 })
-  gaits: List<Gait> = [
-    Gait { ..samples.pronk(), footfalls },
-    Gait { ..ride().gaits[0], from_speed: speed },
-  ]
-
-  scene = ride_at([(0, speed - 0.001), (0.001, speed), (5, speed)])
-  planned = plan(Scene { ..scene, gaits, wobble: 0, transition_strides: 100 })
-  for time in 2000..5000 {
-    swings = planned.tracks.filter_map(track => match track.footing(time) {
-      :swinging(left, next) => (left, next)
-      :planted(_) => none
-    })
-
-    if swings.size == 4 {
-      return swings.max_by(((left, _)) => left.lifted) else panic("there are four")
-    }
-  }
-
-  panic("the horse leaves the ground")
-}
-
-test "a hoof stops waiting with a fifth of a stride left to swing" {
-  (left, next) = takeoff_from_pronk(0.5)
-  expect (next.landed - left.lifted - (next.landed - left.landed) / 5).abs() <= 2
-}
-
-test "a hoof stops waiting when its leg can reach no farther" {
-  (left, _) = takeoff_from_pronk(4)
-  expect left.to - left.from == 1_200_000
 }

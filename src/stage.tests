@@ -1,6 +1,6 @@
 // These compare stills with the animation, by playing both.
 import ./drawing { horn, lit_hooves, on_ground, origin }
-import ./player { Player, Position }
+import ./player { Player }
 import ./samples { Sketch, ride, ride_at }
 import ./scene { Hoof }
 
