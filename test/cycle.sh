@@ -5,14 +5,7 @@ set -eu
 
 for cycle in "24 120" "240 120" "47 119.881"; do
   set -- $cycle
-  python3 - "$(dirname "$0")/../examples/ride.json" "$1" "$2" > scene.json <<'PY'
-import json, sys
-scene = json.load(open(sys.argv[1]))
-scene["gaits"][3]["cycle"] = {"frames": int(sys.argv[2]), "fps": float(sys.argv[3])}
-scene["speeds"] = [{"time": time, "speed": 32} for time in (0, 3600)]
-json.dump(scene, sys.stdout)
-PY
-
+  python3 "$(dirname "$0")/gallop.py" "$1" "$2" > scene.json
   "$PROGRAM" scene.json --chart --fps "$2" --out cycle.csv
   awk -F, -v frames="$1" '
     NR > 2 && /left_hind lands/ != (($1 - 1) % frames == 0) { print "off its cycle: " $0; exit 1 }

@@ -3,13 +3,7 @@
 # grow along the way.
 set -eu
 
-python3 - "$(dirname "$0")/../examples/ride.json" > scene.json <<'PY'
-import json, sys
-scene = json.load(open(sys.argv[1]))
-scene["speeds"] = [{"time": time, "speed": 32} for time in (0, 3600)]
-json.dump(scene, sys.stdout)
-PY
-
+python3 "$(dirname "$0")/gallop.py" > scene.json
 "$PROGRAM" scene.json --stills shots --fps 120 --frames 2043-432000 --every 43
 
 python3 - <<'PY'
