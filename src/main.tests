@@ -382,6 +382,18 @@ test "a shift into a cycle that fits has no warning, wherever it falls in a stri
   })
 }
 
+// Reach first lifts a hoof at 0.181 s, while another is still down from the halt.
+test "an early lift isn't warned of until the cycle has taken over from a halt" with scenarios {
+  lurching = samples.ride_at([(0, 0.5), (0.15, 0.5), (0.151, 0), (0.152, 20), (2, 20)])
+  scene = samples.with_cycle(Scene { ..lurching, gaits: [lurching.gaits[0]] }, "walk", Cycle {
+    frames: 12,
+  })
+
+  with_tool(() => {
+    expect run_command("- --chart", input: json.encode(scene)).stderr == warning("walk", "0.223")
+  })
+}
+
 test "a ride that ends as a hoof would first lift early has no warning" with scenarios {
   (end, printed): (scene.Seconds, Text) = each((0.1, ""), (0.101, warning("gallop", "0.100")))
   brief = samples.with_cycle(samples.ride_at([(0, 12), (end, 12)]), "gallop", Cycle { frames: 48 })
