@@ -31,7 +31,6 @@ None.
 
 ## Other rules
 ### Gaits and strides
-- A speed is a whole number of mm/s, so a horse moves off only once its schedule reaches 1 mm/s.
 - The horse starts already settled, in the fastest gait whose `from_speed` its first speed reaches.
 - Unless a cycle applies, the length of a stride comes from the horse's height and speed, so a pony
   steps faster. If a hoof would be down for longer than its leg can reach, the horse takes quicker

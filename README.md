@@ -1,57 +1,61 @@
 # Walk, Trot, Canter, Gallop
 
-Animates a reference horse that changes gait as its speed changes. You give its proportions, its
-gaits and a speed schedule. It picks the gaits, shifts each leg's rhythm over a few strides, pitches
-the body over the supporting legs, and writes a looping SVG with a scrolling bar of footfalls. It
-can also give you the ride frame by frame.
+This command makes a reference horse for animators, which changes gait as it speeds up and slows
+down, and never slides a planted hoof. You give it a scene, with the horse's proportions, its gaits
+and a speed schedule. It picks the gaits, shifts each leg's rhythm over a few strides, and pitches
+the body over the supporting legs. It writes a looping SVG with a scrolling bar of footfalls, or
+gives you the ride frame by frame.
 
-    stet release -o out/horse
-    out/horse examples/ride.json --out out/ride.svg    # from a halt to a gallop, and back
-    out/horse - < examples/pony.json > out/pony.svg    # an Icelandic's tölt and flying pace
+## Making an animation
+Build the command with `stet release -o out/horse`, and then give it a scene.
+[examples/ride.json](examples/ride.json) goes from a halt to a gallop and back, and
+[examples/pony.json](examples/pony.json) has an Icelandic's tölt and flying pace.
 
-Open the SVG in a browser. It takes about 4 MB for each minute of an ordinary ride. The command exits
-with 1 for a mistake in the scene, 2 for a wrong option or a file that it can't read, and 3 if it
-can't write.
+    $ out/horse examples/ride.json --out out/ride.svg
+    $ out/horse - < examples/pony.json > out/pony.svg
 
-**No output replaces a scene.** If `--out` or a still would replace an ordinary file that begins
-with `{`, after any byte-order mark and white space, the command exits with 2 and writes nothing.
+Open the SVG in a browser. It takes about 4 MB for each minute of an ordinary ride. To make your
+own, copy an example and change it, as [A scene](#a-scene) describes.
 
-## Frame by frame
-    out/horse examples/ride.json --chart --every 2 > out/ride.csv              # to time from
-    out/horse examples/ride.json --sheet --frames 553-570 --out out/sheet.svg  # to pin up
-    out/horse examples/ride.json --stills out/shots --fps 12                   # to trace
+## What's proved, and what's only tested
+The program first plans the ride's footfalls and captions, a millisecond at a time. The proofs are
+about that plan, for every scene. They take the speeds and a leg's reach as given, and say nothing
+about a run that panics.
 
-Choose one of the three outputs. These options choose its frames, and never restart the ride:
+**These rules are proved of the whole ride.**
+- A planted hoof never slides. It's within its leg's reach as it lands and as it lifts, going by
+  where the plan says the body is.
+- Each leg strictly alternates landing and lifting.
+- The gait changes exactly when the speed leaves its range, so a wobble never flips it.
+- A transition settles, unless a halt or another gait comes first. The hooves then land in the
+  gait's listed order, or together, except in the two cases under [Stopping](#stopping).
+- A stopped horse lifts a hoof only while two others stay down. A hoof that lands in a halt is
+  straight below its leg, and stays there until the horse moves off.
+- There's always one caption. It says "standing" exactly when the horse is stopped and square, and
+  otherwise names the gait, with "shifting to" until that has settled.
+- The frames are just those that the options choose, each with the plan's hooves and caption for its
+  millisecond. Their events have each landing and lift once, in order.
 
-| Option | Meaning | Default |
-|-|-|-|
-| `--fps N` | frames a second, from 1 to 120, with up to three decimals | 24 |
-| `--frames A-B` | the first and last frames, or just `A` | all |
-| `--every K` | take A, A + K and so on, up to B. Frames keep their numbers | 1 |
+**These are proved of each step or millisecond, and only tested over a whole ride.**
+- A shifting leg ends exactly on its beat, and no step is over a quarter of a stride short or long.
+- A stopped horse keeps getting nearer to square. That rests on its tempo at rest, which is checked
+  on every call.
+- A hoof that was down in a halt never lifts before its turn, if the quickest strides can get there.
+- A horse that's shifting to a gait that always has a hoof down stays on the ground, unless each
+  hoof that it had down is out of reach, or has only a fifth of a stride left to swing.
+- Once a cycle has taken over, each hoof's landings are a cycle apart and never drift, and frames
+  that are `frames` apart at its rate are exactly a stride apart.
 
-Frames count from 1, and frame n shows the millisecond in which (n − 1) / N seconds falls. The ride
-has every frame that comes before its end.
-
-**`--chart`** prints CSV, with a row for each frame:
-
-    frame,time,distance,speed,caption,left_hind,left_fore,right_hind,right_fore,events
-    36,1.458,0.292,1.282,walk,down,up,down,down,left_hind lands
-
-Time, distance since 0 s and speed are in seconds, meters and m/s, rounded down. The events are the
-landings and lifts after the frame K earlier, or after 0 s if there's none, up to and including this
-one. They're in time order. Within a millisecond, landings come first, and then the columns' order
-decides.
-
-**`--sheet`** prints one motionless SVG of up to 120 panels, six to a row. Each has the horse, the
-ground, the hoof lights, the frame's number and its caption. All have one scale, and are cropped
-close.
-
-**`--stills FOLDER`** saves up to 10,000 motionless SVGs, with names like `000025.svg`. Each is the
-animation's whole picture with the frame's number, in about 10 KB however long the ride is. It makes
-the folder if need be, replaces files of those names, and leaves the others alone.
-
-`--out` saves a chart or a sheet. The command exits with 2, and writes nothing, if a frame is past
-the ride's end, or if there are too many.
+**Everything else is only tested,** mostly on generated scenes.
+- The SVG and the CSV show the plan, and all four outputs agree. A planted hoof stays on its spot of
+  the drawn ground, a sheet cuts nothing off, and no movement is too long for Chromium.
+- The body is where the plan says, the ground passes at the schedule's speed, the body pitches over
+  its supports, and the bones keep their lengths. That they span each pose is checked on every call.
+- The hooves keep landing, with their gait's timing, and a settled horse keeps its gait's support.
+- A horse squares up soon, hurries only as reach needs, and gives a hoof that stood the reach to
+  wait. It keeps a hoof down through the last steps of a shift, after "shifting to" has gone.
+- A cycle takes over and lifts its hooves on time, and just the gaits that lift early are warned of.
+- The options are read and their limits are kept, and no output replaces a scene.
 
 ## A scene
 A scene is JSON, and [examples/ride.json](examples/ride.json) has every field but `cycle`. Numbers
@@ -76,6 +80,70 @@ have up to three decimal places.
 | `wobble` | the horse keeps a gait down to this many m/s below its `from_speed` | below the second gait's `from_speed` | 0.4 |
 | `transition_strides` | how many steps each leg takes to shift its rhythm | 2 to 100 | 3 |
 
+## Frame by frame
+Instead of the animation, you can ask for a chart to time from, a sheet to pin up, or stills to
+trace.
+
+    $ out/horse examples/ride.json --chart --every 2 > out/ride.csv
+    $ out/horse examples/ride.json --sheet --frames 553-570 --out out/sheet.svg
+    $ out/horse examples/ride.json --stills out/shots --fps 12
+
+Each run makes one of the three. These options choose its frames, and never restart the ride.
+
+| Option | Meaning | Default |
+|-|-|-|
+| `--fps N` | frames a second, from 1 to 120, with up to three decimals | 24 |
+| `--frames A-B` | the first and last frames, or just `A` | all |
+| `--every K` | take A, A + K and so on, up to B. Frames keep their numbers | 1 |
+
+Frames count from 1, and frame n shows the millisecond in which (n − 1) / N seconds falls. The ride
+has every frame that comes before its end.
+
+**`--chart`** prints CSV, with a row for each frame.
+
+    $ out/horse examples/ride.json --chart --frames 36-38
+    frame,time,distance,speed,caption,left_hind,left_fore,right_hind,right_fore,events
+    36,1.458,0.078,0.343,walk,up,up,down,down,
+    37,1.500,0.093,0.375,walk,up,up,down,down,
+    38,1.541,0.109,0.405,walk,down,up,down,down,left_hind lands
+
+The time is in seconds, the distance since 0 s is in meters, and the speed is in m/s. The speed in
+each millisecond is a whole number of mm/s, rounded down while the horse speeds up, and rounded up
+while it slows. The distance adds up those speeds, and is then rounded down to a millimeter. So it
+can stray from the schedule's. Slowing from 1 m/s to 0 over an hour comes to 1801.799 m, not 1800.
+
+The events are the landings and lifts after the frame K earlier, or after 0 s if there's none, up to
+and including this one. They're in time order. Within a millisecond, landings come first, and then
+the columns' order decides.
+
+**`--sheet`** prints one motionless SVG of up to 120 panels, six to a row. Each has the horse, the
+ground, the hoof lights, the frame's number and its caption. All have one scale, and are cropped
+close.
+
+**`--stills FOLDER`** saves up to 10,000 motionless SVGs, with names like `000025.svg`. Each is the
+animation's whole picture with the frame's number, in about 10 KB however long the ride is. It makes
+the folder if need be, replaces files of those names, and leaves the others alone.
+
+`--out` saves a chart or a sheet. The command exits with 2, and writes nothing, if a frame is past
+the ride's end, or if there are too many.
+
+## When a run fails
+The command exits with 1 for a mistake in the scene, 2 for a wrong option or a file that it can't
+read, and 3 if it can't write.
+
+**No output replaces a scene.** If `--out` or a still would replace an ordinary file that begins
+with `{`, after any byte-order mark and white space, the command exits with 2 and writes nothing.
+
+## Changing gait
+The horse takes up a faster gait at its `from_speed`, and keeps it until the speed is more than
+`wobble` below that. So if the gait goes up and then down, or down and then up, the speeds at those
+two changes differ by more than `wobble`.
+
+The caption says "shifting to" while the legs take up the new rhythm. Unless the horse stops or
+changes gait again, it has settled by the time each hoof has landed `transition_strides` times and
+once more. The hooves then land in the listed order, which starts afresh after each "standing" or
+"shifting to".
+
 ## A gait's support
 A moving horse whose legs have all finished shifting, and landed since any halt, never has fewer
 hooves down than its gait's fewest. One hoof lifting just as another lands leaves no gap. In a gait
@@ -83,9 +151,15 @@ with so little overlap, the strides may quicken slightly, to keep each hoof in r
 The only exceptions are a cycle's early lift, and a speed that needs over 18.75 strides a second.
 
 ## A stride in whole frames
-To draw one stride and reuse it, give its gait a cycle:
+To draw one stride and reuse it, give its gait a cycle. This gives the example's trot a stride of 16
+frames, and charts one frame from each of three strides.
 
-    { "name": "trot", "from_speed": 1.9, "cycle": { "frames": 16, "fps": 24 }, "footfalls": [ ... ] }
+    $ sed 's/"trot",/"trot", "cycle": { "frames": 16, "fps": 24 },/' examples/ride.json |
+        out/horse - --chart --frames 270-302 --every 16 | cut -d, -f1-9
+    frame,time,distance,speed,caption,left_hind,left_fore,right_hind,right_fore
+    270,11.208,22.014,3.710,trot,down,up,up,down
+    286,11.875,24.500,3.743,trot,down,up,up,down
+    302,12.541,27.004,3.777,trot,down,up,up,down
 
 A stride then takes `frames` / `fps` seconds, and at a higher speed it covers more ground in that
 time. `lands` and `down` are shares of it. A landing or a lift comes in the millisecond in which it
@@ -111,9 +185,11 @@ example's horse, that's from about 4.5 m/s in this trot. A walk that's too fast 
 leave the ground. Fewer frames make room for more speed.
 
 If that happens anywhere in the ride, whichever frames are chosen, the command prints one line on
-standard error for each such gait, and still exits with 0:
+standard error for each such gait, and still exits with 0.
 
-    horse: gallop: a hoof first runs out of reach and lifts early at 0.100 s. A shorter cycle would make room.
+    $ sed 's/"gallop",/"gallop", "cycle": { "frames": 48 },/' examples/ride.json |
+        out/horse - --out out/floating.svg
+    horse: gallop: a hoof first runs out of reach and lifts early at 21.112 s. A shorter cycle would make room.
 
 ## Stopping
 At speed 0, each hoof steps once more to square up, and then stays down until the horse moves off.
@@ -126,9 +202,12 @@ name if the legs are in its rhythm, and otherwise "shifting to" it until they ar
 stride to swing, the remaining landings are put off, and hooves that should land together may land
 apart. A gait that lands all four together squares up two at a time. The order itself can give way
 only if two or more hooves are in the air as the horse stops, or if the gait lands three within a
-thousandth of a stride.
+thousandth of a stride. A hoof that lands just as the horse stops counts as in the air.
 
 ## Moving off
+A horse moves off once its schedule reaches 1 mm/s. If it goes straight into a gait with no cycle,
+at up to three heights a second, it has no fewer hooves down than that gait does.
+
 A hoof that stood square stays down until its turn to lift, and so does one that a brief halt caught
 on the ground. If its leg wouldn't reach that long, all four legs hurry together, in their order and
 with their shares of a stride, for as long as reach needs it. The hoof lifts early only if even
@@ -151,88 +230,3 @@ only a fifth of a stride left to swing. The horse may then leave the ground.
 its leg wouldn't reach for as long as it has to wait, all four legs hurry together, only as reach
 needs it, so that another hoof lands first. It stops waiting sooner only with a fifth of a stride
 left to swing, or if even 18.75 strides a second would be too slow.
-
-## What's proved, and what's tested
-The program first plans the ride, a millisecond at a time: each hoof's landings, prints and lifts,
-and the captions. The proofs are about that plan, for every scene, and stop before the SVG or the
-CSV is written. They say nothing about a run that panics. They take two things as given: the speed
-at each millisecond, and how far a leg can reach.
-
-Proved of the whole ride:
-- **A planted hoof never slides.** From a landing to its lift, every pose has the toe on the same
-  point.
-- **Each leg strictly alternates landing and lifting.** The list that its row and its light are
-  drawn from has exactly the times when it's down.
-- **A wobble never flips the gait.** If the gait goes up and then down, or down and then up, the
-  speeds at those two changes differ by more than `wobble`. It changes exactly when the speed leaves
-  its range.
-- **The caption names that gait,** with "shifting to" until it has settled, unless the horse is
-  standing. There's one caption at every moment.
-- **The caption says "standing" exactly when the horse is stopped and square** on all four hooves.
-- **Once settled, the hooves land in that gait's listed order,** or in the same millisecond. The
-  order starts afresh after "standing" or "shifting to". It holds through a halt too, except in the
-  two cases under Stopping, where a hoof that lands just as the horse stops counts as in the air.
-  That the hooves keep landing, and how far apart, is only tested.
-- **A transition does settle,** by the time each hoof has landed `transition_strides` times and once
-  more, if the horse neither stops nor changes gait first.
-- **A stopped horse never lifts a hoof unless two others are down, and stay down** through that
-  millisecond.
-- **A hoof that lands in a halt is straight below its leg,** and stays there until the horse moves
-  off.
-- **A planted hoof is within its leg's reach** as it lands and as it lifts, going by where the plan
-  says the body is. That the body is really there is only tested.
-
-Proved of each single step or millisecond of the planning. That these add up to the same rule over a
-whole ride is only tested:
-- **A shifting leg ends exactly on the beat that it aims for,** after the steps that it was given.
-  No step is more than a quarter of a stride short or long. That's in shares of a stride, and not in
-  seconds, since the strides quicken with the speed.
-- **A stopped horse can't get stuck before it's square.** Each millisecond brings that nearer. How
-  long it takes is only tested.
-- **On moving off, a hoof that was down in the halt never lifts before its turn,** if 18.75 strides
-  a second would get there within its reach. How much the legs hurry is only tested.
-- **A moving horse that's shifting to a gait that always has a hoof down never leaves the ground,**
-  unless each hoof that it had down is at one of the two limits, as can happen in a brisk start.
-  That a hoof that was down in a halt has the reach to wait, that the landings keep their times, and
-  that this goes on for long enough after "shifting to" has gone, are only tested.
-- **Once a cycle has taken over, each hoof's landings are a cycle apart, and never drift,** whatever
-  the speed. Each comes in the millisecond in which it falls due, or in the next if it's due just
-  after a frame's moment. At the cycle's `fps`, any two frames that are `frames` apart are exactly a
-  stride apart in the cycle. If the ride starts on the move, the strides count from 0 s. How soon a
-  hoof first lands in a cycle, and when it lifts, are only tested.
-
-Proved of the frames. Reading the options, the limits on panels and stills, and putting a frame in
-its row, panel or still are only tested:
-- **The frames are just those that the rate, the range and the step choose,** each at its
-  millisecond. A range is refused exactly when it goes past the ride's end.
-- **A frame has the plan's hooves and caption for its millisecond.**
-- **The chart loses no footfall.** Each frame's events take up where the frame before left off, and
-  are just the landings and lifts in between, each once and in order.
-
-Checked at run time, and tested:
-- In every pose, the bones can span the leg's reach.
-- At speed 0, the legs' rhythm advances, by at most two thousandths of a stride in a millisecond.
-  The proofs of squaring up and of the order in a halt rest on that. It's tested for every height.
-
-Only tested, on the example and on generated scenes, mostly by playing the finished SVG:
-- The SVG shows just the plan's footfalls and captions.
-- A hoof stays on one point of the ground that's drawn while the bar shows it down, and is lifted in
-  between. The ground passes at the schedule's speed, and the horse stays in the middle.
-- A settled horse keeps its gait's fewest hooves down, apart from the two exceptions.
-- Just the gaits whose cycles lift a hoof early get a warning, with the first time.
-- Moving straight off into a gait with no cycle, at up to three heights a second, leaves no fewer
-  hooves down than that gait does.
-- A hoof's light is on, and its row's block is at the playhead, exactly while that hoof is down.
-- Bones keep their lengths, each leg stays joined to the trunk, and no toe goes below the ground.
-- However far the ride goes, no movement is too long for Chromium to follow.
-- Chart, sheet, still and animation agree on the caption and on which hooves are down.
-- A still has the animation's pose and scenery, and the blocks and labels that its bar has in view.
-- From still to still, a planted hoof stays on one spot of the ground, even after an hour's gallop.
-  A panel has it on the same spot.
-- A sheet is cropped close, and cuts off no part of the horse.
-
-Only tested, on the example's gaits: the settled timing of each hoof, that a horse moves off from
-standing where its order left off, and straight into the gait if its legs are in rhythm, the choice
-of the gentlest transition, the pitch of the body, and a chart's distances and speeds.
-
-That no output replaces a scene is only tested, on generated files, and through links and pipes.
