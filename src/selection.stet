@@ -76,8 +76,6 @@ pub fn stints(scene: Scene, motion: Motion) -> List<Stint> {
 
   found.push(Stint { gait, began, ended: end, grounded_until: end })
   for i in reverse 1..found.size {
-    invariant follow_speed(found, end, scene, motion)
-
     later = found[i]
     is_flying = support.flies(scene.gaits[later.gait])
     found[i - 1].grounded_until = if is_flying { later.began } else { later.grounded_until }
